@@ -1,0 +1,44 @@
+// Places on the card. Lengths are in cells, the origin is the spindle, and y points down.
+
+// The card is a disc that lies on a square grid of cells, with a margin all round.
+pub const grid_size = 800
+pub const cell_count = grid_size * grid_size
+pub const card_radius = 392.0
+
+// Cells are numbered row by row from the top left corner.
+pub type Cell = Int where 0 <= it < cell_count
+
+pub data Point { x: F64 = 0.0, y: F64 = 0.0 }
+pub Point is vector
+
+// Angles are in radians, and grow clockwise from three o'clock.
+pub fn polar(distance: F64, angle: F64) -> Point {
+  Point { x: distance * angle.cos(), y: distance * angle.sin() }
+}
+
+pub fn Point.length(self) -> F64 { (@x * @x + @y * @y).sqrt() }
+pub fn Point.angle(self) -> F64 { @y.atan2(@x) }
+pub fn Point.distance_to(self, other: Point) -> F64 { (other - self).length() }
+pub fn Point.toward(self, other: Point, share: F64) -> Point { self + (other - self) * share }
+pub fn Point.is_on_card(self) -> Bool { @length() <= card_radius }
+
+pub fn Point.turned(self, angle: F64) -> Point {
+  (cos, sin) = (angle.cos(), angle.sin())
+  Point { x: @x * cos - @y * sin, y: @x * sin + @y * cos }
+}
+
+// The column that an x falls in, or the row that a y does. Past the grid, it's the outermost one.
+pub fn grid_line(coordinate: F64) -> Int {
+  claim 0 <= result < grid_size
+
+  (coordinate + F64(grid_size / 2)).to_int_clamped(0, grid_size - 1)
+}
+
+// The x of the middle of a column, or the y of the middle of a row.
+pub fn line_middle(line: Int) -> F64 { F64(line) - F64(grid_size / 2) + 0.5 }
+
+pub fn Point.cell(self) -> Cell { grid_line(@y) * grid_size + grid_line(@x) }
+
+pub fn middle_of(cell: Cell) -> Point {
+  Point { x: line_middle(cell % grid_size), y: line_middle(cell / grid_size) }
+}

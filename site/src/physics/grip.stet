@@ -1,0 +1,41 @@
+// The rule that decides whether wet paint runs.
+import ./geometry { Point }
+
+pub const top_speed = 180
+
+// Turns a minute. Clockwise is positive.
+pub type Spin = Int where -top_speed <= it <= top_speed
+
+// Whole cells from the spindle.
+pub type Distance = Int where 0 <= it <= 400
+
+// Thickness is units of paint to a cell. A running drop leaves a coat this thick behind it.
+pub const thin_coat = 16
+
+const grip = 220_000_000
+
+pub fn distance_of(point: Point) -> Distance { point.length().to_int_clamped(0, 400) }
+
+// The outward pull on paint grows with its thickness, its distance and the square of the spin.
+pub fn overcomes_grip(thickness: u32, distance: Distance, spin: Spin) -> Bool {
+  // Nothing runs on a stopped card or at its very center, and a thin coat never runs.
+  claim if spin == 0 or distance == 0 or thickness <= thin_coat { not result }
+
+  Int(thickness) * distance * (spin * spin) > grip
+}
+
+// Paint that runs would also run if it were thicker, further out or spun faster, either way round.
+pub proof fn more_pull_never_holds_paint(
+  thickness: u32,
+  distance: Distance,
+  spin: Spin,
+  thicker: u32,
+  further: Distance,
+  faster: Spin,
+) {
+  require thicker >= thickness and further >= distance and faster.abs() >= spin.abs()
+  claim if overcomes_grip(thickness, distance, spin) { overcomes_grip(thicker, further, faster) }
+
+  prove faster * faster >= spin * spin
+  prove Int(thicker) * further >= Int(thickness) * distance
+}
