@@ -1,0 +1,150 @@
+// The paint that lies on the card, cell by cell. Every change to a cell is made in this file.
+import ./color { Tint, mix, paper }
+import ./footprint { Spot }
+import ./geometry { Cell, Point, cell_count }
+
+// Paint that's this thick hides what's under it.
+pub const opaque = 10.0
+
+// Wet paint sets when the air has passed over it this many times with no paint being added.
+const airings_to_set = 60
+
+// The cells are kept as one list for each property, which a browser stores compactly.
+pub type Film {
+  pub readonly wet: List<u32>,
+  pub readonly dry: List<u32>,
+  pub readonly wet_tint: List<Tint>,
+
+  // This is the color of the paper with all its dry paint.
+  pub readonly dry_tint: List<Tint>,
+  airings_left: List<u8>,
+  pub readonly wet_total: Int,
+  pub readonly dry_total: Int,
+}
+  claim @wet.size == @dry.size == @airings_left.size == cell_count
+  claim @wet_tint.size == @dry_tint.size == cell_count
+  claim @wet_total == @wet.sum(units => Int(units))
+  claim @dry_total == @dry.sum(units => Int(units))
+
+pub fn Film.new() -> Film {
+  claim result.wet_total == 0 and result.dry_total == 0
+
+  Film {
+    wet: List.filled(cell_count, u32(0)),
+    dry: List.filled(cell_count, u32(0)),
+    wet_tint: List.filled(cell_count, paper),
+    dry_tint: List.filled(cell_count, paper),
+    airings_left: List.filled(cell_count, u8(0)),
+    wet_total: 0,
+    dry_total: 0,
+  }
+}
+
+// Every cell has the same dry paint in both, in amount and in color.
+pub spec fn same_dry_paint(before: Film, after: Film) -> Bool {
+  after.dry == before.dry
+    and after.dry_tint == before.dry_tint
+    and after.dry_total == before.dry_total
+}
+
+// What a cell looks like from above.
+pub fn Film.tint_at(self, cell: Cell) -> Tint {
+  if @wet[cell] == 0 { return @dry_tint[cell] }
+  mix(@dry_tint[cell], @wet_tint[cell], F64(@wet[cell]) / opaque)
+}
+
+// Fresh paint lies on top, so it hides at least `cover`, from 0 to 1, of the wet paint below.
+pub fn Film.add(edit self, cell: Cell, units: u32, tint: Tint, cover: F64) {
+  claim @wet_total == old @wet_total + units
+  claim same_dry_paint(old self, self)
+
+  if units == 0 { return }
+  @wet[cell] += units
+  @wet_total += units
+  @wet_tint[cell] = mix(@wet_tint[cell], tint, max(cover, F64(units) / F64(@wet[cell])))
+  @airings_left[cell] = airings_to_set
+}
+
+// Takes up to `wanted` units of a cell's wet paint, and returns how many it took.
+pub fn Film.lift(edit self, cell: Cell, wanted: u32) -> u32 {
+  claim result == min(wanted, old @wet[cell])
+  claim @wet_total == old @wet_total - result
+  claim same_dry_paint(old self, self)
+
+  units = min(wanted, @wet[cell])
+  @wet[cell] -= units
+  @wet_total -= units
+  units
+}
+
+// Shares out exactly `units` among the spots around `center`. Most goes where the paint is still
+// below `level`, so a growing puddle stays flat and keeps a clean edge.
+pub fn Film.spread(edit self, center: Point, spots: [Spot], level: F64, units: u32, tint: Tint) {
+  claim @wet_total == old @wet_total + units
+  claim same_dry_paint(old self, self)
+
+  total_room = spots.sum(spot => @room_at(spot, level))
+  var left = units, due = 0.0
+  for spot in spots {
+    invariant @wet_total + left == old @wet_total + units and same_dry_paint(old self, self)
+
+    // The fraction of a unit that one spot is owed carries over to the next.
+    due += F64(units) * @room_at(spot, level) / total_room
+    share = min(whole_units(due), left)
+    @add(spot.cell, share, tint, spot.depth * level / opaque / 4.0)
+    due -= F64(share)
+    left -= share
+  }
+
+  @add(center.cell(), left, tint, 0.0)
+}
+
+fn Film.room_at(self, spot: Spot, level: F64) -> F64 {
+  full = spot.depth * level
+  max(full - F64(@wet[spot.cell]), 0.0) + full / 16.0
+}
+
+pub fn whole_units(amount: F64) -> u32 { u32(amount.to_int_clamped(0, 2_000_000_000)) }
+
+// Drying turns wet paint into dry paint in the same cell, and does nothing else.
+pub spec fn only_dried(before: Film, after: Film) -> Bool {
+  after.wet_total + after.dry_total == before.wet_total + before.dry_total
+    and every cell in 0..cell_count {
+      after.dry[cell] >= before.dry[cell]
+        and after.wet[cell] + after.dry[cell] == before.wet[cell] + before.dry[cell]
+    }
+}
+
+// Passes air over the cells from `first` up to `end`.
+pub fn Film.air(edit self, first: Int, end: Int) {
+  require 0 <= first <= end <= cell_count
+  claim only_dried(old self, self)
+
+  for cell in first..end {
+    invariant only_dried(old self, self)
+
+    if @airings_left[cell] > 1 { @airings_left[cell] -= 1 } else { @set(cell) }
+  }
+}
+
+pub fn Film.set_all(edit self) {
+  claim only_dried(old self, self)
+  claim every cell in 0..cell_count { @wet[cell] == 0 }
+
+  for cell in 0..cell_count {
+    invariant only_dried(old self, self)
+    invariant every done in 0..cell { @wet[done] == 0 }
+
+    @set(cell)
+  }
+}
+
+fn Film.set(edit self, cell: Cell) {
+  units = @wet[cell]
+  if units == 0 { return }
+  @dry_tint[cell] = @tint_at(cell)
+  @dry[cell] += units
+  @dry_total += units
+  @wet[cell] = 0
+  @wet_total -= units
+}
