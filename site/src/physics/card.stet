@@ -1,0 +1,145 @@
+// The card, and the account of all the paint that has been poured on it.
+import ./color { Tint }
+import ./drop { Drop, break_away, largest_drop }
+import ./film { Film, only_dried, same_dry_paint, whole_units }
+import ./footprint { disc }
+import ./geometry { Cell, Point, cell_count, middle_of }
+import ./grip { Spin, distance_of, overcomes_grip, thin_coat }
+
+// Each tick looks for paint that's ready to run in this many cells. The stride between them has no
+// factor in common with the number of cells, so every cell gets a turn, in a scattered order.
+const probes_a_tick = 6000
+const probe_stride = 395_543
+
+// The air passes over the whole card in this many ticks.
+const ticks_an_airing = 32
+
+// More drops than this would slow the page, so the rest of the paint waits its turn.
+const most_drops = 700
+
+pub type Card {
+  pub readonly film: Film = Film(),
+  pub readonly drops: List<Drop> = [],
+  pub readonly poured: Int = 0,
+  pub readonly flung: Int = 0,
+  next_probe: Cell = 0,
+  next_airing: Int where 0 <= it < ticks_an_airing = 0,
+}
+  // Paint on the card plus paint flung off always equals the units poured.
+  claim @film.wet_total + @film.dry_total + units_in(@drops) + @flung == @poured
+  claim @flung >= 0
+
+spec fn units_in(drops: [Drop]) -> Int { drops.sum(drop => Int(drop.units)) }
+
+pub fn Card.new() -> Card {
+  claim result.poured == 0
+
+  Card {}
+}
+
+// This counts the drops that are running as well as the wet film.
+pub fn Card.wet_units(self) -> Int {
+  claim result + @film.dry_total + @flung == @poured
+
+  @film.wet_total + @drops.sum(drop => Int(drop.units))
+}
+
+// Pours a puddle, which fills toward `level`. Paint that misses the card counts as flung off.
+pub fn Card.pour(edit self, at: Point, radius: F64, level: F64, units: u32, tint: Tint) {
+  claim @poured == old @poured + units
+  claim @flung == old @flung + (if at.is_on_card() { 0 } else { Int(units) })
+  claim same_dry_paint(old @film, @film)
+
+  if at.is_on_card() {
+    @film.spread(at, disc(at, radius, min(radius, 7.0)), level, units, tint)
+  } else {
+    @flung += units
+  }
+
+  @poured += units
+}
+
+// Sets one drop down, and lets it slump.
+pub fn Card.drip(edit self, drop: Drop) {
+  claim @poured == old @poured + drop.units and @flung == old @flung
+  claim same_dry_paint(old @film, @film)
+
+  drop.settle(edit @film)
+  @poured += drop.units
+}
+
+// No drop is running, and no cell's paint overcomes its grip.
+spec fn is_held(card: Card, spin: Spin) -> Bool {
+  card.drops.is_empty() and every cell in 0..cell_count {
+    not overcomes_grip(card.film.wet[cell], distance_of(middle_of(cell)), spin)
+  }
+}
+
+// Lets the wet paint run for one tick, and returns the drops that flew off the rim.
+pub fn Card.flow(edit self, spin: Spin) -> List<Drop> {
+  claim @poured == old @poured and @flung == old @flung + units_in(result)
+  claim every drop in result { not drop.position.is_on_card() }
+  claim same_dry_paint(old @film, @film)
+  claim if is_held(old self, spin) { identical(@film, old @film) and @drops.is_empty() }
+  claim if spin == 0 { result.is_empty() and @drops.is_empty() }
+
+  flown = run_drops(edit @film, edit @drops, spin)
+  @flung += flown.sum(drop => Int(drop.units))
+  @next_probe = start_drops(edit @film, edit @drops, @next_probe, spin)
+  flown
+}
+
+fn run_drops(edit film: Film, edit drops: List<Drop>, spin: Spin) -> List<Drop> {
+  var flown = List<Drop>()
+  for waiting in replace(edit drops, []) {
+    var drop = copy waiting
+    if not drop.run(edit film, spin) {
+      drop.settle(edit film)
+    } else if not drop.position.is_on_card() {
+      flown.push(drop)
+    } else {
+      if drop.units > largest_drop { drops.push(drop.split()) }
+      drops.push(drop)
+    }
+  }
+
+  flown
+}
+
+// Returns the cell at which to go on looking next time.
+fn start_drops(edit film: Film, edit drops: List<Drop>, first: Cell, spin: Spin) -> Cell {
+  if spin == 0 or film.wet_total == 0 { return first }
+  var cell: Cell = first
+  for _ in 0..probes_a_tick {
+    if drops.size >= most_drops { break }
+    if film.wet[cell] > thin_coat and break_away(edit film, cell, spin) is some(drop) {
+      drops.push(drop)
+    }
+
+    cell = (cell + probe_stride) % cell_count
+  }
+
+  cell
+}
+
+// Lets one tick's worth of air over the card.
+pub fn Card.air(edit self) {
+  claim only_dried(old @film, @film) and @poured == old @poured and @flung == old @flung
+
+  if @film.wet_total == 0 { return }
+  band = cell_count / ticks_an_airing
+  @film.air(@next_airing * band, (@next_airing + 1) * band)
+  @next_airing = (@next_airing + 1) % ticks_an_airing
+}
+
+// Stops every drop where it is, and dries all the paint at once.
+pub fn Card.blow_dry(edit self) {
+  claim @drops.is_empty() and every cell in 0..cell_count {
+    @film.wet[cell] == 0 and @film.dry[cell] >= old @film.dry[cell]
+  }
+
+  claim @poured == old @poured and @flung == old @flung
+
+  _ = @flow(0)
+  @film.set_all()
+}

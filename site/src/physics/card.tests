@@ -1,0 +1,66 @@
+import math { tau }
+import ./color { Color }
+import ./geometry { polar }
+
+fn card_with_puddle(distance: F64) -> Card {
+  var card = Card()
+  card.pour(Point { x: distance, y: 0.0 }, 25.0, 300.0, 450_000, Color.red.tint)
+  card
+}
+
+fn spin_for(edit card: Card, spin: Spin, ticks: Int) {
+  for _ in 0..ticks { _ = card.flow(spin) }
+}
+
+// Counts the separate runs of paint that a circle round the spindle crosses.
+fn fingers_at(card: Card, distance: F64) -> Int {
+  painted = List.filled_by(2001, step => {
+    card.film.wet[polar(distance, tau * F64(step) / 2000.0).cell()] > 8
+  })
+
+  var count = 0
+  for step in 1..painted.size {
+    if painted[step] and not painted[step - 1] { count += 1 }
+  }
+
+  count
+}
+
+test "the probes reach every cell" { expect probe_stride.gcd(cell_count) == 1 }
+
+test "a puddle holds on a slow card, and breaks into fingers on a fast one" {
+  var card = card_with_puddle(100.0)
+  before = card.film.wet
+  spin_for(edit card, 40, 200)
+  expect card.film.wet == before
+  spin_for(edit card, 120, 400)
+  expect fingers_at(card, 300.0) >= 3
+}
+
+test "paint near the rim is flung off, and counted" {
+  var card = card_with_puddle(350.0)
+  spin_for(edit card, 180, 400)
+  expect card.flung > 300_000
+  expect card.film.wet.sum(units => Int(units)) + card.flung == 450_000
+}
+
+test "paint that misses the card counts as flung" {
+  card = card_with_puddle(393.0)
+  expect (card.poured, card.wet_units(), card.flung) == (450_000, 0, 450_000)
+}
+
+test "dry paint stays put at top speed" {
+  var card = card_with_puddle(350.0)
+  card.blow_dry()
+  before = card.film.dry
+  spin_for(edit card, 180, 200)
+  expect card.film.dry == before and card.flung == 0 and card.wet_units() == 0
+}
+
+test "paint dries by itself in about half a minute" {
+  var card = card_with_puddle(100.0)
+  for _ in 0..60 * 30 { card.air() }
+  expect card.film.dry_total == 0
+  for _ in 0..60 * 3 { card.air() }
+  expect card.film.dry_total == 450_000
+}
