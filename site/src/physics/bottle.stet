@@ -1,0 +1,71 @@
+// A squeezed bottle, and the line of paint that its stream draws on the turning card.
+import math { pi }
+import ./card { Card }
+import ./color { Color }
+import ./geometry { Point }
+
+// `flow` is in units a tick, `level` is how thick a puddle lies, and `radius` is half the width of
+// a slowly drawn line.
+pub table Nozzle | label: Str | flow: u32 | level: F64 | radius: F64 {
+  fine           | "Fine"     | 8000      | 150.0      | 4.5
+  medium         | "Medium"   | 20_000    | 220.0      | 7.5
+  thick          | "Thick"    | 45_000    | 300.0      | 11.0
+}
+
+// The position is in the room, which doesn't turn with the card.
+pub data Bottle { position: Point, color: Color, nozzle: Nozzle }
+
+const widest_puddle = 80.0
+
+pub type Stream {
+  bottle_position: Point,
+  card_angle: F64,
+
+  // This much has been poured in about the same place, and makes the puddle there wider.
+  pooled: F64 = 0.0,
+}
+
+pub fn Stream.new(bottle_position: Point, card_angle: F64) -> Stream {
+  Stream { bottle_position, card_angle }
+}
+
+// Where on the card the stream lands.
+pub fn Stream.landing(self) -> Point { @bottle_position.turned(-@card_angle) }
+
+// Pours for one tick, during which the bottle moves to its position and the card turns by `turn`.
+pub fn Stream.pour(edit self, edit card: Card, bottle: Bottle, turn: F64) {
+  claim card.poured == old card.poured + bottle.nozzle.flow
+
+  nozzle = bottle.nozzle
+  travel = @landing().distance_to(@landing_on_way(bottle.position, turn, 1.0))
+  @pooled = @pooled * max(1.0 - travel / 6.0, 0.0) + F64(nozzle.flow)
+  radius = max(line_radius(nozzle, travel), puddle_radius(nozzle, @pooled - F64(nozzle.flow)))
+
+  // The line is a row of dabs, close enough together to merge.
+  dabs = u32((travel * 3.0 / radius).ceil().to_int_clamped(1, 400))
+  var left = nozzle.flow
+  for dab in 0..dabs {
+    invariant card.poured + left == old card.poured + nozzle.flow and (dab < dabs or left == 0)
+
+    units = left / (dabs - dab)
+    at = @landing_on_way(bottle.position, turn, F64(dab + 1) / F64(dabs))
+    card.pour(at, radius, nozzle.level, units, bottle.color.tint)
+    left -= units
+  }
+
+  @bottle_position = bottle.position
+  @card_angle += turn
+}
+
+fn Stream.landing_on_way(self, destination: Point, turn: F64, share: F64) -> Point {
+  @bottle_position.toward(destination, share).turned(-(@card_angle + turn * share))
+}
+
+// The faster the card passes under the stream, the thinner the line is drawn out.
+fn line_radius(nozzle: Nozzle, travel: F64) -> F64 {
+  (F64(nozzle.flow) / max(travel, 1.0) / 30.0).sqrt().clamp(2.5, nozzle.radius)
+}
+
+fn puddle_radius(nozzle: Nozzle, units: F64) -> F64 {
+  min((units / nozzle.level / pi).sqrt() + 3.5, widest_puddle)
+}

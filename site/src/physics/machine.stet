@@ -1,0 +1,54 @@
+// The spinner: a motor that turns the card under a bottle, a tick at a time.
+import math { tau }
+import ./bottle { Bottle, Stream }
+import ./card { Card }
+import ./drop { Drop }
+import ./grip { Spin }
+
+pub const ticks_a_second = 60
+
+// The speed changes by this many turns a minute on each tick.
+const acceleration = 6
+const braking = 3
+
+pub data Machine {
+  card: Card = Card(),
+  spin: Spin = 0,
+
+  // How far the card is seen to have turned. Under the strobe it seems to stand still.
+  angle: F64 = 0.0,
+  is_strobing: Bool = false,
+  stream: Stream? = none,
+}
+
+// The angle that the card turns through in one tick.
+pub fn turn_at(spin: Spin) -> F64 { tau * F64(spin) / 60.0 / F64(ticks_a_second) }
+
+// `bottle` is none unless one is being squeezed. Returns the drops that flew off.
+pub fn Machine.tick(edit self, wanted_spin: Spin, bottle: Bottle?) -> List<Drop> {
+  claim @card.poured == old @card.poured + (bottle?.nozzle.flow else 0)
+
+  @spin = next_spin(@spin, wanted_spin)
+  turn = turn_at(@spin)
+  if bottle is some(squeezed) {
+    var stream = @stream else Stream(squeezed.position, @angle)
+    stream.pour(edit @card, squeezed, turn)
+    @stream = stream
+  } else {
+    @stream = none
+  }
+
+  if not @is_strobing { @angle = (@angle + turn).floor_mod(tau) }
+  flown = @card.flow(@spin)
+  @card.air()
+  flown
+}
+
+fn next_spin(spin: Spin, wanted: Spin) -> Spin {
+  claim min(spin, wanted) <= result <= max(spin, wanted)
+  claim spin == wanted or result != spin
+
+  is_slowing = (wanted - spin) * spin < 0
+  step = if is_slowing { braking } else { acceleration }
+  spin + (wanted - spin).clamp(-step, step)
+}

@@ -1,0 +1,57 @@
+import ./color { Color }
+import ./geometry { Point, polar }
+
+fn red_bottle_at(x: F64) -> Bottle {
+  Bottle { position: Point { x, y: 0.0 }, color: :red, nozzle: :medium }
+}
+
+fn is_red(machine: Machine, at: Point) -> Bool {
+  machine.card.film.tint_at(at.cell()) == Color.red.tint
+}
+
+test "a still hand over a turning card draws a ring" {
+  var machine = Machine { spin: 40 }
+  for _ in 0..90 { _ = machine.tick(40, red_bottle_at(200.0)) }
+  expect machine.card.poured == 90 * 20_000 and machine.card.flung == 0
+  for step in 0..100 {
+    angle = tau * F64(step) / 100.0
+    expect is_red(machine, polar(200.0, angle))
+    expect not is_red(machine, polar(185.0, angle)) and not is_red(machine, polar(215.0, angle))
+  }
+}
+
+test "a still hand over a stopped card makes a puddle that grows" {
+  var machine = Machine {}
+  for _ in 0..10 { _ = machine.tick(0, red_bottle_at(100.0)) }
+  expect is_red(machine, Point { x: 110.0 }) and not is_red(machine, Point { x: 135.0 })
+  for _ in 0..60 { _ = machine.tick(0, red_bottle_at(100.0)) }
+  expect is_red(machine, Point { x: 135.0 })
+}
+
+test "lifting the bottle breaks the line" {
+  var machine = Machine {}
+  _ = machine.tick(0, red_bottle_at(100.0))
+  _ = machine.tick(0, none)
+  _ = machine.tick(0, red_bottle_at(200.0))
+  expect is_red(machine, Point { x: 100.0 }) and is_red(machine, Point { x: 200.0 })
+  expect not is_red(machine, Point { x: 150.0 })
+}
+
+test "the strobe changes what's seen, and not where the paint goes" {
+  var plain = Machine { spin: 40 }, strobed = Machine { spin: 40, is_strobing: true }
+  for _ in 0..30 {
+    _ = plain.tick(40, red_bottle_at(200.0))
+    _ = strobed.tick(40, red_bottle_at(200.0))
+  }
+
+  expect plain.angle.is_near(tau / 3.0, 0.001) and strobed.angle == 0.0
+  expect plain.card.film.wet == strobed.card.film.wet
+}
+
+test "the motor takes half a second to reach top speed, and a second to stop" {
+  var machine = Machine {}
+  for _ in 0..30 { _ = machine.tick(-180, none) }
+  expect machine.spin == -180
+  for _ in 0..59 { _ = machine.tick(0, none) }
+  expect machine.spin == -3
+}
