@@ -1,13 +1,18 @@
 // The paint that lies on the card, cell by cell. Every change to a cell is made in this file.
 import ./color { Tint, mix, paper }
 import ./footprint { Spot }
-import ./geometry { Cell, Point, cell_count }
+import ./geometry { Cell, Point, cell_count, grid_size }
 
 // Paint that's this thick hides what's under it.
 pub const opaque = 10.0
 
 // Wet paint sets when the air has passed over it this many times with no paint being added.
 const airings_to_set = 60
+
+// The grid is divided into square tiles, so that a picture can redraw just those that change.
+pub const tile_size = 8
+pub const tiles_across = grid_size / tile_size
+pub const tile_count = tiles_across * tiles_across
 
 // The cells are kept as one list for each property, which a browser stores compactly.
 pub type Film {
@@ -20,6 +25,9 @@ pub type Film {
   airings_left: List<u8>,
   pub readonly wet_total: Int,
   pub readonly dry_total: Int,
+
+  // A tile's version goes up whenever one of its cells changes.
+  pub readonly tile_versions: List<u32>,
 }
   claim @wet.size == @dry.size == @airings_left.size == cell_count
   claim @wet_tint.size == @dry_tint.size == cell_count
@@ -37,6 +45,7 @@ pub fn Film.new() -> Film {
     airings_left: List.filled(cell_count, u8(0)),
     wet_total: 0,
     dry_total: 0,
+    tile_versions: List.filled(tile_count, u32(0)),
   }
 }
 
@@ -63,6 +72,7 @@ pub fn Film.add(edit self, cell: Cell, units: u32, tint: Tint, cover: F64) {
   @wet_total += units
   @wet_tint[cell] = mix(@wet_tint[cell], tint, max(cover, F64(units) / F64(@wet[cell])))
   @airings_left[cell] = airings_to_set
+  note_change(edit @tile_versions, cell)
 }
 
 // Takes up to `wanted` units of a cell's wet paint, and returns how many it took.
@@ -74,6 +84,7 @@ pub fn Film.lift(edit self, cell: Cell, wanted: u32) -> u32 {
   units = min(wanted, @wet[cell])
   @wet[cell] -= units
   @wet_total -= units
+  note_change(edit @tile_versions, cell)
   units
 }
 
@@ -147,4 +158,9 @@ fn Film.set(edit self, cell: Cell) {
   @dry_total += units
   @wet[cell] = 0
   @wet_total -= units
+  note_change(edit @tile_versions, cell)
+}
+
+fn note_change(edit versions: [u32], cell: Cell) {
+  versions[cell / grid_size / tile_size * tiles_across + cell % grid_size / tile_size] +%= 1
 }
