@@ -42,7 +42,7 @@ fn shade_cell(film: Film, cell: Cell, edit pixels: [u8]) {
 
 // The square root keeps thin trails visible beside deep puddles.
 fn height(film: Film, cell: Cell) -> F64 {
-  (F64(film.wet[cell]) + F64(film.dry[cell]) + 12.0).sqrt() * 0.16
+  (F64(film.wet[cell]) + F64(film.dry[cell]) + 6.0).sqrt() * 0.22
 }
 
 // The highlight is brightest where the surface reflects the lamp straight up, which is at 1.

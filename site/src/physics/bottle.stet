@@ -7,9 +7,9 @@ import ./geometry { Point }
 // `flow` is in units a tick, `level` is how thick a puddle lies, and `radius` is half the width of
 // a slowly drawn line.
 pub table Nozzle | label: Str | flow: u32 | level: F64 | radius: F64 {
-  fine           | "Fine"     | 8000      | 150.0      | 4.5
-  medium         | "Medium"   | 20_000    | 220.0      | 7.5
-  thick          | "Thick"    | 45_000    | 300.0      | 11.0
+  fine           | "Fine"     | 6000      | 260.0      | 4.5
+  medium         | "Medium"   | 15_000    | 340.0      | 7.5
+  thick          | "Thick"    | 36_000    | 420.0      | 11.0
 }
 
 // The position is in the room, which doesn't turn with the card.
@@ -41,6 +41,9 @@ pub fn Stream.pour(edit self, edit card: Card, bottle: Bottle, turn: F64) {
   @pooled = @pooled * max(1.0 - travel / 6.0, 0.0) + F64(nozzle.flow)
   radius = max(line_radius(nozzle, travel), puddle_radius(nozzle, @pooled - F64(nozzle.flow)))
 
+  // Only a puddle has time to level out. A line heaps up.
+  level = nozzle.level * (1.0 + 2.0 * travel)
+
   // The line is a row of dabs, close enough together to merge.
   dabs = u32((travel * 3.0 / radius).ceil().to_int_clamped(1, 400))
   var left = nozzle.flow
@@ -49,7 +52,7 @@ pub fn Stream.pour(edit self, edit card: Card, bottle: Bottle, turn: F64) {
 
     units = left / (dabs - dab)
     at = @landing_on_way(bottle.position, turn, F64(dab + 1) / F64(dabs))
-    card.pour(at, radius, nozzle.level, units, bottle.color.tint)
+    card.pour(at, radius, level, units, bottle.color.tint)
     left -= units
   }
 

@@ -68,10 +68,10 @@ pub fn Card.drip(edit self, drop: Drop) {
   @poured += drop.units
 }
 
-// No drop is running, and no cell's paint overcomes its grip.
-spec fn is_held(card: Card, spin: Spin) -> Bool {
-  card.drops.is_empty() and every cell in 0..cell_count {
-    not overcomes_grip(card.film.wet[cell], distance_of(middle_of(cell)), spin)
+// No cell's paint overcomes its grip.
+spec fn is_gripped(film: Film, spin: Spin) -> Bool {
+  every cell in 0..cell_count {
+    not overcomes_grip(film.wet[cell], distance_of(middle_of(cell)), spin)
   }
 }
 
@@ -80,7 +80,10 @@ pub fn Card.flow(edit self, spin: Spin) -> List<Drop> {
   claim @poured == old @poured and @flung == old @flung + units_in(result)
   claim every drop in result { not drop.position.is_on_card() }
   claim same_dry_paint(old @film, @film)
-  claim if is_held(old self, spin) { identical(@film, old @film) and @drops.is_empty() }
+  claim if (old @drops).is_empty() and is_gripped(old @film, spin) {
+    identical(@film, old @film) and @drops.is_empty() and result.is_empty()
+  }
+
   claim if spin == 0 { result.is_empty() and @drops.is_empty() }
 
   flown = run_drops(edit @film, edit @drops, spin)
@@ -90,8 +93,23 @@ pub fn Card.flow(edit self, spin: Spin) -> List<Drop> {
 }
 
 fn run_drops(edit film: Film, edit drops: List<Drop>, spin: Spin) -> List<Drop> {
+  claim film.wet_total + units_in(drops) + units_in(result)
+    == old film.wet_total + units_in(old drops)
+  claim every drop in result { not drop.position.is_on_card() }
+  claim same_dry_paint(old film, film)
+  claim if (old drops).is_empty() { identical(film, old film) }
+  claim if (old drops).is_empty() or spin == 0 { drops.is_empty() and result.is_empty() }
+
+  running = replace(edit drops, [])
   var flown = List<Drop>()
-  for waiting in replace(edit drops, []) {
+  for index, waiting in running {
+    invariant film.wet_total + units_in(drops) + units_in(flown)
+      == old film.wet_total + units_in(running[..index])
+    invariant every drop in flown { not drop.position.is_on_card() }
+    invariant same_dry_paint(old film, film)
+    invariant if index == 0 { identical(film, old film) }
+    invariant if index == 0 or spin == 0 { drops.is_empty() and flown.is_empty() }
+
     var drop = copy waiting
     if not drop.run(edit film, spin) {
       drop.settle(edit film)
@@ -108,9 +126,21 @@ fn run_drops(edit film: Film, edit drops: List<Drop>, spin: Spin) -> List<Drop> 
 
 // Returns the cell at which to go on looking next time.
 fn start_drops(edit film: Film, edit drops: List<Drop>, first: Cell, spin: Spin) -> Cell {
+  claim film.wet_total + units_in(drops) == old film.wet_total + units_in(old drops)
+  claim same_dry_paint(old film, film)
+  claim if spin == 0 or is_gripped(old film, spin) {
+    identical(film, old film) and identical(drops, old drops)
+  }
+
   if spin == 0 or film.wet_total == 0 { return first }
   var cell: Cell = first
   for _ in 0..probes_a_tick {
+    invariant film.wet_total + units_in(drops) == old film.wet_total + units_in(old drops)
+    invariant same_dry_paint(old film, film)
+    invariant if is_gripped(old film, spin) {
+      identical(film, old film) and identical(drops, old drops)
+    }
+
     if drops.size >= most_drops { break }
     if film.wet[cell] > thin_coat and break_away(edit film, cell, spin) is some(drop) {
       drops.push(drop)

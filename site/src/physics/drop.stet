@@ -2,7 +2,7 @@
 import math { pi }
 import ./color { Tint, mix }
 import ./film { Film, opaque, same_dry_paint, whole_units }
-import ./footprint { disc, streak }
+import ./footprint { disc, swath }
 import ./geometry { Cell, Point, middle_of, polar }
 import ./grip { Spin, distance_of, overcomes_grip, thin_coat, top_speed }
 
@@ -68,9 +68,9 @@ fn Drop.top_pace(self, spin: Spin) -> F64 {
   min(0.5 + pull.sqrt() / 22_000.0, 4.0)
 }
 
-// The paper's grain nudges a drop from side to side, by up to a tenth of a radian.
+// The paper's grain nudges a drop from side to side, by a few degrees.
 fn grain_at(point: Point) -> F64 {
-  0.1 * (point.x * 0.11 + point.y * 0.05).sin() * (point.y * 0.13 - point.x * 0.04).sin()
+  0.06 * (point.x * 0.11 + point.y * 0.05).sin() * (point.y * 0.13 - point.x * 0.04).sin()
 }
 
 // On its way here from `from`, the drop picks up wet paint and leaves a thin coat of its own.
@@ -78,27 +78,30 @@ fn Drop.trade_paint(edit self, edit film: Film, from: Point) {
   claim film.wet_total + @units == old film.wet_total + old @units
   claim same_dry_paint(old film, film)
 
+  radius = @radius()
   var picked_up = 0.0, picked_tint = @tint
-  for spot in streak(from, @position, @radius() + 0.6, 1.8) {
+  for spot in swath(from, @position, radius + 0.7, 1.2 + radius * 0.6) {
     invariant film.wet_total + @units == old film.wet_total + old @units
     invariant same_dry_paint(old film, film)
 
     wet = film.wet[spot.cell]
-    lifted = film.lift(spot.cell, whole_units(F64(wet) * spot.depth * 0.1 * @pace))
+    contact = min(spot.depth * 3.0, 1.0)
+    lifted = film.lift(spot.cell, whole_units(F64(wet) * contact))
     if lifted > 0 {
       picked_up += F64(lifted)
       picked_tint = mix(picked_tint, film.wet_tint[spot.cell], F64(lifted) / picked_up)
       @units += lifted
     }
 
-    // A drop never scrapes paint thinner than a coat.
-    coat = max(whole_units(F64(thin_coat) * spot.depth), min(wet, thin_coat))
-    laid = min(coat - min(coat, wet - lifted), @units)
-    film.add(spot.cell, laid, @tint, spot.depth * spot.depth)
+    // The trail is rounded, but its thin edges don't scrape an earlier trail down to the paper.
+    coat = max(F64(thin_coat) * spot.depth, F64(min(wet, thin_coat)) * (1.0 - 0.4 * contact))
+    laid = min(whole_units(coat - F64(wet - lifted) + 0.5), @units)
+    film.add(spot.cell, laid, @tint, contact)
     @units -= laid
   }
 
-  @tint = mix(@tint, picked_tint, picked_up / (picked_up + F64(@units) + 1.0))
+  // The drop's own paint stays on top, so what it picks up shows at half strength.
+  @tint = mix(@tint, picked_tint, picked_up / (picked_up + 2.0 * F64(@units) + 1.0))
 }
 
 // Breaks off half of the drop. The two halves veer apart.
@@ -106,9 +109,9 @@ pub fn Drop.split(edit self) -> Drop {
   claim @units + result.units == old @units
   claim identical(@position, old @position) and identical(result.position, old @position)
 
-  half = Drop { ..self, units: @units / 2, veer: @veer + 0.4 }
+  half = Drop { ..self, units: @units / 2, veer: 0.3 }
   @units -= half.units
-  @veer -= 0.4
+  @veer = -0.3
   half
 }
 

@@ -14,18 +14,18 @@ fn drop_at(x: F64, units: u32, color: Color = :yellow) -> Drop {
 test "a drop needs thickness, distance and spin together" {
   // 8,500 units make a drop 3 cells in radius and 300 thick.
   expect drop_at(100.0, 8500).thickness() == 300
-  expect drop_at(100.0, 8500).can_run(86)
-  expect not drop_at(100.0, 8500).can_run(85)
-  expect not drop_at(95.0, 8500).can_run(86)
-  expect not drop_at(100.0, 7500).can_run(86)
+  expect drop_at(100.0, 8500).can_run(64)
+  expect not drop_at(100.0, 8500).can_run(63)
+  expect not drop_at(95.0, 8500).can_run(64)
+  expect not drop_at(100.0, 7500).can_run(64)
 }
 
 test "a drop runs straight outward at a middling spin, and leaves a trail until it's too thin" {
   var film = Film(), drop = drop_at(100.0, 15_000)
   run_out(edit drop, edit film, 100)
 
-  // The trail is 16 thick and a little over 4 cells wide on average, so it's about 220 long.
-  expect 310.0 < drop.position.x < 330.0 and drop.position.y.abs() < 5.0
+  // The trail is 28 thick and 3.5 cells wide on average, so it's about 150 long.
+  expect 240.0 < drop.position.x < 260.0 and drop.position.y.abs() < 5.0
   expect 0 < drop.units < 1000
   expect film.tint_at(Point { x: 150.0, y: 0.0 }.cell()) == Color.yellow.tint
   expect film.wet[Point { x: 80.0, y: 0.0 }.cell()] == 0

@@ -102,7 +102,7 @@ pub fn Film.spread(edit self, center: Point, spots: [Spot], level: F64, units: u
     // The fraction of a unit that one spot is owed carries over to the next.
     due += F64(units) * @room_at(spot, level) / total_room
     share = min(whole_units(due), left)
-    @add(spot.cell, share, tint, spot.depth * level / opaque / 4.0)
+    @add(spot.cell, share, tint, spot.depth * 6.0)
     due -= F64(share)
     left -= share
   }

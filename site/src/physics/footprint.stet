@@ -1,36 +1,43 @@
-// The cells that a blob or a streak of paint covers.
+// The cells that a puddle or a running drop covers.
 import ./geometry { Cell, Point, card_radius, grid_line, grid_size, line_middle }
 
 // `depth` is 1 in the body of a shape, and falls smoothly to 0 at its edge.
 pub data Spot { cell: Cell, depth: F64 }
 
-// The cells of the card within `radius` of the line between two points. The shape's edge slopes
-// over the outer `bevel` cells.
-pub fn streak(from: Point, to: Point, radius: F64, bevel: F64) -> List<Spot> {
-  (run_x, run_y) = (to.x - from.x, to.y - from.y)
-  run_squared = max(run_x * run_x + run_y * run_y, 0.000001)
-  (left, right) = (grid_line(min(from.x, to.x) - radius), grid_line(max(from.x, to.x) + radius))
-  (top, bottom) = (grid_line(min(from.y, to.y) - radius), grid_line(max(from.y, to.y) + radius))
+// The cells of the card within `radius` of a point. The edge slopes over the outer `bevel` cells.
+pub fn disc(center: Point, radius: F64, bevel: F64) -> List<Spot> {
+  spots_near(center, radius, bevel, (x, y) => {
+    (off_x, off_y) = (x - center.x, y - center.y)
+    radius - (off_x * off_x + off_y * off_y).sqrt()
+  })
+}
 
-  // This runs for every drop on every tick, so it works on plain numbers and not on Points.
+// The cells of the card that a drop passes over in one step outward. They're cut off at the step's
+// two distances from the spindle, so the steps of a run fit together with no gap or overlap.
+pub fn swath(from: Point, to: Point, radius: F64, bevel: F64) -> List<Spot> {
+  length = from.distance_to(to)
+  (inner, outer) = (from.squared_length(), to.squared_length())
+  heading = (to - from) / length
+  spots_near(from.toward(to, 0.5), radius * 1.5 + length, bevel, (x, y) => {
+    if not (inner < x * x + y * y <= outer) { return 0.0 }
+    radius - ((x - from.x) * heading.y - (y - from.y) * heading.x).abs()
+  })
+}
+
+// `inset` says how far inside a shape a place is. The shape lies within `reach` of `center`.
+fn spots_near(center: Point, reach: F64, bevel: F64, inset: fn(F64, F64) -> F64) -> List<Spot> {
   var spots = List<Spot>()
-  for row in top..=bottom {
-    for column in left..=right {
+  for row in grid_line(center.y - reach)..=grid_line(center.y + reach) {
+    for column in grid_line(center.x - reach)..=grid_line(center.x + reach) {
       (x, y) = (line_middle(column), line_middle(row))
-      along = (((x - from.x) * run_x + (y - from.y) * run_y) / run_squared).clamp(0.0, 1.0)
-      (off_x, off_y) = (x - from.x - run_x * along, y - from.y - run_y * along)
-      inset = radius - (off_x * off_x + off_y * off_y).sqrt()
-      if inset > 0.0 and x * x + y * y <= card_radius * card_radius {
-        spots.push(Spot { cell: row * grid_size + column, depth: eased(inset / bevel) })
+      inside = inset(x, y)
+      if inside > 0.0 and x * x + y * y <= card_radius * card_radius {
+        spots.push(Spot { cell: row * grid_size + column, depth: eased(inside / bevel) })
       }
     }
   }
 
   spots
-}
-
-pub fn disc(center: Point, radius: F64, bevel: F64) -> List<Spot> {
-  streak(center, center, radius, bevel)
 }
 
 fn eased(share: F64) -> F64 {

@@ -10,9 +10,14 @@ test "a disc covers about its area, and is deepest in the middle" {
   }
 }
 
-test "a streak is a band with round ends" {
-  // The band is 40 by 4 cells, and the two ends make a disc of 12.
-  expect streak(Point { x: 0.0, y: 0.0 }, Point { x: 40.0, y: 0.0 }, 2.0, 1.0).size == 172
+test "the steps of a run cover a band, and each cell just once" {
+  var cells = List<Cell>()
+  for step in 0..16 {
+    from = Point { x: 100.0 + 2.5 * F64(step) }
+    cells.extend(swath(from, from + Point { x: 2.5 }, 2.0, 1.0).map(spot => spot.cell))
+  }
+
+  expect cells.size == 40 * 4 and Set.of(cells).size == cells.size
 }
 
 test "a shape stops at the card's rim" {

@@ -16,7 +16,8 @@ pub fn polar(distance: F64, angle: F64) -> Point {
   Point { x: distance * angle.cos(), y: distance * angle.sin() }
 }
 
-pub fn Point.length(self) -> F64 { (@x * @x + @y * @y).sqrt() }
+pub fn Point.squared_length(self) -> F64 { @x * @x + @y * @y }
+pub fn Point.length(self) -> F64 { @squared_length().sqrt() }
 pub fn Point.angle(self) -> F64 { @y.atan2(@x) }
 pub fn Point.distance_to(self, other: Point) -> F64 { (other - self).length() }
 pub fn Point.toward(self, other: Point, share: F64) -> Point { self + (other - self) * share }

@@ -10,18 +10,19 @@ pub type Spin = Int where -top_speed <= it <= top_speed
 pub type Distance = Int where 0 <= it <= 400
 
 // Thickness is units of paint to a cell. A running drop leaves a coat this thick behind it.
-pub const thin_coat = 16
+pub const thin_coat = 28
 
-const grip = 220_000_000
+const grip = 110_000_000
 
 pub fn distance_of(point: Point) -> Distance { point.length().to_int_clamped(0, 400) }
 
-// The outward pull on paint grows with its thickness, its distance and the square of the spin.
+// The outward pull grows with the thickness above a thin coat, the distance, and the square of the
+// spin.
 pub fn overcomes_grip(thickness: u32, distance: Distance, spin: Spin) -> Bool {
   // Nothing runs on a stopped card or at its very center, and a thin coat never runs.
   claim if spin == 0 or distance == 0 or thickness <= thin_coat { not result }
 
-  Int(thickness) * distance * (spin * spin) > grip
+  (Int(thickness) - thin_coat) * distance * (spin * spin) > grip
 }
 
 // Paint that runs would also run if it were thicker, further out or spun faster, either way round.
@@ -37,5 +38,6 @@ pub proof fn more_pull_never_holds_paint(
   claim if overcomes_grip(thickness, distance, spin) { overcomes_grip(thicker, further, faster) }
 
   prove faster * faster >= spin * spin
-  prove Int(thicker) * further >= Int(thickness) * distance
+  prove thickness <= thin_coat
+    or (Int(thicker) - thin_coat) * further >= (Int(thickness) - thin_coat) * distance
 }

@@ -12,7 +12,7 @@ fn is_red(machine: Machine, at: Point) -> Bool {
 test "a still hand over a turning card draws a ring" {
   var machine = Machine { spin: 40 }
   for _ in 0..90 { _ = machine.tick(40, red_bottle_at(200.0)) }
-  expect machine.card.poured == 90 * 20_000 and machine.card.flung == 0
+  expect machine.card.poured == 90 * 15_000 and machine.card.flung == 0
   for step in 0..100 {
     angle = tau * F64(step) / 100.0
     expect is_red(machine, polar(200.0, angle))
@@ -23,9 +23,9 @@ test "a still hand over a turning card draws a ring" {
 test "a still hand over a stopped card makes a puddle that grows" {
   var machine = Machine {}
   for _ in 0..10 { _ = machine.tick(0, red_bottle_at(100.0)) }
-  expect is_red(machine, Point { x: 110.0 }) and not is_red(machine, Point { x: 135.0 })
+  expect is_red(machine, Point { x: 110.0 }) and not is_red(machine, Point { x: 128.0 })
   for _ in 0..60 { _ = machine.tick(0, red_bottle_at(100.0)) }
-  expect is_red(machine, Point { x: 135.0 })
+  expect is_red(machine, Point { x: 128.0 })
 }
 
 test "lifting the bottle breaks the line" {
