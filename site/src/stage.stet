@@ -1,18 +1,22 @@
 // The canvas: its frame loop, and the pointer over it.
 import browser
-import ./drawing/painting { Painting }
+import ./drawing/drum { room_size }
+import ./drawing/scene { Scene }
+import ./motor
 import ./physics/geometry { Point }
 import ./physics/machine { ticks_a_second }
 import ./studio
 
-// The canvas shows this many cells across.
-const room_size = 960.0
-
 const tick_ms = 1000.0 / F64(ticks_a_second)
 
+// More pixels than this across would cost time, and show no more of the card.
+const largest_canvas = 1600
+
+// Only the pointer that pressed first can pour, so a second finger doesn't drag the stream about.
+var pressing_pointer: Int? = none
+
 fn animate(canvas: HTMLCanvasElement) {
-  pen = canvas.get_context("2d") else return
-  var painting = Painting(), owed_ms = 0.0
+  var scene = Scene(canvas.get_context("2d") else return), owed_ms = 0.0
   var last_frame = await Window.next_frame()
   loop {
     now = await Window.next_frame()
@@ -21,30 +25,72 @@ fn animate(canvas: HTMLCanvasElement) {
     owed_ms += min(now - last_frame, 50.0)
     last_frame = now
     while owed_ms >= tick_ms {
-      studio.tick()
+      flown = studio.tick()
+      scene.catch_drops(flown, studio.machine)
       owed_ms -= tick_ms
     }
 
-    pen.reset()
-    pen.translate(room_size / 2.0, room_size / 2.0)
-    pen.rotate(studio.machine.angle)
-    painting.draw(pen, studio.machine.card)
+    fit_to_screen(canvas)
+    scene.draw_machine(studio.machine, owed_ms / tick_ms)
+    if studio.bottle is some(bottle) { scene.draw_bottle(bottle, studio.machine) }
   }
 }
 
-fn point_of(event: PointerEvent) -> Point {
-  Point { x: event.x / event.width - 0.5, y: event.y / event.height - 0.5 } * room_size
+fn fit_to_screen(canvas: HTMLCanvasElement) {
+  size = (F64(canvas.client_width) * window.device_pixel_ratio).to_int_clamped(1, largest_canvas)
+  if canvas.width == size and canvas.height == size { return }
+  canvas.width = size
+  canvas.height = size
+}
+
+fn position_of(event: PointerEvent) -> Point {
+  Point { x: event.x / event.width - 0.5, y: event.y / event.height - 0.5 } * F64(room_size)
+}
+
+fn press(event: PointerEvent) {
+  if event.button != 0 or @pressing_pointer is not none { return }
+  @pressing_pointer = event.id
+  studio.press_at(position_of(event))
+}
+
+fn follow(event: PointerEvent) {
+  if (@pressing_pointer else event.id) == event.id { studio.move_to(position_of(event)) }
+}
+
+fn lift(event: PointerEvent) {
+  if @pressing_pointer == event.id { let_go() }
+}
+
+fn let_go() {
+  @pressing_pointer = none
+  studio.release()
+}
+
+// A button that's let go in another window is never reported.
+task let_go_on_blur {
+  loop {
+    await Window.wait_for(["blur"])
+    let_go()
+  }
+}
+
+fn turn_wheel(event: PointerEvent) {
+  // With Ctrl, the wheel zooms the page.
+  if event.ctrl { return }
+  event.prevent_default()
+  motor.set_speed(motor.speed - (event.dy / 10.0).round().to_int_clamped(-10, 10))
 }
 
 pub view Stage() {
   <canvas
-    width="960"
-    height="960"
     role="img"
     aria-label="The card"
     on.mount={await animate(element)}
-    on.pointerdown={studio.squeeze(point_of(event))}
-    on.pointermove={studio.move_to(point_of(event))}
-    on.pointerup={studio.squeeze(none)}
+    on.pointerdown={press(event)}
+    on.pointermove={follow(event)}
+    on.pointerup={lift(event)}
+    on.pointercancel={lift(event)}
+    on.pointerleave={studio.take_hand_away()}
+    on.wheel={turn_wheel(event)}
   ></canvas>
 }

@@ -1,24 +1,46 @@
-// What the page knows, and everything that changes it.
-import ./physics/bottle { Bottle }
-import ./physics/geometry { Point }
-import ./physics/grip { Spin }
-import ./physics/machine { Machine }
+// The machine and the person's hand, and everything that changes them.
+import ./motor
+import ./physics/bottle { Bottle, Nozzle }
 import ./physics/color { Color }
+import ./physics/drop { Drop }
+import ./physics/geometry { Point }
+import ./physics/machine { Machine }
+
+// A press that ends before the next tick is `tapped`, so that it still pours.
+type Press = up | just_down | down | tapped
 
 pub var machine = Machine {}
-pub var speed: Spin = 40
-pub var color = Color.red
-var squeezed_at: Point? = none
+pub var color = Color.pink
+pub var nozzle = Nozzle.medium
 
-pub fn set_speed(chosen: Spin) { @speed = chosen }
-pub fn choose(chosen: Color) { @color = chosen }
-pub fn squeeze(at: Point?) { @squeezed_at = at }
+// Where the hand is in the room, unless it has left.
+var hand: Point? = none
+var press = Press.up
 
-pub fn move_to(at: Point) {
-  if @squeezed_at is not none { @squeezed_at = at }
+pub live bottle = @hand.map(position => Bottle { position, color: @color, nozzle: @nozzle })
+
+pub fn choose_color(chosen: Color) { @color = chosen }
+pub fn choose_nozzle(chosen: Nozzle) { @nozzle = chosen }
+
+pub fn press_at(position: Point) {
+  @hand = position
+  @press = :just_down
+  @machine.stream = none
 }
 
-pub fn tick() {
-  bottle = @squeezed_at.map(position => Bottle { position, color: @color, nozzle: :medium })
-  _ = @machine.tick(@speed, bottle)
+pub fn move_to(position: Point) { @hand = position }
+
+pub fn release() {
+  @press = if @press is :just_down | :tapped { :tapped } else { :up }
+}
+
+pub fn take_hand_away() {
+  if @press == :up { @hand = none }
+}
+
+// Returns the drops that flew off the card.
+pub fn tick() -> List<Drop> {
+  squeezed = if @press == :up { none } else { @bottle }
+  @press = if @press is :just_down | :down { :down } else { :up }
+  @machine.tick(motor.wanted_spin, squeezed)
 }

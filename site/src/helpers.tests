@@ -1,0 +1,67 @@
+// Steps and questions that the page's tests share. Places are in cells from the spindle.
+import test_tabs { BrowserTab, css, open_tab, wait }
+import ./physics/color { Color, paper, rgb_of }
+
+const canvas = "canvas"
+
+// A small window keeps the frames cheap.
+pub fn open_page() -> BrowserTab {
+  tab = open_tab("/")
+  tab.resize(960, 640)
+  wait(50ms)
+  tab
+}
+
+pub fn open_stopped() -> BrowserTab {
+  tab = open_page()
+  tab.click("Stop")
+  wait(500ms)
+  tab
+}
+
+// In that window the canvas is 496 pixels wide, and it always shows 960 cells.
+pub fn pixel_of(cells: F64) -> F64 { (cells / 960.0 + 0.5) * 496.0 }
+
+pub fn point(tab: BrowserTab, x: F64, y: F64) {
+  tab.point_at(css(canvas), pixel_of(x), pixel_of(y))
+}
+
+// Pours for a while, and then moves the bottle out of the way.
+pub fn pour(tab: BrowserTab, x: F64, y: F64, time: Duration) {
+  point(tab, x, y)
+  tab.pointer_down()
+  wait(time)
+  tab.pointer_up()
+  look(tab)
+}
+
+pub fn look(tab: BrowserTab) {
+  wait(40ms)
+  tab.hover(css("h1"))
+  wait(40ms)
+}
+
+// The name of the color that a place is nearest to, or "paper".
+pub fn seen_at(tab: BrowserTab, x: F64, y: F64) -> Text {
+  seen = tab.color_at(css(canvas), pixel_of(x), pixel_of(y))
+  known = Color.all.filter(color => color != :white).map(color => (Text(color.name), color.tint))
+  nearest = (known + [("paper", paper)]).min_by(((_, tint)) => {
+    rgb = rgb_of(tint)
+    (seen.r - rgb.red).abs() + (seen.g - rgb.green).abs() + (seen.b - rgb.blue).abs()
+  })
+
+  nearest?.0 else panic("there are no colors")
+}
+
+// How many of 60 places on a circle round the spindle have paint on them.
+pub fn painted_around(tab: BrowserTab, distance: F64) -> Int {
+  var count = 0
+  for step in 0..60 {
+    angle = F64(step * 6).to_radians()
+    if seen_at(tab, distance * angle.cos(), distance * angle.sin()) != "paper" { count += 1 }
+  }
+
+  count
+}
+
+pub fn shown_speed(tab: BrowserTab) -> Text { tab.texts(css(".rpm")).join("") }

@@ -1,0 +1,47 @@
+// The controls for pouring by hand.
+import icons { Icon }
+import ./motor
+import ./physics/bottle { Nozzle }
+import ./physics/grip { top_speed }
+import ./studio
+
+pub view PourControls() {
+  <div class="field">
+    <span id="nozzle-label">"Nozzle"</span>
+    <div class="segmented" role="group" aria-labelledby="nozzle-label">
+      for nozzle in Nozzle.all {
+        <button aria-pressed={nozzle == studio.nozzle} on.click={studio.choose_nozzle(nozzle)}>
+          {nozzle.label}
+        </button>
+      }
+    </div>
+  </div>
+  <div class="field">
+    <label for="speed">"Speed"</label>
+    <input
+      id="speed"
+      type="range"
+      min="0"
+      max={top_speed}
+      value={motor.speed}
+      on.input={motor.set_speed(value)}
+    />
+    <span class="rpm number">"{studio.machine.spin.abs()} rpm"</span>
+  </div>
+  <div class="buttons">
+    <button on.click={motor.stop_or_start()}>
+      if motor.is_stopped {
+        <Icon name={icons.play}/>
+        "Start"
+      } else {
+        <Icon name={icons.square}/>
+        "Stop"
+      }
+    </button>
+    <button on.click={motor.turn_other_way()}>
+      <Icon name={if motor.is_clockwise { icons.rotate_ccw } else { icons.rotate_cw }}/>
+      "Reverse"
+    </button>
+    <button class="primary" on.click={motor.whirl()}><Icon name={icons.tornado}/>"Whirl"</button>
+  </div>
+}

@@ -1,0 +1,77 @@
+import test_tabs { css, wait }
+import ./helpers {
+  look, open_page, open_stopped, painted_around, point, pour, seen_at, shown_speed,
+}
+
+with test_tabs
+
+test "a still hand draws a ring, and a whirl throws it into rays" {
+  tab = open_page()
+  tab.click("Thick")
+  pour(tab, 120.0, 0.0, 1700ms)
+  expect painted_around(tab, 120.0) == 60 and painted_around(tab, 220.0) == 0
+  tab.click("Whirl")
+  wait(2500ms)
+  expect 10 < painted_around(tab, 220.0) < 50 and painted_around(tab, 80.0) == 0
+}
+
+test "on a stopped card, the chosen color lands under the pointer" {
+  tab = open_stopped()
+  tab.click("Green")
+  pour(tab, -150.0, 200.0, 200ms)
+  expect seen_at(tab, -150.0, 200.0) == "green" and seen_at(tab, 150.0, 200.0) == "paper"
+}
+
+test "two quick clicks leave two dots, and no line between them" {
+  tab = open_stopped()
+  for x in [-100.0, 100.0] {
+    point(tab, x, 0.0)
+    tab.pointer_down()
+    tab.pointer_up()
+    wait(20ms)
+  }
+
+  look(tab)
+  expect [-100.0, 0.0, 100.0].map(x => seen_at(tab, x, 0.0)) == ["pink", "paper", "pink"]
+}
+
+test "the wheel changes the speed, within its limits" {
+  tab = open_page()
+  tab.scroll_by(css("canvas"), 0.0, -100.0)
+  wait(300ms)
+  expect shown_speed(tab) == "50 rpm"
+  for _ in 0..7 { tab.scroll_by(css("canvas"), 0.0, 100.0) }
+  wait(500ms)
+  expect shown_speed(tab) == "0 rpm"
+}
+
+test "a whirl ends by itself, Stop cuts one short, and Start goes back to the chosen speed" {
+  tab = open_page()
+  tab.type("Speed", "25")
+  tab.click("Whirl")
+  wait(1s)
+  expect shown_speed(tab) == "140 rpm"
+  wait(4s)
+  expect shown_speed(tab) == "25 rpm"
+  tab.click("Whirl")
+  tab.click("Stop")
+  wait(500ms)
+  expect shown_speed(tab) == "0 rpm"
+  tab.click("Start")
+  wait(500ms)
+  expect shown_speed(tab) == "25 rpm"
+}
+
+test "the card turns clockwise, until it's reversed" {
+  for is_reversed in [false, true] {
+    tab = open_page()
+    if is_reversed { tab.click("Reverse") }
+    wait(600ms)
+
+    // This is a third of a turn, which carries the paint past six or twelve o'clock.
+    pour(tab, 150.0, 0.0, 500ms)
+    expect (seen_at(tab, 0.0, 150.0) == "pink") == not is_reversed
+    expect (seen_at(tab, 0.0, -150.0) == "pink") == is_reversed
+    tab.close()
+  }
+}
