@@ -100,6 +100,33 @@ h1 em { color: var(--gold) }
   box-shadow: 0 0 0 2px var(--night), 0 0 0 4px var(--cream);
 }
 
+.strobe { display: flex; align-items: center; gap: 0.6rem }
+.strobe small { display: inline; color: var(--dusk) }
+
+.ledger { padding: 0.7rem 0.8rem; border: 1px solid var(--edge); border-radius: var(--radius) }
+.ledger .wet { --tone: #ff4aa8 }
+.ledger .dry { --tone: #f5b93c }
+.ledger .flung { --tone: #1cc4ec }
+.ledger .bar { display: flex; height: 0.4rem; overflow: hidden; border-radius: 1rem; background: #2d2552 }
+.ledger .bar > div { background: var(--tone) }
+.ledger dl { display: grid; grid-template-columns: repeat(4, 1fr); gap: 0; margin: 0.5rem 0 0 }
+.ledger dl > div { display: block }
+.ledger dt { color: var(--tone, var(--dusk)); font-size: 0.75rem }
+.ledger dd { margin: 0; font-size: 0.8rem; font-variant-numeric: tabular-nums }
+.ledger .poured { text-align: end }
+
+.toolbar { display: grid; grid-auto-flow: column; grid-auto-columns: 1fr }
+
+.toolbar button {
+  flex-direction: column;
+  gap: 0.2rem;
+  height: auto;
+  padding: 0.4rem 0;
+  font-size: 0.75rem;
+}
+
+.toolbar button svg { width: 1.2rem; height: 1.2rem }
+
 @media (width < 50rem) {
   .booth {
     grid-template: "title" auto "stage" auto "controls" 1fr / minmax(0, 34rem);

@@ -1,8 +1,12 @@
 // The page: the machine on one side, and its controls on the other.
+import widgets/toasts
+import ./hand
+import ./ledger { Ledger }
 import ./physics/color { Color, rgb_of }
 import ./pour_controls { PourControls }
 import ./stage { Stage }
 import ./studio
+import ./toolbar { Toolbar }
 
 view Page() {
   <main class="booth dark">
@@ -14,7 +18,19 @@ view Page() {
     <div class="controls">
       <Palette/>
       <PourControls/>
+      <label class="strobe">
+        <input
+          type="checkbox"
+          role="switch"
+          checked={studio.machine.is_strobing}
+          on.change={studio.set_strobe(checked)}
+        />
+        <span>"Strobe " <small>"makes the card seem to stand still"</small></span>
+      </label>
+      <Ledger/>
+      <Toolbar/>
     </div>
+    <toasts.ToastList/>
   </main>
 }
 
@@ -25,9 +41,9 @@ view Palette() {
       <button
         class="plain swatch"
         aria-label={color.label}
-        aria-pressed={color == studio.color}
+        aria-pressed={color == hand.color}
         style.background-color="rgb({rgb.red} {rgb.green} {rgb.blue})"
-        on.click={studio.choose_color(color)}
+        on.click={hand.choose_color(color)}
       ></button>
     }
   </div>

@@ -64,4 +64,20 @@ pub fn painted_around(tab: BrowserTab, distance: F64) -> Int {
   count
 }
 
+pub data Account { wet: Int, dry: Int, flung: Int, poured: Int }
+
+pub fn account(tab: BrowserTab) -> Account {
+  figures = tab.texts(css(".ledger dd")).filter_map(text => text.replace(",", "").to_int())
+  [wet, dry, flung, poured] = figures else panic("the ledger should have four figures")
+  Account { wet, dry, flung, poured }
+}
+
+// A click between two ticks pours for exactly one, which is 15,000 units from the medium nozzle.
+pub fn dot(tab: BrowserTab, x: F64, y: F64) {
+  point(tab, x, y)
+  tab.pointer_down()
+  tab.pointer_up()
+  look(tab)
+}
+
 pub fn shown_speed(tab: BrowserTab) -> Text { tab.texts(css(".rpm")).join("") }

@@ -33,6 +33,8 @@ pub fn stop_or_start() {
 
 pub fn turn_other_way() { @is_clockwise = not @is_clockwise }
 
+pub fn end_whirl() { whirl.stop() }
+
 // The card spins fast for as long as this runs.
 pub action whirl() {
   restart if running

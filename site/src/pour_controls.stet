@@ -1,5 +1,6 @@
 // The controls for pouring by hand.
 import icons { Icon }
+import ./hand
 import ./motor
 import ./physics/bottle { Nozzle }
 import ./physics/grip { top_speed }
@@ -10,7 +11,7 @@ pub view PourControls() {
     <span id="nozzle-label">"Nozzle"</span>
     <div class="segmented" role="group" aria-labelledby="nozzle-label">
       for nozzle in Nozzle.all {
-        <button aria-pressed={nozzle == studio.nozzle} on.click={studio.choose_nozzle(nozzle)}>
+        <button aria-pressed={nozzle == hand.nozzle} on.click={hand.choose_nozzle(nozzle)}>
           {nozzle.label}
         </button>
       }
@@ -42,6 +43,6 @@ pub view PourControls() {
       <Icon name={if motor.is_clockwise { icons.rotate_ccw } else { icons.rotate_cw }}/>
       "Reverse"
     </button>
-    <button class="primary" on.click={motor.whirl()}><Icon name={icons.tornado}/>"Whirl"</button>
+    <button class="primary" on.click={studio.whirl()}><Icon name={icons.tornado}/>"Whirl"</button>
   </div>
 }

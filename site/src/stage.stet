@@ -2,6 +2,7 @@
 import browser
 import ./drawing/drum { room_size }
 import ./drawing/scene { Scene }
+import ./hand
 import ./motor
 import ./physics/geometry { Point }
 import ./physics/machine { ticks_a_second }
@@ -24,6 +25,7 @@ fn animate(canvas: HTMLCanvasElement) {
     // A hidden tab gets no frames, so a long gap counts as a short one.
     owed_ms += min(now - last_frame, 50.0)
     last_frame = now
+    scene.follow_card(studio.machine.card, studio.card_number)
     while owed_ms >= tick_ms {
       flown = studio.tick()
       scene.catch_drops(flown, studio.machine)
@@ -32,7 +34,7 @@ fn animate(canvas: HTMLCanvasElement) {
 
     fit_to_screen(canvas)
     scene.draw_machine(studio.machine, owed_ms / tick_ms)
-    if studio.bottle is some(bottle) { scene.draw_bottle(bottle, studio.machine) }
+    if hand.bottle is some(bottle) { scene.draw_bottle(bottle, studio.machine) }
   }
 }
 
@@ -54,7 +56,7 @@ fn press(event: PointerEvent) {
 }
 
 fn follow(event: PointerEvent) {
-  if (@pressing_pointer else event.id) == event.id { studio.move_to(position_of(event)) }
+  if (@pressing_pointer else event.id) == event.id { hand.move_to(position_of(event)) }
 }
 
 fn lift(event: PointerEvent) {
@@ -63,7 +65,7 @@ fn lift(event: PointerEvent) {
 
 fn let_go() {
   @pressing_pointer = none
-  studio.release()
+  hand.release()
 }
 
 // A button that's let go in another window is never reported.
@@ -90,7 +92,7 @@ pub view Stage() {
     on.pointermove={follow(event)}
     on.pointerup={lift(event)}
     on.pointercancel={lift(event)}
-    on.pointerleave={studio.take_hand_away()}
+    on.pointerleave={hand.leave()}
     on.wheel={turn_wheel(event)}
   ></canvas>
 }

@@ -52,6 +52,17 @@ pub fn Drum.draw(self, pen: Pen, spin: Spin) {
   draw_bulbs(pen, spin)
 }
 
+// Three clips hold the card. They turn with it, which shows that a blank card is spinning.
+pub fn draw_clips(pen: Pen) {
+  for clip in 0..3 {
+    angle = tau * F64(clip) / 3.0 - pi / 2.0
+    ends = [polar(card_radius - 4.0, angle), polar(card_radius + 12.0, angle)]
+    stroke_line(pen, ends, "#7a5516", 19.0)
+    stroke_line(pen, ends, "#e9b44c", 14.0)
+    fill_circle(pen, ends[1], 3.0, "#7a5516")
+  }
+}
+
 // The bulbs light up from the top, in the direction that the card turns.
 fn draw_bulbs(pen: Pen, spin: Spin) {
   lit_count = (spin.abs() * bulb_count).ceil_div(top_speed)

@@ -14,6 +14,21 @@ pub fn Painting.new() -> Painting {
   Painting { layer: new_layer(grid_size), image: ImageData(grid_size, grid_size) }
 }
 
+// The next picture will be drawn from scratch.
+pub fn Painting.forget(edit self) { @shown_versions.clear() }
+
+// A picture of the card by itself, on a clear background, with two pixels to a cell.
+pub fn portrait(card: Card, angle: F64) -> HTMLCanvasElement {
+  pen = new_layer(grid_size * 2)
+  pen.translate(grid_size, grid_size)
+  pen.scale(2, 2)
+  pen.rotate(angle)
+  pen.image_smoothing_quality = :high
+  var painting = Painting()
+  painting.draw(pen, card)
+  pen.canvas
+}
+
 // Draws the card around the pen's origin, one unit to a cell.
 pub fn Painting.draw(edit self, pen: Pen, card: Card) {
   if @shown_versions != card.film.tile_versions {

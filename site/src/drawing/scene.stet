@@ -1,16 +1,25 @@
 // Puts the drum, the card and the bottle together on the page's canvas.
 import browser
 import ../physics/bottle { Bottle }
+import ../physics/card { Card }
 import ../physics/drop { Drop }
 import ../physics/machine { Machine, turn_at }
 import ./bottle_picture { draw_bottle, draw_ring_guide }
-import ./drum { Drum, room_size }
+import ./drum { Drum, draw_clips, room_size }
 import ./painting { Painting }
-import ./pen { Pen }
+import ./pen { Pen, stroke_circle }
 
-pub type Scene { pen: Pen, drum: Drum, painting: Painting }
+pub type Scene { pen: Pen, drum: Drum, painting: Painting, card_number: Int = 0 }
 
 pub fn Scene.new(pen: Pen) -> Scene { Scene { pen, drum: Drum(), painting: Painting() } }
+
+// Starts the picture afresh if another card has been put on the machine.
+pub fn Scene.follow_card(edit self, card: Card, card_number: Int) {
+  if card_number == @card_number { return }
+  @card_number = card_number
+  @painting.forget()
+  if card.flung == 0 { @drum.wipe() }
+}
 
 pub fn Scene.catch_drops(self, flown: [Drop], machine: Machine) {
   for drop in flown { @drum.stain(drop, machine.angle, machine.spin) }
@@ -26,8 +35,11 @@ pub fn Scene.draw_machine(edit self, machine: Machine, progress: F64) {
   @drum.draw(@pen, machine.spin)
 
   @pen.save()
-  @pen.rotate(machine.angle + turn_at(machine.spin) * progress)
+  @pen.rotate(
+    machine.angle + (if machine.is_strobing { 0.0 } else { turn_at(machine.spin) * progress })
+  )
   @painting.draw(@pen, machine.card)
+  draw_clips(@pen)
   @pen.restore()
 }
 
@@ -35,6 +47,11 @@ pub fn Scene.draw_bottle(self, bottle: Bottle, machine: Machine) {
   is_squeezed = machine.stream is not none
   if not is_squeezed and machine.spin != 0 and bottle.position.is_on_card() {
     draw_ring_guide(@pen, bottle.position)
+  }
+
+  // Under the strobe, the stream seems to circle the card.
+  if machine.is_strobing and machine.stream is some(stream) {
+    stroke_circle(@pen, stream.landing().turned(machine.angle), 13.0, "#191430", 3.0)
   }
 
   draw_bottle(@pen, bottle, is_squeezed)
