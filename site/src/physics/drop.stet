@@ -7,7 +7,7 @@ import ./geometry { Cell, Point, middle_of, polar }
 import ./grip { Spin, distance_of, overcomes_grip, thin_coat, top_speed }
 
 // Drops of every size have one shape: they're this many units thick for each cell of radius.
-const steepness = 100.0
+pub const steepness = 100.0
 
 // A drop that stops slumps into a dome, which is this many times as wide.
 const slump = 1.8
@@ -56,7 +56,7 @@ pub fn Drop.run(edit self, edit film: Film, spin: Spin) -> Bool {
 
   if not @can_run(spin) { return false }
   from = @position
-  @pace = min(@pace + 0.07, @top_pace(spin))
+  @pace = min(@pace + 0.035, @top_pace(spin))
   @position += polar(@pace, from.angle() + bend_at(spin) + @veer + grain_at(from))
   @veer *= 1.0 - 0.03 * @pace
   @trade_paint(edit film, from)
@@ -68,10 +68,8 @@ fn Drop.top_pace(self, spin: Spin) -> F64 {
   min(0.5 + pull.sqrt() / 22_000.0, 4.0)
 }
 
-// The paper's grain nudges a drop from side to side, by a few degrees.
-fn grain_at(point: Point) -> F64 {
-  0.06 * (point.x * 0.11 + point.y * 0.05).sin() * (point.y * 0.13 - point.x * 0.04).sin()
-}
+// The paper's grain nudges a drop from side to side, and evens out as the drop goes outward.
+fn grain_at(point: Point) -> F64 { 0.05 * (point.length() * 0.1 + point.angle() * 11.0).sin() }
 
 // On its way here from `from`, the drop picks up wet paint and leaves a thin coat of its own.
 fn Drop.trade_paint(edit self, edit film: Film, from: Point) {

@@ -25,6 +25,11 @@ pub fn overcomes_grip(thickness: u32, distance: Distance, spin: Spin) -> Bool {
   (Int(thickness) - thin_coat) * distance * (spin * spin) > grip
 }
 
+// The same rule turned round, for planning: about the thickest paint that stays put.
+pub fn thickness_held(distance: F64, spin: Spin) -> F64 {
+  F64(thin_coat) + F64(grip) / (distance * F64(spin * spin))
+}
+
 // Paint that runs would also run if it were thicker, further out or spun faster, either way round.
 pub proof fn more_pull_never_holds_paint(
   thickness: u32,

@@ -8,7 +8,7 @@ import ./grip { Spin }
 pub const ticks_a_second = 60
 
 // The speed changes by this many turns a minute on each tick.
-const acceleration = 6
+const acceleration = 9
 const braking = 3
 
 pub data Machine {

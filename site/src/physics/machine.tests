@@ -48,9 +48,9 @@ test "the strobe changes what's seen, and not where the paint goes" {
   expect plain.card.film.wet == strobed.card.film.wet
 }
 
-test "the motor takes half a second to reach top speed, and a second to stop" {
+test "the motor takes a third of a second to reach top speed, and a second to stop" {
   var machine = Machine {}
-  for _ in 0..30 { _ = machine.tick(-180, none) }
+  for _ in 0..20 { _ = machine.tick(-180, none) }
   expect machine.spin == -180
   for _ in 0..59 { _ = machine.tick(0, none) }
   expect machine.spin == -3
