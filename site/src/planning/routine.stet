@@ -1,0 +1,70 @@
+// A list of moves that the machine carries out by itself, under the same rules as a person.
+import ../physics/bottle { Bottle }
+import ../physics/drop { Drop }
+import ../physics/grip { Spin }
+import ../physics/machine { Machine }
+import ./planner { Drip, Plan }
+
+// All the paint that's going to break away has done so by this tick.
+const ticks_to_break_away = 140
+
+const ticks_a_drip = 6
+const most_drip_moves = 30
+
+pub type Move = reach(Spin) | drip(List<Drip>) | run_out(Spin)
+
+pub type Routine {
+  moves: List<Move>,
+  index: Size = 0,
+  ticks_in_move: Size = 0,
+
+  // The bottle that the machine is holding, to be drawn.
+  pub readonly bottle: Bottle? = none,
+}
+
+pub fn Routine.new(take moves: List<Move>) -> Routine { Routine { moves } }
+
+// Drips on the stopped card, spins it until the paint has run, and stops it again. A large plan
+// sets down several drips at a time, so that none takes long.
+pub fn routine_for(plan: Plan) -> Routine {
+  at_a_time = max(plan.drips.size.ceil_div(most_drip_moves), 1)
+  var moves: List<Move> = [:reach(0)]
+  for drips in plan.drips.chunks(at_a_time) { moves.push(:drip(drips)) }
+  Routine(moves + [Move.run_out(plan.spin), Move.reach(0)])
+}
+
+pub fn Routine.is_finished(self) -> Bool { @index >= @moves.size }
+
+// Runs the machine for one tick, and returns the drops that flew off.
+pub fn Routine.tick(edit self, edit machine: Machine) -> List<Drop> {
+  move = @moves.get(@index) else return machine.tick(0, none)
+  @bottle = none
+  flown = match move {
+    :reach(spin) | :run_out(spin) => machine.tick(spin, none)
+    :drip(drips) => {
+      for drip in drips {
+        if @ticks_in_move == 0 { machine.card.drip(drip.drop()) }
+        position = drip.position().turned(machine.angle)
+        @bottle = Bottle { position, color: drip.color, nozzle: :fine }
+      }
+
+      machine.tick(0, none)
+    }
+  }
+
+  @ticks_in_move += 1
+  if is_over(move, @ticks_in_move, machine) {
+    @index += 1
+    @ticks_in_move = 0
+  }
+
+  flown
+}
+
+fn is_over(move: Move, ticks: Size, machine: Machine) -> Bool {
+  match move {
+    :reach(spin) => machine.spin == spin
+    :drip(_) => ticks >= ticks_a_drip
+    :run_out(_) => ticks >= ticks_to_break_away and machine.card.drops.is_empty()
+  }
+}
