@@ -60,21 +60,30 @@ h1 em { color: var(--gold) }
   user-select: none;
 }
 
+.hint { min-height: 1.4em; margin: 0.7rem 0 0; color: var(--dusk); font-size: 0.9rem; text-align: center }
+
 .controls { grid-area: controls; display: grid; gap: 0.8rem }
+.controls [role="tablist"] { margin: 0 }
+.controls [role="tab"] { flex: 1; justify-content: center; font-size: 1rem }
+.controls [role="tabpanel"] { display: grid; gap: 0.8rem; margin: 0; padding: 0 }
 
-.controls button:not(.primary, .plain, .ghost, [role="tab"]) {
-  color: var(--cream);
-  background: #2d2552;
+.buttons > button:not(.primary), .segmented { color: var(--cream); background: #2d2552 }
+.buttons > button:not(.primary, :disabled):hover { background: #3b3169 }
+.segmented, .segmented button { flex: 1 }
+
+.segmented button[aria-pressed="true"],
+.buttons > button[aria-pressed="true"]:enabled,
+.buttons > button[aria-pressed="true"]:enabled:hover {
+  color: var(--night);
+  background: var(--cream);
 }
-
-.controls button:not(.primary, .plain, .ghost, [role="tab"], :disabled):hover { background: #3b3169 }
-.controls .segmented { flex: 1; background: #2d2552 }
-.controls .segmented button { flex: 1 }
-.controls .segmented button[aria-pressed="true"] { color: var(--night) !important; background: var(--cream) !important }
 
 .field { display: flex; align-items: center; gap: 0.6rem }
 .field > :first-child { flex: 0 0 3.6rem; color: var(--dusk); font-weight: 400 }
 .field input { flex: 1; min-width: 0 }
+.field, .plan { min-height: 2rem }
+.plan { display: grid; place-items: center; margin: 0; font-weight: 600 }
+.plan .waiting { color: var(--dusk); font-weight: 400 }
 .rpm { flex: 0 0 3.8rem; text-align: end }
 
 .buttons { display: flex; gap: 0.5rem }

@@ -1,11 +1,14 @@
 // The page: the machine on one side, and its controls on the other.
+import widgets/tabs
 import widgets/toasts
 import ./hand
+import ./hints
 import ./ledger { Ledger }
 import ./physics/color { Color, rgb_of }
 import ./pour_controls { PourControls }
+import ./sketch_controls { SketchControls }
 import ./stage { Stage }
-import ./studio
+import ./studio { Mode }
 import ./toolbar { Toolbar }
 
 view Page() {
@@ -14,10 +17,27 @@ view Page() {
       <h1>"Paint on the " <em>"Spin"</em></h1>
       <p>"Drip paint on a whirling card, and watch it break into rays."</p>
     </header>
-    <div class="stage"><Stage/></div>
+    <div class="stage">
+      <Stage/>
+      <p class="hint" role="status">{hints.hint}</p>
+    </div>
     <div class="controls">
-      <Palette/>
-      <PourControls/>
+      <tabs.Tabs
+        id="modes"
+        aria-label="Mode"
+        items={Mode.all}
+        selected={studio.mode}
+        on.select={studio.choose_mode(value)}
+      >
+        view label(mode) { {mode.label} }
+      </tabs.Tabs>
+      <tabs.Panel id="modes">
+        <Palette/>
+        match studio.mode {
+          :pour => <PourControls/>
+          :sketch => <SketchControls/>
+        }
+      </tabs.Panel>
       <label class="strobe">
         <input
           type="checkbox"

@@ -35,6 +35,16 @@ pub fn pour(tab: BrowserTab, x: F64, y: F64, time: Duration) {
   look(tab)
 }
 
+pub fn drag(tab: BrowserTab, points: [(F64, F64)]) {
+  for index, (x, y) in points {
+    point(tab, x, y)
+    if index == 0 { tab.pointer_down() }
+  }
+
+  tab.pointer_up()
+  look(tab)
+}
+
 pub fn look(tab: BrowserTab) {
   wait(40ms)
   tab.hover(css("h1"))

@@ -2,10 +2,14 @@
 import browser
 import ./drawing/drum { room_size }
 import ./drawing/scene { Scene }
+import ./drawing/pen { Pen }
+import ./drawing/tracing
 import ./hand
 import ./motor
+import ./physics/bottle { Bottle }
 import ./physics/geometry { Point }
 import ./physics/machine { ticks_a_second }
+import ./sketchpad
 import ./studio
 
 const tick_ms = 1000.0 / F64(ticks_a_second)
@@ -33,9 +37,32 @@ fn animate(canvas: HTMLCanvasElement) {
     }
 
     fit_to_screen(canvas)
-    scene.draw_machine(studio.machine, owed_ms / tick_ms)
-    if hand.bottle is some(bottle) { scene.draw_bottle(bottle, studio.machine) }
+    scene.draw_machine(studio.machine, owed_ms / tick_ms, draw_sketch)
+    if bottle_in_view() is some(bottle) { scene.draw_bottle(bottle, studio.machine) }
   }
+}
+
+fn draw_sketch(pen: Pen) {
+  if studio.mode != :sketch or studio.is_painting_sketch { return }
+  if sketchpad.is_painted and sketchpad.stroke is none {
+    if sketchpad.is_comparing { tracing.draw_outlines(pen, sketchpad.pad.sketch.rays) }
+    return
+  }
+
+  tracing.draw_tracing_paper(pen)
+  if not sketchpad.is_painted {
+    tracing.draw_strokes(pen, sketchpad.pad.sketch.rays)
+    tracing.draw_plan(pen, sketchpad.plan)
+  }
+
+  if sketchpad.stroke is some(stroke) {
+    tracing.draw_strokes(pen, stroke.repeated(sketchpad.copies))
+  }
+}
+
+fn bottle_in_view() -> Bottle? {
+  if studio.routine is some(routine) { return routine.bottle }
+  if studio.mode == :pour { hand.bottle } else { none }
 }
 
 fn fit_to_screen(canvas: HTMLCanvasElement) {
@@ -56,7 +83,7 @@ fn press(event: PointerEvent) {
 }
 
 fn follow(event: PointerEvent) {
-  if (@pressing_pointer else event.id) == event.id { hand.move_to(position_of(event)) }
+  if (@pressing_pointer else event.id) == event.id { studio.move_to(position_of(event)) }
 }
 
 fn lift(event: PointerEvent) {
@@ -65,7 +92,7 @@ fn lift(event: PointerEvent) {
 
 fn let_go() {
   @pressing_pointer = none
-  hand.release()
+  studio.release()
 }
 
 // A button that's let go in another window is never reported.
@@ -78,7 +105,7 @@ task let_go_on_blur {
 
 fn turn_wheel(event: PointerEvent) {
   // With Ctrl, the wheel zooms the page.
-  if event.ctrl { return }
+  if event.ctrl or studio.mode != :pour { return }
   event.prevent_default()
   motor.set_speed(motor.speed - (event.dy / 10.0).round().to_int_clamped(-10, 10))
 }

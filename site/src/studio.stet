@@ -1,34 +1,135 @@
 // The machine with its card, and everything that the person can do to it.
 import extra/undo { History }
+import widgets/toasts
 import ./hand
 import ./motor
 import ./physics/card { Card }
 import ./physics/drop { Drop }
 import ./physics/geometry { Point }
 import ./physics/machine { Machine }
+import ./planning/routine { Routine, routine_for }
+import ./sketchpad { Pad }
+
+pub table Mode | label: Str {
+  pour         | "Pour paint"
+  sketch       | "Sketch rays"
+}
+
+// This is what Undo brings back.
+data Work { card: Card, pad: Pad, mode: Mode }
 
 // A step can hold several megabytes.
 const undo_steps = 15
 
+pub var mode = Mode.pour
 pub var machine = Machine { is_strobing: Window.matches_media("(prefers-reduced-motion: reduce)") }
+
+// While there's a routine, the machine is working by itself.
+pub var routine: Routine? = none
 
 // This goes up whenever another card is put on the machine.
 pub var card_number = 0
-var history = History<Card>.new(max_steps: undo_steps)
+var history = History<Work>.new(max_steps: undo_steps)
 
 pub live can_undo = @history.can_undo()
 pub live can_redo = @history.can_redo()
 pub live is_blank = @machine.card.poured == 0
 pub live is_wet = @machine.card.wet_units() > 0
+pub live is_painting_sketch = @mode == :sketch and @routine is not none
+
+pub live can_paint_sketch =
+  @mode == :sketch and @routine is none and not sketchpad.is_empty and not sketchpad.is_painted
 
 // Returns the drops that flew off the card.
-pub fn tick() -> List<Drop> { @machine.tick(motor.wanted_spin, hand.tick()) }
+pub fn tick() -> List<Drop> {
+  if edit @routine is some(routine) {
+    flown = routine.tick(edit @machine)
+    if routine.is_finished() { finish_routine() }
+    return flown
+  }
+
+  @machine.tick(if @mode == :pour { motor.wanted_spin } else { 0 }, hand.tick())
+}
+
+fn finish_routine() {
+  @routine = none
+  if @mode == :sketch {
+    sketch = sketchpad.pad.sketch
+    sketchpad.replace_pad(Pad { sketch, percent_painted: sketch.percent_painted(@machine.card) })
+  }
+}
+
+pub fn choose_mode(chosen: Mode) {
+  if chosen == @mode { return }
+  interrupt()
+  @mode = chosen
+}
+
+// Ends whatever the hand or the machine was in the middle of.
+fn interrupt() {
+  @routine = none
+  hand.interrupt()
+  motor.end_whirl()
+  sketchpad.drop_stroke()
+}
 
 pub fn press_at(position: Point) {
+  hand.move_to(position)
+  match @mode {
+    :pour => start_pouring()
+    :sketch => if @routine is none { start_stroke(position) }
+  }
+}
+
+pub fn move_to(position: Point) {
+  hand.move_to(position)
+  sketchpad.extend_stroke(position.turned(-@machine.angle))
+}
+
+pub fn release() {
+  hand.release()
+  finish_stroke()
+}
+
+fn start_pouring() {
   remember()
   @machine.stream = none
-  hand.move_to(position)
   hand.squeeze()
+}
+
+// A touch stops a card that's still slowing down.
+fn start_stroke(position: Point) {
+  @machine.spin = 0
+  sketchpad.begin_stroke(position.turned(-@machine.angle), hand.color)
+}
+
+fn finish_stroke() {
+  stroke = sketchpad.stroke else return
+  sketchpad.drop_stroke()
+  pad = sketchpad.pad_with(stroke) catch refusal {
+    toasts.show(match refusal {
+      :too_short => "Drag across the card to sketch a ray."
+      :full => "That's more than one sketch can hold. Spin what you have, and then add another."
+    })
+
+    return
+  }
+
+  remember()
+  sketchpad.replace_pad(pad)
+}
+
+pub fn clear_sketch() {
+  remember()
+  sketchpad.replace_pad(Pad {})
+}
+
+// The plan is made for a dry card, and would set any wet paint running too.
+pub fn paint_sketch() {
+  remember()
+  interrupt()
+  @machine.card.blow_dry()
+  @routine = routine_for(sketchpad.plan)
 }
 
 pub fn whirl() {
@@ -40,31 +141,38 @@ pub fn set_strobe(is_on: Bool) { @machine.is_strobing = is_on }
 
 pub fn blow_dry() {
   remember()
+  @routine = none
   @machine.card.blow_dry()
 }
 
+// The sketch is kept, so that it can be painted again.
 pub fn start_new_card() {
   remember()
-  put_on(Card())
+  restore(Work { card: Card(), pad: Pad { sketch: sketchpad.pad.sketch }, mode: @mode })
 }
 
 pub fn undo() {
-  var card = @machine.card
-  if @history.undo(edit card) { put_on(card) }
+  var work = current_work()
+  if @history.undo(edit work) { restore(work) }
 }
 
 pub fn redo() {
-  var card = @machine.card
-  if @history.redo(edit card) { put_on(card) }
+  var work = current_work()
+  if @history.redo(edit work) { restore(work) }
 }
 
-fn remember() { @history.record(@machine.card) }
+fn current_work() -> Work {
+  Work { card: @machine.card, pad: sketchpad.pad, mode: @mode }
+}
+
+fn remember() { @history.record(current_work()) }
 
 // The machine halts for this, or a whirl that was undone would throw the same paint again.
-fn put_on(take card: Card) {
-  hand.interrupt()
-  motor.end_whirl()
+fn restore(take work: Work) {
+  interrupt()
   @machine.spin = 0
-  @machine.card = card
+  @machine.card = work.card
   @card_number += 1
+  @mode = work.mode
+  sketchpad.replace_pad(work.pad)
 }

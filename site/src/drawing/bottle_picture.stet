@@ -3,9 +3,7 @@ import browser
 import ../physics/bottle { Bottle }
 import ../physics/color { css_of }
 import ../physics/geometry { Point }
-import ./pen { Pen, stroke_circle }
-
-const outline = "#191430"
+import ./pen { Pen, ink, stroke_circle }
 
 // The bottle's tip is at its position. It dips when it's squeezed.
 pub fn draw_bottle(pen: Pen, bottle: Bottle, is_squeezed: Bool) {
@@ -13,7 +11,7 @@ pub fn draw_bottle(pen: Pen, bottle: Bottle, is_squeezed: Bool) {
   pen.translate(bottle.position.x, bottle.position.y)
   pen.rotate(if is_squeezed { 0.5 } else { 0.8 })
   pen.translate(0, if is_squeezed { -2 } else { -12 })
-  pen.stroke_style = outline
+  pen.stroke_style = ink
   pen.line_width = 2.5
   pen.line_join = :round
 

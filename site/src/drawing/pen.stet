@@ -5,6 +5,9 @@ import ../physics/geometry { Point }
 
 pub type Pen = CanvasRenderingContext2D
 
+// Outlines and marks are drawn in this.
+pub const ink = "#191430"
+
 // The pen of a square canvas that isn't on the page.
 pub fn new_layer(size: Int) -> Pen {
   canvas = document.create_element("canvas")

@@ -7,7 +7,7 @@ import ../physics/machine { Machine, turn_at }
 import ./bottle_picture { draw_bottle, draw_ring_guide }
 import ./drum { Drum, draw_clips, room_size }
 import ./painting { Painting }
-import ./pen { Pen, stroke_circle }
+import ./pen { Pen, ink, stroke_circle }
 
 pub type Scene { pen: Pen, drum: Drum, painting: Painting, card_number: Int = 0 }
 
@@ -26,7 +26,8 @@ pub fn Scene.catch_drops(self, flown: [Drop], machine: Machine) {
 }
 
 // A screen may show several frames to a tick, so `progress` says how much of the next has passed.
-pub fn Scene.draw_machine(edit self, machine: Machine, progress: F64) {
+// `draw_over_card` gets a pen that turns with the card.
+pub fn Scene.draw_machine(edit self, machine: Machine, progress: F64, draw_over_card: fn(Pen)) {
   size = F64(@pen.canvas.width)
   @pen.reset_transform()
   @pen.clear_rect(0, 0, size, size)
@@ -34,11 +35,11 @@ pub fn Scene.draw_machine(edit self, machine: Machine, progress: F64) {
   @pen.scale(size / F64(room_size), size / F64(room_size))
   @drum.draw(@pen, machine.spin)
 
+  extra_turn = if machine.is_strobing { 0.0 } else { turn_at(machine.spin) * progress }
   @pen.save()
-  @pen.rotate(
-    machine.angle + (if machine.is_strobing { 0.0 } else { turn_at(machine.spin) * progress })
-  )
+  @pen.rotate(machine.angle + extra_turn)
   @painting.draw(@pen, machine.card)
+  draw_over_card(@pen)
   draw_clips(@pen)
   @pen.restore()
 }
@@ -51,7 +52,7 @@ pub fn Scene.draw_bottle(self, bottle: Bottle, machine: Machine) {
 
   // Under the strobe, the stream seems to circle the card.
   if machine.is_strobing and machine.stream is some(stream) {
-    stroke_circle(@pen, stream.landing().turned(machine.angle), 13.0, "#191430", 3.0)
+    stroke_circle(@pen, stream.landing().turned(machine.angle), 13.0, ink, 3.0)
   }
 
   draw_bottle(@pen, bottle, is_squeezed)

@@ -1,0 +1,30 @@
+// One line under the machine, which says what to try next.
+import ./sketchpad
+import ./studio
+
+pub live hint: Text = match studio.mode {
+  :pour => pouring_hint()
+  :sketch => sketching_hint()
+}
+
+fn pouring_hint() -> Text {
+  if studio.is_blank {
+    "Press on the card to pour. Hold still for a ring, or rock in and out for petals."
+  } else if studio.is_wet {
+    "Add more colors, and press Whirl or raise the speed to make thick paint run."
+  } else {
+    "Dry paint never moves, so you can pour another layer on top."
+  }
+}
+
+fn sketching_hint() -> Text {
+  if studio.is_painting_sketch {
+    "The machine is following the plan."
+  } else if sketchpad.is_painted {
+    "Sketch again to add another layer, or take a new card."
+  } else if sketchpad.is_empty {
+    "Drag from the middle toward the rim. Curl your rays to get a faster spin."
+  } else {
+    "The dots are the drips, and the dotted lines show where they should run."
+  }
+}

@@ -1,0 +1,59 @@
+// The controls for sketching, and what the planner has to say.
+import icons { Icon }
+import ./planning/planner { Plan }
+import ./sketchpad
+import ./studio
+
+const copy_choices: List<Size> = [1, 3, 5, 8, 12]
+
+pub view SketchControls() {
+  <div class="field">
+    <span id="copies-label">"Copies"</span>
+    <div class="segmented" role="group" aria-labelledby="copies-label">
+      for copies in copy_choices {
+        <button aria-pressed={copies == sketchpad.copies} on.click={sketchpad.set_copies(copies)}>
+          "×{copies}"
+        </button>
+      }
+    </div>
+  </div>
+  <p class="plan" role="status">
+    if sketchpad.pad.percent_painted is some(percent) {
+      "The paint followed {percent}% of your sketch."
+    } else if sketchpad.is_empty {
+      <span class="waiting">"Sketch a ray to get its drips."</span>
+    } else {
+      {summary(sketchpad.plan)}
+    }
+  </p>
+  <div class="buttons">
+    <button
+      disabled={sketchpad.is_empty or studio.is_painting_sketch}
+      on.click={studio.clear_sketch()}
+    >
+      <Icon name={icons.eraser}/>"Clear sketch"
+    </button>
+    if sketchpad.is_painted {
+      <button
+        aria-pressed={sketchpad.is_comparing}
+        on.click={sketchpad.set_comparing(not sketchpad.is_comparing)}
+      >
+        <Icon name={icons.eye}/>"Compare"
+      </button>
+    } else {
+      <button
+        class="primary"
+        disabled={not studio.can_paint_sketch}
+        on.click={studio.paint_sketch()}
+      >
+        <Icon name={icons.droplets}/>"Drip and spin"
+      </button>
+    }
+  </div>
+}
+
+fn summary(plan: Plan) -> Text {
+  drips = plan.drips.size.with_noun("drip", "drips")
+  direction = if plan.spin > 0 { "clockwise" } else { "counterclockwise" }
+  "{drips}, then {plan.spin.abs()} rpm {direction}."
+}

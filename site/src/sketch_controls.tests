@@ -1,0 +1,111 @@
+import test_tabs { BrowserTab, becomes_true, css, wait }
+import ./helpers { account, dot, drag, look, open_page, open_stopped, point, seen_at }
+
+with test_tabs
+
+fn open_sketching(copies: Str) -> BrowserTab {
+  tab = open_page()
+  tab.click("Sketch rays")
+  tab.click(copies)
+  tab
+}
+
+fn plan_text(tab: BrowserTab) -> Text { tab.texts(css(".plan")).join("") }
+
+// The strobe keeps the card where it was, so that the paint can be found afterward.
+fn paint_in_place(tab: BrowserTab) {
+  tab.click("Strobe makes the card seem to stand still")
+  tab.click("Drip and spin")
+  tab.set_frame_rate(20)
+  expect becomes_true(10s, () => tab.is_visible("Compare"))
+  tab.set_frame_rate(60)
+  look(tab)
+}
+
+test "a sketched ray is planned, and then painted where it was drawn" {
+  tab = open_sketching("×1")
+  expect plan_text(tab) == "Sketch a ray to get its drips." and tab.is_disabled("Drip and spin")
+  tab.click("Green")
+  drag(tab, [(0.0, 100.0), (0.0, 300.0)])
+  expect plan_text(tab) == "1 drip, then 100 rpm clockwise." and account(tab).poured == 0
+
+  paint_in_place(tab)
+  expect plan_text(tab) == "The paint followed 100% of your sketch."
+  along = [70.0, 110.0, 200.0, 330.0].map(y => seen_at(tab, 0.0, y))
+  expect along == ["paper", "green", "green", "paper"]
+
+  tab.click("Compare")
+  look(tab)
+  expect seen_at(tab, 0.0, 200.0) != "green"
+}
+
+test "copies multiply the drips, and a curl chooses the spin" {
+  tab = open_sketching("×5")
+  drag(tab, [(60.0, 0.0), (117.0, 28.0), (184.0, 79.0), (258.0, 153.0)])
+  expect plan_text(tab) == "5 drips, then 165 rpm counterclockwise."
+}
+
+test "a click with no drag adds nothing, and says why" {
+  tab = open_sketching("×1")
+  dot(tab, 100.0, 0.0)
+  expect tab.is_visible("Drag across the card to sketch a ray.")
+  expect tab.is_disabled("Drip and spin") and tab.is_disabled("Undo") and account(tab).poured == 0
+}
+
+test "Undo takes back a ray, a cleared sketch, and a spin that's under way" {
+  tab = open_sketching("×3")
+  drag(tab, [(100.0, 0.0), (300.0, 0.0)])
+  drag(tab, [(0.0, 100.0), (0.0, 300.0)])
+  expect plan_text(tab).starts_with("6 drips")
+  tab.click("Undo")
+  tab.click("Clear sketch")
+  expect tab.is_disabled("Drip and spin")
+  tab.click("Undo")
+  expect plan_text(tab).starts_with("3 drips")
+
+  tab.click("Drip and spin")
+  wait(1s)
+  expect account(tab).poured > 0 and tab.is_disabled("Drip and spin")
+  tab.click("Undo")
+  wait(500ms)
+  expect account(tab).poured == 0 and tab.is_enabled("Drip and spin")
+}
+
+test "the card can't be sketched on while the plan is carried out" {
+  tab = open_sketching("×1")
+  drag(tab, [(100.0, 0.0), (300.0, 0.0)])
+  tab.click("Drip and spin")
+  drag(tab, [(0.0, 100.0), (0.0, 300.0)])
+  expect plan_text(tab).starts_with("1 drip,")
+}
+
+test "a sketch is painted over earlier paint, which is dried first" {
+  tab = open_stopped()
+  dot(tab, -300.0, 0.0)
+  tab.click("Sketch rays")
+  tab.click("×1")
+  drag(tab, [(100.0, 0.0), (200.0, 0.0)])
+  paint_in_place(tab)
+  expect account(tab).dry == 15_000 and seen_at(tab, -330.0, 0.0) == "paper"
+
+  // A new card keeps the sketch, and a stroke on a painted one starts another.
+  tab.click("New card")
+  expect tab.is_enabled("Drip and spin")
+  tab.click("Undo")
+  tab.click("×3")
+  drag(tab, [(0.0, 100.0), (0.0, 300.0)])
+  expect plan_text(tab).starts_with("3 drips")
+}
+
+test "changing mode in the middle of a stroke drops it" {
+  tab = open_sketching("×1")
+  point(tab, 100.0, 0.0)
+  tab.pointer_down()
+  point(tab, 300.0, 0.0)
+  tab.press_in("Sketch rays", "left")
+  wait(100ms)
+  tab.pointer_up()
+  expect account(tab).poured == 0
+  tab.click("Sketch rays")
+  expect tab.is_disabled("Drip and spin")
+}
