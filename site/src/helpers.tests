@@ -1,6 +1,6 @@
 // Steps and questions that the page's tests share. Places are in cells from the spindle.
-import test_tabs { BrowserTab, css, open_tab, wait }
-import ./physics/color { Color, paper, rgb_of }
+import test_tabs { BrowserTab, TestColor, css, open_tab, wait }
+import ./physics/color { Color, Tint, paper, rgb_of }
 
 const canvas = "canvas"
 
@@ -51,16 +51,18 @@ pub fn look(tab: BrowserTab) {
   wait(40ms)
 }
 
-// The name of the color that a place is nearest to, or "paper".
+// The name of the color that's seen at a place, or "paper", or "other" if it's close to none.
 pub fn seen_at(tab: BrowserTab, x: F64, y: F64) -> Text {
   seen = tab.color_at(css(canvas), pixel_of(x), pixel_of(y))
-  known = Color.all.filter(color => color != :white).map(color => (Text(color.name), color.tint))
-  nearest = (known + [("paper", paper)]).min_by(((_, tint)) => {
-    rgb = rgb_of(tint)
-    (seen.r - rgb.red).abs() + (seen.g - rgb.green).abs() + (seen.b - rgb.blue).abs()
-  })
+  if difference(seen, paper) < 40 { return "paper" }
+  nearest =
+    Color.all.min_by(color => difference(seen, color.tint)) else panic("there are no colors")
+  if difference(seen, nearest.tint) < 130 { nearest.name } else { "other" }
+}
 
-  nearest?.0 else panic("there are no colors")
+fn difference(seen: TestColor, tint: Tint) -> Int {
+  rgb = rgb_of(tint)
+  (seen.r - rgb.red).abs() + (seen.g - rgb.green).abs() + (seen.b - rgb.blue).abs()
 }
 
 // How many of 60 places on a circle round the spindle have paint on them.

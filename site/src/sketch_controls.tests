@@ -12,9 +12,7 @@ fn open_sketching(copies: Str) -> BrowserTab {
 
 fn plan_text(tab: BrowserTab) -> Text { tab.texts(css(".plan")).join("") }
 
-// The strobe keeps the card where it was, so that the paint can be found afterward.
-fn paint_in_place(tab: BrowserTab) {
-  tab.click("Strobe makes the card seem to stand still")
+fn paint(tab: BrowserTab) {
   tab.click("Drip and spin")
   tab.set_frame_rate(20)
   expect becomes_true(10s, () => tab.is_visible("Compare"))
@@ -29,14 +27,15 @@ test "a sketched ray is planned, and then painted where it was drawn" {
   drag(tab, [(0.0, 100.0), (0.0, 300.0)])
   expect plan_text(tab) == "1 drip, then 100 rpm clockwise." and account(tab).poured == 0
 
-  paint_in_place(tab)
+  paint(tab)
   expect plan_text(tab) == "The paint followed 100% of your sketch."
   along = [70.0, 110.0, 200.0, 330.0].map(y => seen_at(tab, 0.0, y))
   expect along == ["paper", "green", "green", "paper"]
 
+  // The sketch is laid over the paint as a dark line.
   tab.click("Compare")
   look(tab)
-  expect seen_at(tab, 0.0, 200.0) != "green"
+  expect seen_at(tab, 0.0, 200.0) is "black" | "other"
 }
 
 test "copies multiply the drips, and a curl chooses the spin" {
@@ -85,7 +84,7 @@ test "a sketch is painted over earlier paint, which is dried first" {
   tab.click("Sketch rays")
   tab.click("×1")
   drag(tab, [(100.0, 0.0), (200.0, 0.0)])
-  paint_in_place(tab)
+  paint(tab)
   expect account(tab).dry == 15_000 and seen_at(tab, -330.0, 0.0) == "paper"
 
   // A new card keeps the sketch, and a stroke on a painted one starts another.

@@ -129,7 +129,7 @@ pub fn paint_sketch() {
   remember()
   interrupt()
   @machine.card.blow_dry()
-  @routine = routine_for(sketchpad.plan)
+  @routine = routine_for(sketchpad.plan, @machine.angle)
 }
 
 pub fn whirl() {

@@ -1,4 +1,5 @@
 // Places on the card. Lengths are in cells, the origin is the spindle, and y points down.
+import math { pi, tau }
 
 // The card is a disc that lies on a square grid of cells, with a margin all round.
 pub const grid_size = 800
@@ -15,6 +16,9 @@ pub Point is vector
 pub fn polar(distance: F64, angle: F64) -> Point {
   Point { x: distance * angle.cos(), y: distance * angle.sin() }
 }
+
+// The smallest turn from one angle to another. It's negative if that's counterclockwise.
+pub fn turn_between(from: F64, to: F64) -> F64 { (to - from + pi).floor_mod(tau) - pi }
 
 pub fn Point.squared_length(self) -> F64 { @x * @x + @y * @y }
 pub fn Point.length(self) -> F64 { @squared_length().sqrt() }

@@ -1,5 +1,3 @@
-import math { pi }
-
 test "a cell's middle lies in that cell" (cell: Cell) { expect middle_of(cell).cell() == cell }
 
 test "the spindle is where the four middle cells meet" {

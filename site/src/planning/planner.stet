@@ -3,10 +3,9 @@
 // All the drops on one spin follow tracks of the same shape. So for each spin, the planner cuts the
 // rays into pieces that each lie along one track, and gives each piece a drip. The spin that needs
 // the fewest drips and misses by the least wins.
-import math { pi, tau }
 import ../physics/color { Color }
 import ../physics/drop { Drop }
-import ../physics/geometry { Point, card_radius }
+import ../physics/geometry { Point, card_radius, turn_between }
 import ../physics/grip { Spin, top_speed }
 import ./forecast { Track, radius_to_run, reach_of, stretch_of, twist_at, units_for }
 import ./sketch { Sketch, Stroke }
@@ -60,7 +59,7 @@ pub fn plan_for(sketch: Sketch) -> Plan {
 fn sampled(ray: Stroke) -> SampledRay {
   var samples = List<Sample>(), angle = 0.0
   for point in ray.points {
-    angle += (point.angle() - angle + pi).floor_mod(tau) - pi
+    angle += turn_between(angle, point.angle())
     samples.push(Sample { distance: point.length(), log_distance: point.length().ln(), angle })
   }
 

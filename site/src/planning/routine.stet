@@ -1,6 +1,7 @@
 // A list of moves that the machine carries out by itself, under the same rules as a person.
 import ../physics/bottle { Bottle }
 import ../physics/drop { Drop }
+import ../physics/geometry { turn_between }
 import ../physics/grip { Spin }
 import ../physics/machine { Machine }
 import ./planner { Drip, Plan }
@@ -11,7 +12,7 @@ const ticks_to_break_away = 140
 const ticks_a_drip = 6
 const most_drip_moves = 30
 
-pub type Move = reach(Spin) | drip(List<Drip>) | run_out(Spin)
+pub type Move = reach(Spin) | drip(List<Drip>) | run_out(Spin) | park(angle: F64)
 
 pub type Routine {
   moves: List<Move>,
@@ -24,13 +25,13 @@ pub type Routine {
 
 pub fn Routine.new(take moves: List<Move>) -> Routine { Routine { moves } }
 
-// Drips on the stopped card, spins it until the paint has run, and stops it again. A large plan
-// sets down several drips at a time, so that none takes long.
-pub fn routine_for(plan: Plan) -> Routine {
+// Drips on the stopped card, spins it until the paint has run, and stops it again at `angle`.
+// A large plan sets down several drips at a time, so that none takes long.
+pub fn routine_for(plan: Plan, angle: F64) -> Routine {
   at_a_time = max(plan.drips.size.ceil_div(most_drip_moves), 1)
   var moves: List<Move> = [:reach(0)]
   for drips in plan.drips.chunks(at_a_time) { moves.push(:drip(drips)) }
-  Routine(moves + [Move.run_out(plan.spin), Move.reach(0)])
+  Routine(moves + [Move.run_out(plan.spin), Move.reach(0), Move.park(angle)])
 }
 
 pub fn Routine.is_finished(self) -> Bool { @index >= @moves.size }
@@ -41,6 +42,7 @@ pub fn Routine.tick(edit self, edit machine: Machine) -> List<Drop> {
   @bottle = none
   flown = match move {
     :reach(spin) | :run_out(spin) => machine.tick(spin, none)
+    :park(angle) => machine.tick(creep_toward(angle, machine), none)
     :drip(drips) => {
       for drip in drips {
         if @ticks_in_move == 0 { machine.card.drip(drip.drop()) }
@@ -66,5 +68,13 @@ fn is_over(move: Move, ticks: Size, machine: Machine) -> Bool {
     :reach(spin) => machine.spin == spin
     :drip(_) => ticks >= ticks_a_drip
     :run_out(_) => ticks >= ticks_to_break_away and machine.card.drops.is_empty()
+    :park(angle) => machine.spin == 0 and creep_toward(angle, machine) == 0
   }
+}
+
+// Under the strobe the card is never seen to turn, so it has arrived wherever it is.
+fn creep_toward(angle: F64, machine: Machine) -> Spin {
+  left = turn_between(machine.angle, angle)
+  if machine.is_strobing or left.abs() < 0.002 { return 0 }
+  ((left.abs() * 60.0).ceil() * left.sign()).to_int_clamped(-40, 40)
 }
