@@ -1,4 +1,5 @@
 // The page: the machine on one side, and its controls on the other.
+import icons { Icon }
 import widgets/tabs
 import widgets/toasts
 import ./hand
@@ -49,6 +50,9 @@ view Page() {
       </label>
       <Ledger/>
       <Toolbar/>
+      <div class="buttons">
+        <button on.click={studio.start_show()}><Icon name={icons.sparkles}/>"Surprise me"</button>
+      </div>
     </div>
     <toasts.ToastList/>
   </main>

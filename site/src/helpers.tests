@@ -5,10 +5,18 @@ import ./physics/color { Color, Tint, paper, rgb_of }
 const canvas = "canvas"
 
 // A small window keeps the frames cheap.
-pub fn open_page() -> BrowserTab {
+pub fn open_show() -> BrowserTab {
   tab = open_tab("/")
   tab.resize(960, 640)
-  wait(50ms)
+  tab
+}
+
+// Going to the other mode and back ends the opening show before it has poured anything.
+pub fn open_page() -> BrowserTab {
+  tab = open_show()
+  tab.click("Sketch rays")
+  tab.click("Pour paint")
+  wait(150ms)
   tab
 }
 

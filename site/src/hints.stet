@@ -8,7 +8,11 @@ pub live hint: Text = match studio.mode {
 }
 
 fn pouring_hint() -> Text {
-  if studio.is_blank {
+  if studio.has_sample_card {
+    "The machine is showing off. Press on the card to start your own."
+  } else if studio.is_showing {
+    "Watch the bottle: it only rocks in and out, and the turning card does the rest."
+  } else if studio.is_blank {
     "Press on the card to pour. Hold still for a ring, or rock in and out for petals."
   } else if studio.is_wet {
     "Add more colors, and press Whirl or raise the speed to make thick paint run."

@@ -7,6 +7,9 @@ import ./physics/grip { top_speed }
 import ./studio
 
 pub view PourControls() {
+  // During a show, the slider moves by itself.
+  live slider_speed = if studio.routine is none { motor.speed } else { studio.machine.spin.abs() }
+
   <div class="field">
     <span id="nozzle-label">"Nozzle"</span>
     <div class="segmented" role="group" aria-labelledby="nozzle-label">
@@ -24,13 +27,13 @@ pub view PourControls() {
       type="range"
       min="0"
       max={top_speed}
-      value={motor.speed}
-      on.input={motor.set_speed(value)}
+      value={@slider_speed}
+      on.input={studio.set_speed(value)}
     />
     <span class="rpm number">"{studio.machine.spin.abs()} rpm"</span>
   </div>
   <div class="buttons">
-    <button on.click={motor.stop_or_start()}>
+    <button on.click={studio.stop_or_start()}>
       if motor.is_stopped {
         <Icon name={icons.play}/>
         "Start"
@@ -39,7 +42,7 @@ pub view PourControls() {
         "Stop"
       }
     </button>
-    <button on.click={motor.turn_other_way()}>
+    <button on.click={studio.turn_other_way()}>
       <Icon name={if motor.is_clockwise { icons.rotate_ccw } else { icons.rotate_cw }}/>
       "Reverse"
     </button>

@@ -61,7 +61,7 @@ fn draw_sketch(pen: Pen) {
 }
 
 fn bottle_in_view() -> Bottle? {
-  if studio.routine is some(routine) { return routine.bottle }
+  if studio.routine?.bottle is some(bottle) { return bottle }
   if studio.mode == :pour { hand.bottle } else { none }
 }
 
@@ -107,7 +107,7 @@ fn turn_wheel(event: PointerEvent) {
   // With Ctrl, the wheel zooms the page.
   if event.ctrl or studio.mode != :pour { return }
   event.prevent_default()
-  motor.set_speed(motor.speed - (event.dy / 10.0).round().to_int_clamped(-10, 10))
+  studio.set_speed(motor.speed - (event.dy / 10.0).round().to_int_clamped(-10, 10))
 }
 
 pub view Stage() {

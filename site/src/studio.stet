@@ -8,6 +8,7 @@ import ./physics/drop { Drop }
 import ./physics/geometry { Point }
 import ./physics/machine { Machine }
 import ./planning/routine { Routine, routine_for }
+import ./planning/shows { show_for }
 import ./sketchpad { Pad }
 
 pub table Mode | label: Str {
@@ -25,7 +26,11 @@ pub var mode = Mode.pour
 pub var machine = Machine { is_strobing: Window.matches_media("(prefers-reduced-motion: reduce)") }
 
 // While there's a routine, the machine is working by itself.
-pub var routine: Routine? = none
+pub var routine: Routine? = show_for(0)
+
+// The page opens with a show, whose card is put aside when the person starts to paint.
+pub var has_sample_card = true
+var next_show: Size = 1 + Random.below(1_000_000)
 
 // This goes up whenever another card is put on the machine.
 pub var card_number = 0
@@ -36,6 +41,8 @@ pub live can_redo = @history.can_redo()
 pub live is_blank = @machine.card.poured == 0
 pub live is_wet = @machine.card.wet_units() > 0
 pub live is_painting_sketch = @mode == :sketch and @routine is not none
+
+pub live is_showing = @mode == :pour and @routine?.is_resting() == false
 
 pub live can_paint_sketch =
   @mode == :sketch and @routine is none and not sketchpad.is_empty and not sketchpad.is_painted
@@ -61,6 +68,7 @@ fn finish_routine() {
 
 pub fn choose_mode(chosen: Mode) {
   if chosen == @mode { return }
+  if @has_sample_card { start_new_card() }
   interrupt()
   @mode = chosen
 }
@@ -93,6 +101,8 @@ pub fn release() {
 
 fn start_pouring() {
   remember()
+  if @has_sample_card { put_on_blank_card() }
+  @routine = none
   @machine.stream = none
   hand.squeeze()
 }
@@ -132,7 +142,31 @@ pub fn paint_sketch() {
   @routine = routine_for(sketchpad.plan, @machine.angle)
 }
 
+pub fn start_show() {
+  start_new_card()
+  @mode = :pour
+  @routine = show_for(@next_show)
+  @next_show += 1
+}
+
+// Each of the motor's controls takes over from a show.
+pub fn set_speed(speed: Int) {
+  @routine = none
+  motor.set_speed(speed)
+}
+
+pub fn stop_or_start() {
+  @routine = none
+  motor.stop_or_start()
+}
+
+pub fn turn_other_way() {
+  @routine = none
+  motor.turn_other_way()
+}
+
 pub fn whirl() {
+  @routine = none
   if @is_wet and not motor.whirl.running { remember() }
   motor.whirl()
 }
@@ -145,9 +179,13 @@ pub fn blow_dry() {
   @machine.card.blow_dry()
 }
 
-// The sketch is kept, so that it can be painted again.
 pub fn start_new_card() {
-  remember()
+  if not @is_blank { remember() }
+  put_on_blank_card()
+}
+
+// The sketch is kept, so that it can be painted again.
+fn put_on_blank_card() {
   restore(Work { card: Card(), pad: Pad { sketch: sketchpad.pad.sketch }, mode: @mode })
 }
 
@@ -173,6 +211,7 @@ fn restore(take work: Work) {
   @machine.spin = 0
   @machine.card = work.card
   @card_number += 1
+  @has_sample_card = false
   @mode = work.mode
   sketchpad.replace_pad(work.pad)
 }

@@ -1,9 +1,11 @@
 // A list of moves that the machine carries out by itself, under the same rules as a person.
-import ../physics/bottle { Bottle }
+import math { tau }
+import ../physics/bottle { Bottle, Nozzle }
+import ../physics/color { Color }
 import ../physics/drop { Drop }
-import ../physics/geometry { turn_between }
+import ../physics/geometry { polar, turn_between }
 import ../physics/grip { Spin }
-import ../physics/machine { Machine }
+import ../physics/machine { Machine, turn_at }
 import ./planner { Drip, Plan }
 
 // All the paint that's going to break away has done so by this tick.
@@ -12,7 +14,16 @@ const ticks_to_break_away = 140
 const ticks_a_drip = 6
 const most_drip_moves = 30
 
-pub type Move = reach(Spin) | drip(List<Drip>) | run_out(Spin) | park(angle: F64)
+// For one turn of the card, the hand rocks in and out by `sway`, once for each petal.
+pub data Gesture { color: Color, nozzle: Nozzle, distance: F64, sway: F64, petals: Int }
+
+pub type Move =
+  | reach(Spin)  // Lasts until the motor is at this speed.
+  | drip(List<Drip>)
+  | pour(Gesture, Spin)
+  | run_out(Spin)  // Lasts until the paint has stopped running.
+  | park(angle: F64)
+  | rest(Spin)  // Never ends.
 
 pub type Routine {
   moves: List<Move>,
@@ -35,13 +46,19 @@ pub fn routine_for(plan: Plan, angle: F64) -> Routine {
 }
 
 pub fn Routine.is_finished(self) -> Bool { @index >= @moves.size }
+pub fn Routine.is_resting(self) -> Bool { @moves.get(@index) is some(:rest(_)) }
 
 // Runs the machine for one tick, and returns the drops that flew off.
 pub fn Routine.tick(edit self, edit machine: Machine) -> List<Drop> {
   move = @moves.get(@index) else return machine.tick(0, none)
   @bottle = none
   flown = match move {
-    :reach(spin) | :run_out(spin) => machine.tick(spin, none)
+    :reach(spin) | :run_out(spin) | :rest(spin) => machine.tick(spin, none)
+    :pour(gesture, spin) => {
+      if @ticks_in_move == 0 { machine.stream = none }
+      @bottle = gesture.bottle_after(turn_at(spin) * F64(@ticks_in_move))
+      machine.tick(spin, @bottle)
+    }
     :park(angle) => machine.tick(creep_toward(angle, machine), none)
     :drip(drips) => {
       for drip in drips {
@@ -63,10 +80,17 @@ pub fn Routine.tick(edit self, edit machine: Machine) -> List<Drop> {
   flown
 }
 
+fn Gesture.bottle_after(self, turn: F64) -> Bottle {
+  distance = @distance + @sway * (turn * F64(@petals)).cos()
+  Bottle { position: polar(distance, -0.4), color: @color, nozzle: @nozzle }
+}
+
 fn is_over(move: Move, ticks: Size, machine: Machine) -> Bool {
   match move {
     :reach(spin) => machine.spin == spin
     :drip(_) => ticks >= ticks_a_drip
+    :pour(_, spin) => turn_at(spin).abs() * F64(ticks) >= tau
+    :rest(_) => false
     :run_out(_) => ticks >= ticks_to_break_away and machine.card.drops.is_empty()
     :park(angle) => machine.spin == 0 and creep_toward(angle, machine) == 0
   }

@@ -1,0 +1,50 @@
+import test_tabs { css, wait }
+import ./helpers { account, dot, open_page, open_show, painted_around, shown_speed }
+
+with test_tabs
+
+test "the page opens with a show, and the first press starts a card of one's own" {
+  tab = open_show()
+  wait(2s)
+  expect painted_around(tab, 215.0) > 5 and account(tab).poured > 1_000_000
+  expect tab.texts(css(".hint"))
+    == ["The machine is showing off. Press on the card to start your own."]
+  dot(tab, 100.0, 0.0)
+  wait(500ms)
+  expect account(tab).poured == 15_000 and shown_speed(tab) == "40 rpm"
+  tab.click("Undo")
+  expect account(tab).poured > 1_000_000
+}
+
+test "sketching starts on a clean card, and not on the show's" {
+  tab = open_show()
+  wait(500ms)
+  tab.click("Sketch rays")
+  wait(500ms)
+  expect account(tab).poured == 0
+}
+
+test "any control of the motor takes over from a show" {
+  for control in ["Stop", "Reverse", "Whirl", "Speed"] {
+    tab = open_show()
+    wait(300ms)
+    if control == "Speed" { tab.type("Speed", "10") } else { tab.click(control) }
+    poured = account(tab).poured
+    wait(200ms)
+    expect account(tab).poured == poured > 0
+    tab.close()
+  }
+}
+
+test "Surprise me takes a new card, and what it paints can be added to" {
+  tab = open_page()
+  dot(tab, 100.0, 0.0)
+  tab.click("Surprise me")
+  expect account(tab).poured == 0
+  wait(500ms)
+  dot(tab, 100.0, 0.0)
+  expect account(tab).poured > 15_000
+  tab.click("Undo")
+  tab.click("Undo")
+  expect account(tab).poured == 15_000
+}
