@@ -136,6 +136,9 @@ h1 em { color: var(--gold) }
 
 .toolbar button svg { width: 1.2rem; height: 1.2rem }
 
+.help { max-width: 30rem; border: 1px solid var(--edge); color: var(--cream); background: var(--booth) }
+.help p { margin: 0; color: var(--dusk) }
+
 @media (width < 50rem) {
   .booth {
     grid-template: "title" auto "stage" auto "controls" 1fr / minmax(0, 34rem);

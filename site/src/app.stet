@@ -3,7 +3,9 @@ import icons { Icon }
 import widgets/tabs
 import widgets/toasts
 import ./hand
+import ./help { Help }
 import ./hints
+import ./keys
 import ./ledger { Ledger }
 import ./physics/color { Color, rgb_of }
 import ./pour_controls { PourControls }
@@ -13,7 +15,7 @@ import ./studio { Mode }
 import ./toolbar { Toolbar }
 
 view Page() {
-  <main class="booth dark">
+  <main class="booth dark" on.keydown={keys.press(event)}>
     <header>
       <h1>"Paint on the " <em>"Spin"</em></h1>
       <p>"Drip paint on a whirling card, and watch it break into rays."</p>
@@ -52,6 +54,7 @@ view Page() {
       <Toolbar/>
       <div class="buttons">
         <button on.click={studio.start_show()}><Icon name={icons.sparkles}/>"Surprise me"</button>
+        <Help/>
       </div>
     </div>
     <toasts.ToastList/>

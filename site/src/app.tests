@@ -8,7 +8,7 @@ test "the page opens with a show, and the first press starts a card of one's own
   wait(2s)
   expect painted_around(tab, 215.0) > 5 and account(tab).poured > 1_000_000
   expect tab.texts(css(".hint"))
-    == ["The machine is showing off. Press on the card to start your own."]
+    == ["This one is the machine's. Press on the card to start your own."]
   dot(tab, 100.0, 0.0)
   wait(500ms)
   expect account(tab).poured == 15_000 and shown_speed(tab) == "40 rpm"

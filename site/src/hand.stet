@@ -3,8 +3,8 @@ import ./physics/bottle { Bottle, Nozzle }
 import ./physics/color { Color }
 import ./physics/geometry { Point }
 
-// A press that ends before the next tick is `tapped`, so that it still pours.
-type Press = up | just_down | down | tapped
+// A press that ends before the next tick is `tapped`, so that it still pours where it was.
+type Press = up | just_down | down | tapped(Bottle)
 
 pub var color = Color.pink
 pub var nozzle = Nozzle.medium
@@ -21,19 +21,28 @@ pub fn choose_nozzle(chosen: Nozzle) { @nozzle = chosen }
 pub fn move_to(place: Point) { @position = place }
 pub fn squeeze() { @press = :just_down }
 
-pub fn release() {
-  @press = if @press is :just_down | :tapped { :tapped } else { :up }
-}
-
 pub fn interrupt() { @press = :up }
 
+pub fn release() {
+  if @press == :just_down and @bottle is some(bottle) {
+    @press = :tapped(bottle)
+  } else if @press == :down {
+    @press = :up
+  }
+}
+
 pub fn leave() {
-  if @press == :up { @position = none }
+  if @press is :up | :tapped(_) { @position = none }
 }
 
 // Returns the bottle if it pours on this tick.
 pub fn tick() -> Bottle? {
-  was_squeezed = @press != :up
-  @press = if @press is :just_down | :down { :down } else { :up }
-  if was_squeezed { @bottle } else { none }
+  (next, pouring): (Press, Bottle?) = match @press {
+    :up => (:up, none)
+    :just_down | :down => (:down, @bottle)
+    :tapped(bottle) => (:up, bottle)
+  }
+
+  @press = next
+  pouring
 }

@@ -9,7 +9,7 @@ pub live hint: Text = match studio.mode {
 
 fn pouring_hint() -> Text {
   if studio.has_sample_card {
-    "The machine is showing off. Press on the card to start your own."
+    "This one is the machine's. Press on the card to start your own."
   } else if studio.is_showing {
     "Watch the bottle: it only rocks in and out, and the turning card does the rest."
   } else if studio.is_blank {

@@ -22,13 +22,11 @@ pub fn set_speed(chosen: Int) {
   @speed = chosen.clamp(0, top_speed)
 }
 
-pub fn stop_or_start() {
-  if @is_stopped {
-    set_speed(@speed_before_stop)
-  } else {
-    if @speed > 0 { @speed_before_stop = @speed }
-    set_speed(0)
-  }
+pub fn start() { set_speed(@speed_before_stop) }
+
+pub fn stop() {
+  if @speed > 0 { @speed_before_stop = @speed }
+  set_speed(0)
 }
 
 pub fn turn_other_way() { @is_clockwise = not @is_clockwise }

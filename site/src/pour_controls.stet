@@ -34,7 +34,7 @@ pub view PourControls() {
   </div>
   <div class="buttons">
     <button on.click={studio.stop_or_start()}>
-      if motor.is_stopped {
+      if studio.is_stopped {
         <Icon name={icons.play}/>
         "Start"
       } else {

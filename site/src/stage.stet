@@ -1,13 +1,11 @@
-// The canvas: its frame loop, and the pointer over it.
+// The canvas and its frame loop.
 import browser
-import ./drawing/drum { room_size }
 import ./drawing/scene { Scene }
 import ./drawing/pen { Pen }
 import ./drawing/tracing
+import ./gestures
 import ./hand
-import ./motor
 import ./physics/bottle { Bottle }
-import ./physics/geometry { Point }
 import ./physics/machine { ticks_a_second }
 import ./sketchpad
 import ./studio
@@ -16,9 +14,6 @@ const tick_ms = 1000.0 / F64(ticks_a_second)
 
 // More pixels than this across would cost time, and show no more of the card.
 const largest_canvas = 1600
-
-// Only the pointer that pressed first can pour, so a second finger doesn't drag the stream about.
-var pressing_pointer: Int? = none
 
 fn animate(canvas: HTMLCanvasElement) {
   var scene = Scene(canvas.get_context("2d") else return), owed_ms = 0.0
@@ -39,6 +34,7 @@ fn animate(canvas: HTMLCanvasElement) {
     fit_to_screen(canvas)
     scene.draw_machine(studio.machine, owed_ms / tick_ms, draw_sketch)
     if bottle_in_view() is some(bottle) { scene.draw_bottle(bottle, studio.machine) }
+    if studio.mode == :sketch and hand.position is some(at) { scene.draw_pen_tip(at, hand.color) }
   }
 }
 
@@ -72,54 +68,20 @@ fn fit_to_screen(canvas: HTMLCanvasElement) {
   canvas.height = size
 }
 
-fn position_of(event: PointerEvent) -> Point {
-  Point { x: event.x / event.width - 0.5, y: event.y / event.height - 0.5 } * F64(room_size)
-}
-
-fn press(event: PointerEvent) {
-  if event.button != 0 or @pressing_pointer is not none { return }
-  @pressing_pointer = event.id
-  studio.press_at(position_of(event))
-}
-
-fn follow(event: PointerEvent) {
-  if (@pressing_pointer else event.id) == event.id { studio.move_to(position_of(event)) }
-}
-
-fn lift(event: PointerEvent) {
-  if @pressing_pointer == event.id { let_go() }
-}
-
-fn let_go() {
-  @pressing_pointer = none
-  studio.release()
-}
-
-// A button that's let go in another window is never reported.
-task let_go_on_blur {
-  loop {
-    await Window.wait_for(["blur"])
-    let_go()
-  }
-}
-
-fn turn_wheel(event: PointerEvent) {
-  // With Ctrl, the wheel zooms the page.
-  if event.ctrl or studio.mode != :pour { return }
-  event.prevent_default()
-  studio.set_speed(motor.speed - (event.dy / 10.0).round().to_int_clamped(-10, 10))
-}
-
 pub view Stage() {
   <canvas
-    role="img"
+    role="application"
     aria-label="The card"
+    tabindex="0"
     on.mount={await animate(element)}
-    on.pointerdown={press(event)}
-    on.pointermove={follow(event)}
-    on.pointerup={lift(event)}
-    on.pointercancel={lift(event)}
+    on.pointerdown={gestures.press(event)}
+    on.pointermove={gestures.follow(event)}
+    on.pointerup={gestures.lift(event)}
+    on.pointercancel={gestures.cancel(event)}
     on.pointerleave={hand.leave()}
-    on.wheel={turn_wheel(event)}
+    on.wheel={gestures.turn_wheel(event)}
+    on.keydown={gestures.press_key(event)}
+    on.keyup={gestures.lift_key(event)}
+    on.blur={gestures.lose_focus()}
   ></canvas>
 }

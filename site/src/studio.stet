@@ -40,6 +40,7 @@ pub live can_undo = @history.can_undo()
 pub live can_redo = @history.can_redo()
 pub live is_blank = @machine.card.poured == 0
 pub live is_wet = @machine.card.wet_units() > 0
+pub live is_stopped = motor.is_stopped and @routine is none
 pub live is_painting_sketch = @mode == :sketch and @routine is not none
 
 pub live is_showing = @mode == :pour and @routine?.is_resting() == false
@@ -156,8 +157,8 @@ pub fn set_speed(speed: Int) {
 }
 
 pub fn stop_or_start() {
+  if @is_stopped { motor.start() } else { motor.stop() }
   @routine = none
-  motor.stop_or_start()
 }
 
 pub fn turn_other_way() {

@@ -2,12 +2,14 @@
 import browser
 import ../physics/bottle { Bottle }
 import ../physics/card { Card }
+import ../physics/color { Color, css_of }
 import ../physics/drop { Drop }
+import ../physics/geometry { Point }
 import ../physics/machine { Machine, turn_at }
 import ./bottle_picture { draw_bottle, draw_ring_guide }
 import ./drum { Drum, draw_clips, room_size }
 import ./painting { Painting }
-import ./pen { Pen, ink, stroke_circle }
+import ./pen { Pen, fill_circle, ink, stroke_circle }
 
 pub type Scene { pen: Pen, drum: Drum, painting: Painting, card_number: Int = 0 }
 
@@ -42,6 +44,11 @@ pub fn Scene.draw_machine(edit self, machine: Machine, progress: F64, draw_over_
   draw_over_card(@pen)
   draw_clips(@pen)
   @pen.restore()
+}
+
+pub fn Scene.draw_pen_tip(self, position: Point, color: Color) {
+  fill_circle(@pen, position, 7.0, ink)
+  fill_circle(@pen, position, 5.0, css_of(color.tint))
 }
 
 pub fn Scene.draw_bottle(self, bottle: Bottle, machine: Machine) {

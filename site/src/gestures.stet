@@ -1,0 +1,94 @@
+// Turns the pointer, the wheel and the keys on the canvas into movements of the hand.
+import ./drawing/drum { room_size }
+import ./hand
+import ./motor
+import ./physics/geometry { Point, card_radius }
+import ./sketchpad
+import ./studio
+
+type Presser = pointer(id: Int) | space_bar
+
+// An arrow key moves the hand this many cells.
+const key_step = 10.0
+
+// Only what pressed first is followed, so that a second finger doesn't drag the stream about.
+var presser: Presser? = none
+
+fn position_of(event: PointerEvent) -> Point {
+  Point { x: event.x / event.width - 0.5, y: event.y / event.height - 0.5 } * F64(room_size)
+}
+
+fn start_press(by: Presser, position: Point) {
+  if @presser is not none { return }
+  @presser = by
+  studio.press_at(position)
+}
+
+fn end_press(by: Presser) {
+  if @presser != by { return }
+  @presser = none
+  studio.release()
+}
+
+pub fn press(event: PointerEvent) {
+  if event.button == 0 { start_press(:pointer(event.id), position_of(event)) }
+}
+
+pub fn follow(event: PointerEvent) {
+  if @presser is some(:pointer(id)) and id != event.id { return }
+  studio.move_to(position_of(event))
+}
+
+pub fn lift(event: PointerEvent) { end_press(:pointer(event.id)) }
+
+// The browser has taken the gesture over, so a half-drawn ray isn't kept.
+pub fn cancel(event: PointerEvent) {
+  if @presser == Presser.pointer(event.id) { sketchpad.drop_stroke() }
+  lift(event)
+}
+
+pub fn turn_wheel(event: PointerEvent) {
+  // With Ctrl, the wheel zooms the page.
+  if event.ctrl or event.dy == 0.0 or studio.mode != :pour { return }
+  event.prevent_default()
+  change = (event.dy.abs() / 10.0).ceil() * event.dy.sign()
+  studio.set_speed(motor.speed - change.to_int_clamped(-10, 10))
+}
+
+pub fn press_key(event: KeyEvent) {
+  // With no pointer over the card, the hand starts where it would draw a small ring.
+  position = hand.position else Point { x: 120.0 }
+  match event.key {
+    " " => if not event.repeat { start_press(:space_bar, position) }
+    "ArrowLeft" => step_to(position + Point { x: -key_step })
+    "ArrowRight" => step_to(position + Point { x: key_step })
+    "ArrowUp" => step_to(position + Point { y: -key_step })
+    "ArrowDown" => step_to(position + Point { y: key_step })
+    else => return
+  }
+
+  event.prevent_default()
+}
+
+// The keys can't take the hand past the rim, where it could be lost.
+fn step_to(position: Point) {
+  studio.move_to(position * min(card_radius / max(position.length(), 1.0), 1.0))
+}
+
+pub fn lift_key(event: KeyEvent) {
+  if event.key == " " { end_press(:space_bar) }
+}
+
+// A finger may go on pouring while another works the controls, but Space can't.
+pub fn lose_focus() {
+  end_press(:space_bar)
+  hand.leave()
+}
+
+// A button that's let go in another window is never reported.
+task let_go_on_blur {
+  loop {
+    await Window.wait_for(["blur"])
+    if @presser is some(by) { end_press(by) }
+  }
+}

@@ -1,0 +1,34 @@
+// A button that explains the machine.
+import icons { Icon }
+import widgets/dialog
+import widgets/shortcuts
+import ./keys
+
+pub view Help() {
+  var is_open = false
+
+  <button on.click={@is_open = true}>
+    <Icon name={icons.circle_question_mark}/>"How it works"
+  </button>
+  if @is_open {
+    <dialog.Dialog class="help" aria-label="How it works" on.close={@is_open = false}>
+      <h2>"How it works"</h2>
+      <p>
+        "A drop runs only when its thickness, its distance from the center and the spin overcome "
+        "its grip. It picks up the wet colors that it crosses, and curls above 100 rpm. Paint dries "
+        "in about half a minute, and then never moves."
+      </p>
+      <p>
+        "To get just the rays that you want, sketch them. The machine chooses the drips and the "
+        "spin. A line that no drop could follow is made from many short runs."
+      </p>
+      <h3>"Keys"</h3>
+      <shortcuts.Sheet commands={keys.commands}/>
+      <p>
+        "While the card has the focus, the arrow keys move your hand and Space presses it down. "
+        "When you're pouring, the wheel changes the speed."
+      </p>
+      <button class="primary" on.click={@is_open = false}>"Close"</button>
+    </dialog.Dialog>
+  }
+}
