@@ -47,7 +47,7 @@ h1 em { color: var(--gold) }
 .stage {
   grid-area: stage;
   align-self: center;
-  width: max(16rem, min(100dvh - 4.75rem, 100vw - 29rem));
+  width: max(13rem, min(100dvh - 4.75rem, 100vw - 29rem));
 }
 
 .stage canvas {
@@ -60,7 +60,16 @@ h1 em { color: var(--gold) }
   user-select: none;
 }
 
-.hint { min-height: 1.4em; margin: 0.7rem 0 0; color: var(--dusk); font-size: 0.9rem; text-align: center }
+/* The height is fixed so that a longer hint doesn't move the card under the hand. */
+.hint {
+  height: 1.4em;
+  margin: 0.7rem 0 0;
+  color: var(--dusk);
+  font-size: 0.9rem;
+  line-height: 1.25;
+  text-align: center;
+  text-wrap: balance;
+}
 
 .controls { grid-area: controls; display: grid; gap: 0.8rem }
 .controls [role="tablist"] { margin: 0 }
@@ -137,17 +146,23 @@ h1 em { color: var(--gold) }
 .toolbar button svg { width: 1.2rem; height: 1.2rem }
 
 .help { max-width: 30rem; border: 1px solid var(--edge); color: var(--cream); background: var(--booth) }
-.help p { margin: 0; color: var(--dusk) }
+.help p { margin: 0 0 0.8rem; color: var(--dusk) }
 
-@media (width < 50rem) {
+/* On a phone that's on its side, the card stays in view while the controls scroll. */
+@media (height < 36rem) {
+  .stage { position: sticky; top: 0.5rem; align-self: start }
+}
+
+@media (width < 40rem) or (orientation: portrait) {
   .booth {
-    grid-template: "title" auto "stage" auto "controls" 1fr / minmax(0, 34rem);
+    grid-template: "title" auto "stage" auto "controls" 1fr / minmax(0, 40rem);
     padding: 0.75rem;
   }
 
   .booth > header { margin-bottom: 0.5rem; text-align: center }
   .booth > header p { display: none }
   h1 { font-size: 1.6rem }
-  .stage { width: 100% }
+  .stage { position: static; justify-self: center; width: min(100%, 100dvh - 8rem) }
+  .hint { height: 2.6em }
   .controls { align-content: start }
 }

@@ -50,8 +50,8 @@ view Page() {
         />
         <span>"Strobe " <small>"makes the card seem to stand still"</small></span>
       </label>
-      <Ledger/>
       <Toolbar/>
+      <Ledger/>
       <div class="buttons">
         <button on.click={studio.start_show()}><Icon name={icons.sparkles}/>"Surprise me"</button>
         <Help/>

@@ -48,3 +48,24 @@ test "Surprise me takes a new card, and what it paints can be added to" {
   tab.click("Undo")
   expect account(tab).poured == 15_000
 }
+
+test "the page fits a phone, upright or on its side" {
+  tab = open_show()
+  wait(1s)
+  for (width, height) in [(320, 640), (390, 800), (667, 375), (844, 390), (820, 1100)] {
+    tab.resize(width, height)
+    canvas = tab.bounding_box(css("canvas"))
+    expect not tab.overflows_horizontally(css("html"))
+    expect canvas.width == canvas.height and canvas.y + canvas.height <= F64(height)
+  }
+}
+
+test "the ledger still adds up after any clicking about" {
+  set_time_limit(120s)
+  tab = open_show()
+  tab.set_frame_rate(4)
+  tab.run_random_steps(60)
+  tab.press("escape")
+  now = account(tab)
+  expect now.wet + now.dry + now.flung == now.poured
+}

@@ -28,7 +28,7 @@ pub view Help() {
         "While the card has the focus, the arrow keys move your hand and Space presses it down. "
         "When you're pouring, the wheel changes the speed."
       </p>
-      <button class="primary" on.click={@is_open = false}>"Close"</button>
+      <footer><button class="primary" on.click={@is_open = false}>"Close"</button></footer>
     </dialog.Dialog>
   }
 }

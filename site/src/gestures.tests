@@ -1,0 +1,67 @@
+import test_tabs { BrowserTab, css, open_blank_tab, wait }
+import ./helpers { account, open_page, open_stopped, pixel_of, point, seen_at }
+
+with test_tabs
+
+fn open_with_touch() -> BrowserTab {
+  tab = open_blank_tab()
+  tab.add_touch_screen()
+  tab.resize(960, 640)
+  tab.visit("/")
+  tab.click("Sketch rays")
+  tab
+}
+
+test "a second finger neither pours nor ends the first one's stream" {
+  tab = open_with_touch()
+  tab.click("Pour paint")
+  tab.click("Stop")
+  tab.finger_down(css("canvas"), pixel_of(100.0), pixel_of(0.0))
+  tab.finger_down(css("canvas"), pixel_of(-200.0), pixel_of(0.0), finger: 2)
+  tab.finger_move(css("canvas"), pixel_of(-200.0), pixel_of(50.0), finger: 2)
+  wait(100ms)
+  tab.finger_up(finger: 2)
+  before = account(tab).poured
+  wait(100ms)
+  expect account(tab).poured > before
+  tab.finger_up()
+  wait(50ms)
+  expect seen_at(tab, 100.0, 0.0) == "pink" and seen_at(tab, -200.0, 50.0) == "paper"
+
+  // The bottle goes when the finger does.
+  expect seen_at(tab, 160.0, -58.0) == "paper"
+}
+
+test "a touch that the browser takes over leaves no ray, and the next one works" {
+  tab = open_with_touch()
+  for is_canceled in [true, false] {
+    tab.finger_down(css("canvas"), pixel_of(100.0), pixel_of(0.0))
+    tab.finger_move(css("canvas"), pixel_of(300.0), pixel_of(0.0))
+    if is_canceled { tab.cancel_touch() } else { tab.finger_up() }
+    expect tab.is_disabled("Drip and spin") == is_canceled
+  }
+}
+
+test "letting go away from the canvas ends the stream" {
+  tab = open_page()
+  point(tab, 100.0, 0.0)
+  tab.pointer_down()
+  wait(50ms)
+  point(tab, 800.0, 0.0)
+  wait(50ms)
+  tab.pointer_up()
+  before = account(tab)
+  wait(200ms)
+  expect account(tab).poured == before.poured and before.flung > 0
+}
+
+test "Undo in the middle of a pour ends it" {
+  tab = open_stopped()
+  point(tab, 100.0, 0.0)
+  tab.pointer_down()
+  wait(100ms)
+  tab.press("ctrl+z")
+  wait(100ms)
+  tab.pointer_up()
+  expect account(tab).poured == 0 and tab.is_enabled("Redo")
+}
