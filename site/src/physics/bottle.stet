@@ -2,6 +2,7 @@
 import math { pi }
 import ./card { Card }
 import ./color { Color }
+import ./film { same_dry_paint }
 import ./geometry { Point }
 
 // `flow` is in units a tick, `level` is how thick a puddle lies, and `radius` is half the width of
@@ -35,6 +36,7 @@ pub fn Stream.landing(self) -> Point { @bottle_position.turned(-@card_angle) }
 // Pours for one tick, during which the bottle moves to its position and the card turns by `turn`.
 pub fn Stream.pour(edit self, edit card: Card, bottle: Bottle, turn: F64) {
   claim card.poured == old card.poured + bottle.nozzle.flow
+  claim same_dry_paint(old card.film, card.film)
 
   nozzle = bottle.nozzle
   travel = @landing().distance_to(@landing_on_way(bottle.position, turn, 1.0))
@@ -49,6 +51,7 @@ pub fn Stream.pour(edit self, edit card: Card, bottle: Bottle, turn: F64) {
   var left = nozzle.flow
   for dab in 0..dabs {
     invariant card.poured + left == old card.poured + nozzle.flow and (dab < dabs or left == 0)
+    invariant same_dry_paint(old card.film, card.film)
 
     units = left / (dabs - dab)
     at = @landing_on_way(bottle.position, turn, F64(dab + 1) / F64(dabs))

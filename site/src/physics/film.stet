@@ -123,6 +123,7 @@ pub spec fn only_dried(before: Film, after: Film) -> Bool {
     and every cell in 0..cell_count {
       after.dry[cell] >= before.dry[cell]
         and after.wet[cell] + after.dry[cell] == before.wet[cell] + before.dry[cell]
+        and (after.dry[cell] > before.dry[cell] or after.dry_tint[cell] == before.dry_tint[cell])
     }
 }
 

@@ -3,6 +3,7 @@ import math { tau }
 import ./bottle { Bottle, Stream }
 import ./card { Card }
 import ./drop { Drop }
+import ./geometry { cell_count }
 import ./grip { Spin }
 
 pub const ticks_a_second = 60
@@ -27,6 +28,9 @@ pub fn turn_at(spin: Spin) -> F64 { tau * F64(spin) / 60.0 / F64(ticks_a_second)
 // `bottle` is none unless one is being squeezed. Returns the drops that flew off.
 pub fn Machine.tick(edit self, wanted_spin: Spin, bottle: Bottle?) -> List<Drop> {
   claim @card.poured == old @card.poured + (bottle?.nozzle.flow else 0)
+
+  // Whatever is poured and however the card spins, no cell ever loses any dry paint.
+  claim every cell in 0..cell_count { @card.film.dry[cell] >= old @card.film.dry[cell] }
 
   @spin = next_spin(@spin, wanted_spin)
   turn = turn_at(@spin)
