@@ -27,6 +27,10 @@ test "a sketched ray is planned, and then painted where it was drawn" {
   drag(tab, [(0.0, 100.0), (0.0, 300.0)])
   expect plan_text(tab) == "1 drip, then 100 rpm clockwise." and account(tab).poured == 0
 
+  // The sketch is 7 cells wide, and the drip's dot at its inner end is wider.
+  expect [(5.0, 100.0), (0.0, 200.0)].all(((x, y)) => seen_at(tab, x, y) != "paper")
+  expect [(8.0, 200.0), (8.0, 300.0)].all(((x, y)) => seen_at(tab, x, y) == "paper")
+
   paint(tab)
   expect plan_text(tab) == "The paint followed 100% of your sketch."
   along = [70.0, 110.0, 200.0, 330.0].map(y => seen_at(tab, 0.0, y))

@@ -42,7 +42,6 @@ pub live is_blank = @machine.card.poured == 0
 pub live is_wet = @machine.card.wet_units() > 0
 pub live is_stopped = motor.is_stopped and @routine is none
 pub live is_painting_sketch = @mode == :sketch and @routine is not none
-
 pub live is_showing = @mode == :pour and @routine?.is_resting() == false
 
 pub live can_paint_sketch =
@@ -120,7 +119,7 @@ fn finish_stroke() {
   pad = sketchpad.pad_with(stroke) catch refusal {
     toasts.show(match refusal {
       :too_short => "Drag across the card to sketch a ray."
-      :full => "That's more than one sketch can hold. Spin what you have, and then add another."
+      :full => "That's more than one sketch can hold. Try a shorter line, or fewer copies."
     })
 
     return

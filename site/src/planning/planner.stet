@@ -17,7 +17,7 @@ const tolerance = 10.0
 const slowest = 100
 
 // Even a piece that goes straight round the card gets a drip that runs this far.
-const shortest_run = 16.0
+const shortest_run = 36.0
 
 // One more drip is as bad as missing a point of the sketch by this many cells.
 const cost_of_drip = 120.0
@@ -32,10 +32,12 @@ pub fn Drip.drop(self) -> Drop { Drop(@position(), @units, @color.tint) }
 
 // The line that the drip is expected to paint.
 pub fn Drip.path(self) -> List<Point> {
-  List.filled_by(17, step => @track.point_at(@start + (@end - @start) * F64(step) / 16.0))
+  steps = ((@end - @start) / 20.0).to_int_clamped(1, 20)
+  List.filled_by(
+    steps + 1,
+    step => @track.point_at(@start + (@end - @start) * F64(step) / F64(steps)),
+  )
 }
-
-pub fn Plan.total_units(self) -> Int { @drips.sum(drip => Int(drip.units)) }
 
 // A point of the sketch, in the terms that a track uses.
 data Sample { distance: F64, log_distance: F64, angle: F64 }
@@ -109,7 +111,7 @@ fn fit_track(samples: [Sample], twist: F64) -> (Size, Track) {
 }
 
 fn drip_for(piece: [Sample], color: Color, track: Track, spin: Spin) -> Drip {
-  var start = card_radius - shortest_run, end = 0.0
+  var start = card_radius - tolerance, end = 0.0
   for sample in piece {
     start = min(start, sample.distance)
     end = max(end, sample.distance)

@@ -35,6 +35,8 @@ test "a straight ray gets one drip at its inner end, whichever way it was drawn"
     [drip] = plan.drips else panic("there should be one drip")
     expect plan.spin == 100 and drip.color == :green
     expect drip.position().distance_to(inner) < 1.0 and drip.end.is_near(280.0, 1.0)
+    expect drip.path().first() == drip.position()
+      and drip.path().any(point => point.distance_to(outer) < 1.0)
   }
 }
 

@@ -18,7 +18,7 @@ test "a plan's routine pours just what the plan says, paints the sketch and park
     sketch.add(line(Point { x: 200.0 }, Point { x: 330.0 }), copies)
     plan = plan_for(sketch)
     expect play(routine_for(plan, 2.0), edit machine) < 10 * 60
-    expect machine.card.poured == plan.total_units() and machine.spin == 0
+    expect machine.card.poured == plan.drips.sum(drip => Int(drip.units)) and machine.spin == 0
     expect machine.angle.is_near(2.0, 0.002)
     expect sketch.percent_painted(machine.card) == 100
   }
