@@ -1,6 +1,6 @@
 import test_tabs { css, wait }
 import ./helpers {
-  look, open_page, open_stopped, painted_around, point, pour, seen_at, shown_speed,
+  look, open_page, open_stopped, painted_around, pixel_of, point, pour, seen_at, shown_speed,
 }
 
 with test_tabs
@@ -74,4 +74,30 @@ test "the card turns clockwise, until it's reversed" {
     expect (seen_at(tab, 0.0, -150.0) == "pink") == is_reversed
     tab.close()
   }
+}
+
+test "the bulbs light up with the speed, in the direction of the turn" {
+  tab = open_page()
+  tab.type("Speed", "60")
+
+  // A third of top speed lights the bulbs from twelve o'clock to nearly four, or back to eight.
+  for (lit_side, dark_side) in [(461.0, -461.0), (-461.0, 461.0)] {
+    wait(1s)
+    expect tab.color_at(css("canvas"), pixel_of(lit_side), pixel_of(0.0)).g > 200
+    expect tab.color_at(css("canvas"), pixel_of(dark_side), pixel_of(0.0)).g < 100
+    expect tab.color_at(css("canvas"), pixel_of(0.0), pixel_of(461.0)).g < 100
+    tab.click("Reverse")
+  }
+}
+
+test "the strobe holds the picture still while the card spins" {
+  tab = open_stopped()
+  pour(tab, 40.0, 0.0, 100ms)
+  tab.click("Strobe makes the card seem to stand still")
+  tab.click("Start")
+  wait(500ms)
+  expect shown_speed(tab) == "40 rpm" and seen_at(tab, 40.0, 0.0) == "pink"
+  tab.click("Strobe makes the card seem to stand still")
+  wait(500ms)
+  expect seen_at(tab, 40.0, 0.0) == "paper"
 }
