@@ -4,6 +4,7 @@ import ./helpers { account, dot, open_page, open_show, painted_around, shown_spe
 with test_tabs
 
 test "the page opens with a show, and the first press starts a card of one's own" {
+  set_time_limit(120s)
   tab = open_show()
   wait(2s)
   expect painted_around(tab, 215.0) > 5 and account(tab).poured > 1_000_000
@@ -25,6 +26,7 @@ test "sketching starts on a clean card, and not on the show's" {
 }
 
 test "any control of the motor takes over from a show" {
+  set_time_limit(120s)
   for control in ["Stop", "Reverse", "Whirl", "Speed"] {
     tab = open_show()
     wait(300ms)

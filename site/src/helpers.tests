@@ -73,15 +73,19 @@ fn difference(seen: TestColor, tint: Tint) -> Int {
   (seen.r - rgb.red).abs() + (seen.g - rgb.green).abs() + (seen.b - rgb.blue).abs()
 }
 
-// How many of 60 places on a circle round the spindle have paint on them.
-pub fn painted_around(tab: BrowserTab, distance: F64) -> Int {
+// At how many of 60 places, on a circle round the spindle, a color is seen.
+pub fn count_around(tab: BrowserTab, distance: F64, name: Str) -> Int {
   var count = 0
   for step in 0..60 {
     angle = F64(step * 6).to_radians()
-    if seen_at(tab, distance * angle.cos(), distance * angle.sin()) != "paper" { count += 1 }
+    if seen_at(tab, distance * angle.cos(), distance * angle.sin()) == name { count += 1 }
   }
 
   count
+}
+
+pub fn painted_around(tab: BrowserTab, distance: F64) -> Int {
+  60 - count_around(tab, distance, "paper")
 }
 
 pub data Account { wet: Int, dry: Int, flung: Int, poured: Int }

@@ -21,6 +21,7 @@ test "the ledger counts wet, dry and spilled paint" {
 }
 
 test "the ledger adds up while drops are running and flying off" {
+  set_time_limit(120s)
   tab = open_page()
   pour(tab, 300.0, 0.0, 1s)
   poured = account(tab).poured

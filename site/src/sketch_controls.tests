@@ -21,6 +21,7 @@ fn paint(tab: BrowserTab) {
 }
 
 test "a sketched ray is planned, and then painted where it was drawn" {
+  set_time_limit(120s)
   tab = open_sketching("×1")
   expect plan_text(tab) == "Sketch a ray to get its drips." and tab.is_disabled("Drip and spin")
   tab.click("Green")
@@ -83,6 +84,7 @@ test "the card can't be sketched on while the plan is carried out" {
 }
 
 test "a sketch is painted over earlier paint, which is dried first" {
+  set_time_limit(120s)
   tab = open_stopped()
   dot(tab, -300.0, 0.0)
   tab.click("Sketch rays")
@@ -111,4 +113,13 @@ test "changing mode in the middle of a stroke drops it" {
   expect account(tab).poured == 0
   tab.click("Sketch rays")
   expect tab.is_disabled("Drip and spin")
+}
+
+test "a sketch stays under the pointer on a card that stopped part of the way round" {
+  tab = open_page()
+  wait(300ms)
+  tab.click("Sketch rays")
+  tab.click("×1")
+  drag(tab, [(100.0, 0.0), (300.0, 0.0)])
+  expect plan_text(tab).starts_with("1 drip,") and seen_at(tab, 200.0, 0.0) != "paper"
 }

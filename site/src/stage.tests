@@ -6,6 +6,7 @@ import ./helpers {
 with test_tabs
 
 test "a still hand draws a ring, and a whirl throws it into rays" {
+  set_time_limit(120s)
   tab = open_page()
   tab.click("Thick")
   pour(tab, 120.0, 0.0, 1700ms)

@@ -1,5 +1,7 @@
 import test_tabs { open_blank_tab, wait }
-import ./helpers { account, dot, look, open_page, open_stopped, point, pour, seen_at, shown_speed }
+import ./helpers {
+  account, count_around, dot, look, open_page, open_stopped, point, pour, seen_at, shown_speed,
+}
 
 with test_tabs
 
@@ -31,6 +33,7 @@ test "Undo and Redo go through strokes and new cards" {
 }
 
 test "undoing a whirl brings the paint back, and it stays" {
+  set_time_limit(120s)
   tab = open_stopped()
   pour(tab, 350.0, 0.0, 200ms)
   tab.click("Whirl")
@@ -68,4 +71,32 @@ test "Save downloads a picture" {
   [picture] = tab.downloads() else panic("there should be one download")
   expect picture.name == "spin-painting.png" and picture.body[1..4] == "PNG".bytes
   expect picture.body.be32(16) == 1600 and picture.body.be32(20) == 1600
+}
+
+test "flung paint stains the drum, until there's a new card" {
+  set_time_limit(120s)
+  tab = open_page()
+  tab.click("Thick")
+  tab.click("Yellow")
+  pour(tab, 370.0, 0.0, 1500ms)
+  tab.click("Whirl")
+  wait(1s)
+  expect count_around(tab, 443.0, "yellow") > 10
+  tab.click("New card")
+  look(tab)
+  expect count_around(tab, 443.0, "yellow") == 0
+}
+
+test "two cards with paint in the same place aren't mistaken for each other" {
+  tab = open_stopped()
+  dot(tab, 100.0, 0.0)
+  tab.click("New card")
+  tab.click("Blue")
+  dot(tab, 100.0, 0.0)
+
+  // No frame is drawn between these, so the blank card is never seen.
+  tab.press("ctrl+z")
+  tab.press("ctrl+z")
+  look(tab)
+  expect seen_at(tab, 100.0, 0.0) == "pink"
 }

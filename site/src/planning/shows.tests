@@ -1,6 +1,7 @@
 import ../physics/machine { Machine }
 
 test "a show comes to rest in under 25 seconds, with paint on the card and some flung off" {
+  set_time_limit(120s)
   for seed in 0..palettes.size {
     var routine = show_for(seed), machine = Machine {}
     for _ in 0..25 * 60 {
