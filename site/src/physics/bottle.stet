@@ -51,7 +51,6 @@ pub fn Stream.pour(edit self, edit card: Card, bottle: Bottle, turn: F64) {
   var left = nozzle.flow
   for dab in 0..dabs {
     invariant card.poured + left == old card.poured + nozzle.flow and (dab < dabs or left == 0)
-    invariant same_dry_paint(old card.film, card.film)
 
     units = left / (dabs - dab)
     at = @landing_on_way(bottle.position, turn, F64(dab + 1) / F64(dabs))

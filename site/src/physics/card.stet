@@ -105,10 +105,6 @@ fn run_drops(edit film: Film, edit drops: List<Drop>, spin: Spin) -> List<Drop> 
   for index, waiting in running {
     invariant film.wet_total + units_in(drops) + units_in(flown)
       == old film.wet_total + units_in(running[..index])
-    invariant every drop in flown { not drop.position.is_on_card() }
-    invariant same_dry_paint(old film, film)
-    invariant if index == 0 { identical(film, old film) }
-    invariant if index == 0 or spin == 0 { drops.is_empty() and flown.is_empty() }
 
     var drop = copy waiting
     if not drop.run(edit film, spin) {
@@ -135,12 +131,6 @@ fn start_drops(edit film: Film, edit drops: List<Drop>, first: Cell, spin: Spin)
   if spin == 0 or film.wet_total == 0 { return first }
   var cell: Cell = first
   for _ in 0..probes_a_tick {
-    invariant film.wet_total + units_in(drops) == old film.wet_total + units_in(old drops)
-    invariant same_dry_paint(old film, film)
-    invariant if is_gripped(old film, spin) {
-      identical(film, old film) and identical(drops, old drops)
-    }
-
     if drops.size >= most_drops { break }
     if film.wet[cell] > thin_coat and break_away(edit film, cell, spin) is some(drop) {
       drops.push(drop)

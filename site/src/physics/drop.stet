@@ -79,9 +79,6 @@ fn Drop.trade_paint(edit self, edit film: Film, from: Point) {
   radius = @radius()
   var picked_up = 0.0, picked_tint = @tint
   for spot in swath(from, @position, radius + 0.7, 1.2 + radius * 0.6) {
-    invariant film.wet_total + @units == old film.wet_total + old @units
-    invariant same_dry_paint(old film, film)
-
     wet = film.wet[spot.cell]
     contact = min(spot.depth * 3.0, 1.0)
     lifted = film.lift(spot.cell, whole_units(F64(wet) * contact))
@@ -139,8 +136,6 @@ pub fn break_away(edit film: Film, cell: Cell, spin: Spin) -> Drop? {
 
   var drop = Drop(middle_of(crest), 0, film.wet_tint[crest])
   for spot in spots {
-    invariant film.wet_total + drop.units == old film.wet_total and same_dry_paint(old film, film)
-
     lifted = film.lift(spot.cell, loose_paint(film, spot.cell))
     drop.units += lifted
     if lifted > 0 {

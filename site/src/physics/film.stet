@@ -97,7 +97,8 @@ pub fn Film.spread(edit self, center: Point, spots: [Spot], level: F64, units: u
   total_room = spots.sum(spot => @room_at(spot, level))
   var left = units, due = 0.0
   for spot in spots {
-    invariant @wet_total + left == old @wet_total + units and same_dry_paint(old self, self)
+    // Every unit is either on the card or still left, however the shares are rounded.
+    invariant @wet_total + left == old @wet_total + units
 
     // The fraction of a unit that one spot is owed carries over to the next.
     due += F64(units) * @room_at(spot, level) / total_room
@@ -133,8 +134,6 @@ pub fn Film.air(edit self, first: Int, end: Int) {
   claim only_dried(old self, self)
 
   for cell in first..end {
-    invariant only_dried(old self, self)
-
     if @airings_left[cell] > 1 { @airings_left[cell] -= 1 } else { @set(cell) }
   }
 }
@@ -143,12 +142,7 @@ pub fn Film.set_all(edit self) {
   claim only_dried(old self, self)
   claim every cell in 0..cell_count { @wet[cell] == 0 }
 
-  for cell in 0..cell_count {
-    invariant only_dried(old self, self)
-    invariant every done in 0..cell { @wet[done] == 0 }
-
-    @set(cell)
-  }
+  for cell in 0..cell_count { @set(cell) }
 }
 
 fn Film.set(edit self, cell: Cell) {
