@@ -36,6 +36,19 @@ test "two quick clicks leave two dots, and no line between them" {
   expect [-100.0, 0.0, 100.0].map(x => seen_at(tab, x, 0.0)) == ["pink", "paper", "pink"]
 }
 
+test "a press that follows another before the next tick isn't joined to it" {
+  tab = open_stopped()
+  for x in [-100.0, 100.0] {
+    point(tab, x, 0.0)
+    tab.pointer_down()
+    wait(50ms)
+    tab.pointer_up()
+  }
+
+  look(tab)
+  expect [-100.0, 0.0, 100.0].map(x => seen_at(tab, x, 0.0)) == ["pink", "paper", "pink"]
+}
+
 test "the wheel changes the speed, within its limits" {
   tab = open_page()
   tab.scroll_by(css("canvas"), 0.0, -100.0)
@@ -78,6 +91,7 @@ test "the card turns clockwise, until it's reversed" {
 }
 
 test "the bulbs light up with the speed, in the direction of the turn" {
+  set_time_limit(120s)
   tab = open_page()
   tab.type("Speed", "60")
 

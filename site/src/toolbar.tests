@@ -93,8 +93,6 @@ test "two cards with paint in the same place aren't mistaken for each other" {
   tab.click("New card")
   tab.click("Blue")
   dot(tab, 100.0, 0.0)
-
-  // No frame is drawn between these, so the blank card is never seen.
   tab.press("ctrl+z")
   tab.press("ctrl+z")
   look(tab)
