@@ -24,6 +24,9 @@ pub type Stream {
 
   // This much has been poured in about the same place, and makes the puddle there wider.
   pooled: F64 = 0.0,
+
+  // How thick the wet paint was where the stream began.
+  bed: F64 = 0.0,
 }
 
 pub fn Stream.new(bottle_position: Point, card_angle: F64) -> Stream {
@@ -40,11 +43,12 @@ pub fn Stream.pour(edit self, edit card: Card, bottle: Bottle, turn: F64) {
 
   nozzle = bottle.nozzle
   travel = @landing().distance_to(@landing_on_way(bottle.position, turn, 1.0))
-  @pooled = @pooled * max(1.0 - travel / 6.0, 0.0) + F64(nozzle.flow)
-  radius = max(line_radius(nozzle, travel), puddle_radius(nozzle, @pooled - F64(nozzle.flow)))
+  if @pooled == 0.0 { @bed = F64(card.film.wet[@landing().cell()]) }
+  @pooled = @pooled * max(1.0 - (travel / 5.0).powi(2), 0.0) + F64(nozzle.flow)
+  radius = max(line_radius(nozzle, travel), @puddle_radius(nozzle))
 
   // Only a puddle has time to level out. A line heaps up.
-  level = nozzle.level * (1.0 + 2.0 * travel)
+  level = nozzle.level * (1.0 + 2.0 * travel) + 2.2 * @bed
 
   // The line is a row of dabs, close enough together to merge.
   dabs = u32((travel * 3.0 / radius).ceil().to_int_clamped(1, 400))
@@ -71,6 +75,8 @@ fn line_radius(nozzle: Nozzle, travel: F64) -> F64 {
   (F64(nozzle.flow) / max(travel, 1.0) / 30.0).sqrt().clamp(2.5, nozzle.radius)
 }
 
-fn puddle_radius(nozzle: Nozzle, units: F64) -> F64 {
-  min((units / nozzle.level / pi).sqrt() + 3.5, widest_puddle)
+// A puddle on top of another spreads less, which leaves a rim of the first color to run with it.
+fn Stream.puddle_radius(self, nozzle: Nozzle) -> F64 {
+  area = (@pooled - F64(nozzle.flow)) / (nozzle.level + 1.2 * @bed)
+  min((area / pi).sqrt() + 3.5, widest_puddle)
 }

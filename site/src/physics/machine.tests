@@ -28,6 +28,20 @@ test "a still hand over a stopped card makes a puddle that grows" {
   expect is_red(machine, Point { x: 128.0 })
 }
 
+test "a second puddle as big as the first leaves a rim of it showing" {
+  var machine = Machine {}
+  for color in [Color.red, Color.yellow] {
+    for _ in 0..60 {
+      _ = machine.tick(0, Bottle { position: Point {}, color, nozzle: :medium })
+    }
+
+    _ = machine.tick(0, none)
+  }
+
+  expect machine.card.film.tint_at(Point { x: 10.0 }.cell()) == Color.yellow.tint
+  expect is_red(machine, Point { x: 25.0 })
+}
+
 test "lifting the bottle breaks the line" {
   var machine = Machine {}
   _ = machine.tick(0, red_bottle_at(100.0))
