@@ -104,9 +104,11 @@ pub fn Drop.split(edit self) -> Drop {
   claim @units + result.units == old @units
   claim identical(@position, old @position) and identical(result.position, old @position)
 
-  half = Drop { ..self, units: @units / 2, veer: 0.3 }
+  // The angle varies from drop to drop, or all the drops from one puddle would share a few paths.
+  veer = 0.1 + F64(@units % 47) / 100.0
+  half = Drop { ..self, units: @units / 2, veer }
   @units -= half.units
-  @veer = -0.3
+  @veer = -veer
   half
 }
 

@@ -60,6 +60,15 @@ test "a yellow drop that crosses dry blue stays yellow" {
   expect drop.tint == Color.yellow.tint
 }
 
+test "the halves of a drop that splits go separate ways" {
+  var film = Film(), drop = drop_at(100.0, 60_001)
+  var half = drop.split()
+  expect (drop.units, half.units) == (30_001, 30_000)
+  run_out(edit drop, edit film, 100)
+  run_out(edit half, edit film, 100)
+  expect drop.position.y < -10.0 and half.position.y > 10.0
+}
+
 test "a drop that has settled can break away again, from where it lay" {
   var film = Film()
   drop_at(100.5, 30_000).settle(edit film)
