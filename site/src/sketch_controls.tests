@@ -1,5 +1,6 @@
 import test_tabs { BrowserTab, becomes_true, css, wait }
 import ./helpers { account, dot, drag, look, open_page, open_stopped, point, seen_at }
+import ./physics/geometry { polar }
 
 with test_tabs
 
@@ -41,6 +42,34 @@ test "a sketched ray is planned, and then painted where it was drawn" {
   tab.click("Compare")
   look(tab)
   expect seen_at(tab, 0.0, 200.0) is "black" | "other"
+}
+
+// The color that's seen on the line of each of sixteen rays, or just beside it.
+fn sixteen_rays(tab: BrowserTab, distance: F64) -> List<Text> {
+  List.filled_by(16, index => {
+    along = polar(distance, (22.5 * F64(index)).to_radians())
+    seen = [0.0, -3.0, 3.0, -6.0, 6.0].map(aside => {
+      place = along.turned(aside / distance)
+      seen_at(tab, place.x, place.y)
+    })
+
+    seen.first_where(name => name is "red" | "blue") else "neither"
+  })
+}
+
+test "a sunburst that's dragged from the middle comes out red and blue by turns" {
+  set_time_limit(120s)
+  tab = open_sketching("×8")
+  tab.click("Red")
+  drag(tab, [(0.0, 0.0), (370.0, 0.0)])
+  tab.click("Blue")
+  drag(tab, [(0.0, 0.0), (341.8, 141.6)])
+  expect plan_text(tab).starts_with("16 drips,")
+
+  paint(tab)
+  expect sixteen_rays(tab, 200.0).join(" ") == "red blue ".repeat(8).trim()
+  score = plan_text(tab).words().list().filter_map(word => word.strip_suffix("%")?.to_int())
+  expect score.size == 1 and score[0] >= 90
 }
 
 test "copies multiply the drips, and a curl chooses the spin" {

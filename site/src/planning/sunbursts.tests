@@ -1,0 +1,127 @@
+// Sketches of rays from the middle, which are judged by the paint that the machine really leaves.
+import math { tau }
+import ../physics/card { Card }
+import ../physics/color { Color, rgb_of }
+import ../physics/footprint { disc }
+import ../physics/geometry { Cell, Point, polar }
+import ../physics/machine { Machine }
+import ./planner { plan_for }
+import ./routine { play, routine_for }
+import ./sketch { Sketch, Stroke }
+
+// Its angle grows evenly with its distance, by `curl` degrees in all.
+fn ray(color: Color, degrees: F64, from: F64 = 0.0, to: F64 = 370.0, curl: F64 = 0.0) -> Stroke {
+  var stroke = Stroke { color, points: [polar(from, degrees.to_radians())] }
+  for step in 1..=40 {
+    share = F64(step) / 40.0
+    stroke.extend_to(polar(from + (to - from) * share, (degrees + curl * share).to_radians()))
+  }
+
+  stroke
+}
+
+fn sketch_of(copies: Size, strokes: [Stroke]) -> Sketch {
+  var sketch = Sketch()
+  for stroke in strokes {
+    sketch.add(stroke, copies) catch _ { panic("a stroke was refused") }
+  }
+
+  sketch
+}
+
+fn painted(sketch: Sketch) -> Card {
+  var machine = Machine {}
+  _ = play(routine_for(plan_for(sketch), 0.0), edit machine)
+  machine.card
+}
+
+// This is none for bare paper, and for a mixture.
+fn color_in(card: Card, cell: Cell) -> Color? {
+  if card.film.wet[cell] < 5 { return none }
+  seen = rgb_of(card.film.wet_tint[cell])
+  Color.all.first_where(color => {
+    pure = rgb_of(color.tint)
+    (Int(seen.red) - pure.red).abs()
+        + (Int(seen.green) - pure.green).abs()
+        + (Int(seen.blue) - pure.blue).abs()
+      < 30
+  })
+}
+
+// From 150 cells outward, nine tenths of the ray has paint of its own color within 8 cells.
+fn is_in_its_color(ray: Stroke, card: Card) -> Bool {
+  outer = ray.points.filter(point => point.length() >= 150.0)
+  followed = outer.count(point => {
+    disc(point, 8.0, 1.0).any(spot => color_in(card, spot.cell) == ray.color)
+  })
+
+  followed * 10 >= outer.size * 9
+}
+
+fn expect_followed(sketch: Sketch, least_score: Int) {
+  card = painted(sketch)
+  expect sketch.rays.count(ray => is_in_its_color(ray, card)) == sketch.rays.size
+  expect sketch.percent_painted(card) >= least_score
+}
+
+// The color of each trail that a circle crosses, going clockwise from an angle.
+fn trails_round(card: Card, distance: F64, degrees: F64) -> List<Color?> {
+  var trails = List<Color?>(), last_step = -100
+  for step in 0..3000 {
+    cell = polar(distance, degrees.to_radians() + tau * F64(step) / 3000.0).cell()
+    if card.film.wet[cell] < 5 { continue }
+
+    // A trail's edge is ragged.
+    if step - last_step > 5 { trails.push(color_in(card, cell)) }
+    last_step = step
+  }
+
+  trails
+}
+
+test "sixteen rays from the center come out red and blue by turns" {
+  expect_followed(sketch_of(8, [ray(:red, 0.0), ray(:blue, 22.5)]), 90)
+}
+
+test "so do shorter ones, with blue drawn first" {
+  expect_followed(sketch_of(8, [ray(:blue, 22.5, to: 250.0), ray(:red, 0.0, to: 250.0)]), 90)
+}
+
+test "twelve copies of a ray from the center stay on their lines" {
+  expect_followed(sketch_of(12, [ray(:red, 6.0)]), 90)
+}
+
+test "a lone ray from the center stays on its line" {
+  expect_followed(sketch_of(1, [ray(:red, 0.0)]), 90)
+}
+
+test "36 rays from the center keep their three colors" {
+  expect_followed(sketch_of(12, [ray(:red, 0.0), ray(:yellow, 10.0), ray(:blue, 20.0)]), 80)
+}
+
+test "curls from the center come out red and blue by turns" {
+  curls = [ray(:red, 0.0, to: 350.0, curl: 20.0), ray(:blue, 22.5, to: 350.0, curl: 20.0)]
+  by_turns = List.filled_by(16, index => some([Color.red, Color.blue][index % 2]))
+  expect trails_round(painted(sketch_of(8, curls)), 250.0, 3.0) == by_turns
+}
+
+test "sixteen rays that begin 90 cells out are dripped where they begin" {
+  sketch = sketch_of(8, [ray(:red, 0.0, from: 90.0), ray(:blue, 22.5, from: 90.0)])
+  drips = plan_for(sketch).drips
+  expect drips.size == 16
+  for index, drip in drips {
+    expect drip.position().distance_to(sketch.rays[index].points[0]) < 0.01
+  }
+
+  expect_followed(sketch, 100)
+}
+
+test "72 rays from the center each get a trail of their own color" {
+  sketch = sketch_of(12, List.filled_by(6, index => ray(Color.all[index], 5.0 * F64(index))))
+  plan = plan_for(sketch)
+  card = painted(sketch)
+  expect plan.drips.size == 72
+  expect trails_round(card, 250.0, -2.5) == List.filled_by(72, index => some(Color.all[index % 6]))
+  expect card.poured == plan.drips.sum(drip => Int(drip.units))
+  expect card.wet_units() + card.film.dry_total + card.flung == card.poured
+}
