@@ -1,11 +1,12 @@
 // Sketches of rays from the middle, which are judged by the paint that the machine really leaves.
 import math { tau }
+import random
 import ../physics/card { Card }
 import ../physics/color { Color, rgb_of }
 import ../physics/footprint { disc }
-import ../physics/geometry { Cell, Point, polar }
+import ../physics/geometry { Cell, cell_count, polar }
 import ../physics/machine { Machine }
-import ./planner { plan_for }
+import ./planner { Drip, plan_for }
 import ./routine { play, routine_for }
 import ./sketch { Sketch, Stroke }
 
@@ -48,19 +49,19 @@ fn color_in(card: Card, cell: Cell) -> Color? {
   })
 }
 
-// From 150 cells outward, nine tenths of the ray has paint of its own color within 8 cells.
-fn is_in_its_color(ray: Stroke, card: Card) -> Bool {
+// How much of the ray, from 150 cells outward, has paint of its own color near it.
+fn percent_in_color(ray: Stroke, card: Card, within: F64 = 8.0) -> Int {
   outer = ray.points.filter(point => point.length() >= 150.0)
   followed = outer.count(point => {
-    disc(point, 8.0, 1.0).any(spot => color_in(card, spot.cell) == ray.color)
+    disc(point, within, 1.0).any(spot => color_in(card, spot.cell) == ray.color)
   })
 
-  followed * 10 >= outer.size * 9
+  followed * 100 / outer.size
 }
 
 fn expect_followed(sketch: Sketch, least_score: Int) {
   card = painted(sketch)
-  expect sketch.rays.count(ray => is_in_its_color(ray, card)) == sketch.rays.size
+  expect sketch.rays.count(ray => percent_in_color(ray, card) >= 90) == sketch.rays.size
   expect sketch.percent_painted(card) >= least_score
 }
 
@@ -124,4 +125,84 @@ test "72 rays from the center each get a trail of their own color" {
   expect trails_round(card, 250.0, -2.5) == List.filled_by(72, index => some(Color.all[index % 6]))
   expect card.poured == plan.drips.sum(drip => Int(drip.units))
   expect card.wet_units() + card.film.dry_total + card.flung == card.poured
+}
+
+type RayCount = Int where 1 <= it <= 36
+type Degrees = Int where 0 <= it < 360
+
+// Half the rays begin at the center, half the gaps are as narrow as `least_gap`, and half the rays
+// are as long or as short as they may be. They're drawn in any order, and some from the rim inward.
+fn fan(count: RayCount, first: Degrees, least_gap: F64, most_gap: F64, seed: u32) -> Sketch {
+  var rng = random.new(seed), strokes = List<Stroke>(), degrees = F64(first) + rng.float()
+  for _ in 0..count {
+    color = Color.all[rng.below(Color.all.size)]
+    inner = if rng.chance(0.5) { 0.0 } else { 200.0 * rng.float().powi(2) }
+    outer = 250.0 + 145.0 * (2.0 * rng.float() - 0.5).clamp(0.0, 1.0)
+    (from, to) = if rng.chance(0.25) { (outer, inner) } else { (inner, outer) }
+    strokes.push(ray(color, degrees, from, to))
+    degrees += least_gap
+      + (if rng.chance(0.5) { 0.0 } else { (most_gap - least_gap) * rng.float() })
+  }
+
+  rng.shuffle(edit strokes)
+  sketch_of(1, strokes)
+}
+
+test "any straight rays that are 10 degrees apart come out on their lines and in their colors" (
+  count: RayCount,
+  first: Degrees,
+  seed: u32,
+) {
+  set_time_limit(120s)
+  sketch = fan(count, first, 10.0, 360.0 / F64(count), seed)
+  expect_followed(sketch, if count <= 16 { 90 } else { 80 })
+}
+
+fn percent_mixed(card: Card) -> Int {
+  var covered = 0, mixed = 0
+  for cell in 0..cell_count {
+    if card.film.wet[cell] < 5 { continue }
+    covered += 1
+    if color_in(card, cell) is none { mixed += 1 }
+  }
+
+  mixed * 100 / covered
+}
+
+type Curl = Int where -120 <= it <= 120
+type Copies = Int where 1 <= it <= 12
+
+test "any curls from the center keep their own colors" (
+  copies: Copies,
+  first: Degrees,
+  curl: Curl,
+) {
+  set_time_limit(120s)
+  colors = [Color.red, Color.yellow, Color.blue]
+  sketch = sketch_of(copies, List.filled_by(3, index => {
+    ray(colors[index], F64(first + 10 * index), to: 350.0, curl: F64(curl))
+  }))
+
+  card = painted(sketch)
+  expect percent_mixed(card) == 0
+
+  // No track is quite the shape of such a curl, so its paint may be further from it.
+  for sketched in sketch.rays { expect percent_in_color(sketched, card, within: 16.0) >= 90 }
+}
+
+fn previewed(drip: Drip) -> Stroke {
+  var stroke = Stroke { color: drip.color, points: [drip.position()] }
+  for point in drip.path() { stroke.extend_to(point) }
+  stroke
+}
+
+test "however crowded the rays are, each drip paints the line that the preview shows" (
+  count: RayCount,
+  first: Degrees,
+  seed: u32,
+) {
+  set_time_limit(120s)
+  sketch = fan(count, first, 0.0, 8.0, seed)
+  card = painted(sketch)
+  for drip in plan_for(sketch).drips { expect percent_in_color(previewed(drip), card) >= 90 }
 }
