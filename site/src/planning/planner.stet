@@ -19,6 +19,13 @@ const slowest = 100
 // Even a piece that goes straight round the card gets a drip that runs this far.
 const shortest_run = 36.0
 
+// A drop sets off up to a cell beside its track, and that error grows with its distance from the
+// spindle. So a drop may end at most this many times as far out as it began.
+const longest_throw = 6.5
+
+// A drip that can't stay where it is moves outward by this many cells at a time.
+const nudge = 2.0
+
 // One more drip is as bad as missing a point of the sketch by this many cells.
 const cost_of_drip = 120.0
 
@@ -42,6 +49,9 @@ pub fn Drip.path(self) -> List<Point> {
 // A point of the sketch, in the terms that a track uses.
 data Sample { distance: F64, log_distance: F64, angle: F64 }
 data SampledRay { color: Color, samples: List<Sample> }
+
+// The stretch of a track that one drip is to paint, between two distances from the spindle.
+data Piece { color: Color, track: Track, inner: F64, outer: F64 }
 data Attempt { plan: Plan, cost: F64 }
 
 pub fn plan_for(sketch: Sketch) -> Plan {
@@ -75,9 +85,10 @@ fn attempt(rays: [SampledRay], spin: Spin) -> Attempt {
     var first = 0
     while first < ray.samples.size {
       (count, track) = fit_track(ray.samples[first..], twist)
-      piece = ray.samples[first..first + count]
-      drip = drip_for(piece, ray.color, track, spin)
-      cost += cost_of_drip + total_miss(piece, drip)
+      samples = ray.samples[first..first + count]
+      var piece = piece_of(samples, ray.color, track)
+      drip = piece.aim(spin)
+      cost += cost_of_drip + total_miss(samples, drip)
       drips.push(drip)
       first += count
     }
@@ -110,22 +121,35 @@ fn fit_track(samples: [Sample], twist: F64) -> (Size, Track) {
   (count, Track { phase: min(max(weighted_phases / weights, lowest), highest), twist })
 }
 
-fn drip_for(piece: [Sample], color: Color, track: Track, spin: Spin) -> Drip {
-  var start = card_radius - tolerance, end = 0.0
-  for sample in piece {
-    start = min(start, sample.distance)
-    end = max(end, sample.distance)
+fn piece_of(samples: [Sample], color: Color, track: Track) -> Piece {
+  var inner = card_radius - tolerance, outer = 0.0
+  for sample in samples {
+    inner = min(inner, sample.distance)
+    outer = max(outer, sample.distance)
   }
 
-  radius = radius_to_run(start, max(end, start + shortest_run), spin)
-  reach = min(reach_of(radius, start, spin), card_radius)
-  Drip { color, units: units_for(radius), track, start, end: reach }
+  Piece { color, track, inner, outer }
+}
+
+fn Piece.drip(self, spin: Spin) -> Drip {
+  radius = radius_to_run(@inner, max(@outer, @inner + shortest_run), spin)
+  reach = min(reach_of(radius, @inner, spin), card_radius)
+  Drip { color: @color, units: units_for(radius), track: @track, start: @inner, end: reach }
+}
+
+// Gives up as much of the inner end as is too near the spindle to aim from, and returns the drip.
+fn Piece.aim(edit self, spin: Spin) -> Drip {
+  loop {
+    drip = @drip(spin)
+    if drip.end <= longest_throw * drip.start { return drip }
+    @inner += nudge
+  }
 }
 
 // Adds up how far the drip's path is from each sample, and how far it runs on past them all.
-fn total_miss(piece: [Sample], drip: Drip) -> F64 {
+fn total_miss(samples: [Sample], drip: Drip) -> F64 {
   var miss = 0.0, furthest = 0.0
-  for sample in piece {
+  for sample in samples {
     off_track = (phase_of(sample, drip.track.twist) - drip.track.phase).abs() * sample.distance
     miss += off_track / stretch_of(drip.track.twist) + max(sample.distance - drip.end, 0.0)
     furthest = max(furthest, sample.distance)
