@@ -20,7 +20,8 @@ pub view Help() {
       </p>
       <p>
         "To get just the rays that you want, sketch them. The machine chooses the drips and the "
-        "spin. A line that no drop could follow is made from many short runs."
+        "spin. A line that no drop could follow is made from many short runs. Where rays are "
+        "crowded, some start further out, and one that has no room at all is left out."
       </p>
       <h3>"Keys"</h3>
       <shortcuts.Sheet commands={keys.commands}/>

@@ -16,7 +16,7 @@ const slump = 1.8
 pub const largest_drop = 60_000
 
 // A drop that breaks away takes the loose paint within this distance.
-const gathering_radius = 10.0
+pub const gathering_radius = 10.0
 
 // Only `run` can move a drop, since no other file can write its position.
 pub type Drop {
@@ -34,6 +34,7 @@ pub type Drop {
 pub fn Drop.new(position: Point, units: u32, tint: Tint) -> Drop { Drop { position, units, tint } }
 
 pub fn Drop.radius(self) -> F64 { (F64(@units) / (pi * steepness)).cbrt() }
+pub fn Drop.settled_radius(self) -> F64 { @radius() * slump }
 pub fn Drop.thickness(self) -> u32 { whole_units(@radius() * steepness) }
 
 pub fn Drop.can_run(self, spin: Spin) -> Bool {
@@ -117,7 +118,7 @@ pub fn Drop.settle(self, edit film: Film) {
   claim film.wet_total == old film.wet_total + @units
   claim same_dry_paint(old film, film)
 
-  radius = @radius() * slump
+  radius = @settled_radius()
   film.spread(@position, disc(@position, radius, radius), F64(@thickness()), @units, @tint)
 }
 

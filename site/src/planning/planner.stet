@@ -2,9 +2,10 @@
 //
 // All the drops on one spin follow tracks of the same shape. So for each spin, the planner cuts the
 // rays into pieces that each lie along one track, and gives each piece a drip. The spin that needs
-// the fewest drips and misses by the least wins.
+// the fewest drips and misses by the least wins. Then its drips are moved apart, where they would
+// run together.
 import ../physics/color { Color }
-import ../physics/drop { Drop }
+import ../physics/drop { Drop, gathering_radius }
 import ../physics/geometry { Point, card_radius, turn_between }
 import ../physics/grip { Spin, top_speed }
 import ./forecast { Track, radius_to_run, reach_of, stretch_of, twist_at, units_for }
@@ -18,6 +19,15 @@ const slowest = 100
 
 // Even a piece that goes straight round the card gets a drip that runs this far.
 const shortest_run = 36.0
+
+// Nearer the spindle than this, even the smallest drips on rays 10 degrees apart would merge.
+const middle = 80.0
+
+// A drop may come to rest this many cells past its forecast.
+const overrun = 5.0
+
+// No drip needs this much room, so most pairs of drips can be passed over quickly.
+const ample_room = 25.0
 
 // A drop sets off up to a cell beside its track, and that error grows with its distance from the
 // spindle. So a drop may end at most this many times as far out as it began.
@@ -52,7 +62,7 @@ data SampledRay { color: Color, samples: List<Sample> }
 
 // The stretch of a track that one drip is to paint, between two distances from the spindle.
 data Piece { color: Color, track: Track, inner: F64, outer: F64 }
-data Attempt { plan: Plan, cost: F64 }
+data Attempt { spin: Spin, pieces: List<Piece>, cost: F64 }
 
 pub fn plan_for(sketch: Sketch) -> Plan {
   rays = sketch.rays.map(sampled)
@@ -64,7 +74,7 @@ pub fn plan_for(sketch: Sketch) -> Plan {
     }
   }
 
-  best.plan
+  Plan { spin: best.spin, drips: spaced_drips(best.pieces, best.spin) }
 }
 
 // Each angle is within half a turn of the one before, so that they don't jump at nine o'clock.
@@ -80,7 +90,7 @@ fn sampled(ray: Stroke) -> SampledRay {
 
 fn attempt(rays: [SampledRay], spin: Spin) -> Attempt {
   twist = twist_at(spin)
-  var drips = List<Drip>(), cost = 0.0
+  var pieces = List<Piece>(), cost = 0.0
   for ray in rays {
     var first = 0
     while first < ray.samples.size {
@@ -89,12 +99,12 @@ fn attempt(rays: [SampledRay], spin: Spin) -> Attempt {
       var piece = piece_of(samples, ray.color, track)
       drip = piece.aim(spin)
       cost += cost_of_drip + total_miss(samples, drip)
-      drips.push(drip)
+      pieces.push(piece)
       first += count
     }
   }
 
-  Attempt { plan: Plan { spin, drips }, cost }
+  Attempt { spin, pieces, cost }
 }
 
 fn phase_of(sample: Sample, twist: F64) -> F64 { sample.angle - twist * sample.log_distance }
@@ -156,4 +166,55 @@ fn total_miss(samples: [Sample], drip: Drip) -> F64 {
   }
 
   miss + max(drip.end - furthest, 0.0)
+}
+
+// Each drip moves out along its piece until it has room, and is left out if it finds none. Drips
+// take their places from the spindle outward, and in the order that they were sketched.
+fn spaced_drips(take pieces: List<Piece>, spin: Spin) -> List<Drip> {
+  var drips = List<Drip?>(), placed = List<Drip>(), waiting = Heap<(F64, Size)>()
+  for index, piece in pieces {
+    // A line across the tracks is made of short runs, and would have gaps if they couldn't touch.
+    if piece.outer - piece.inner < shortest_run and piece.inner >= middle {
+      drips.push(piece.drip(spin))
+    } else {
+      drips.push(none)
+
+      // This is rounded so that the copies of a stroke count as equally far out.
+      waiting.push((piece.inner.round(), index), (a, b) => a < b)
+    }
+  }
+
+  while waiting.pop((a, b) => a < b) is some((distance, index)) {
+    edit piece = pieces[index]
+    drip = piece.drip(spin)
+    if not placed.any(other => other.crowds(drip)) {
+      placed.push(drip)
+      drips[index] = drip
+    } else if piece.inner + nudge <= min(piece.outer, card_radius - tolerance) {
+      piece.inner += nudge
+      waiting.push((distance + nudge, index), (a, b) => a < b)
+    }
+  }
+
+  drips.filter_map(drip => drip)
+}
+
+// Whether either drop would take paint from the other's puddle, as it forms or as it runs by.
+fn Drip.crowds(self, further: Drip) -> Bool {
+  if further.start > @end + ample_room { return false }
+  turn = turn_between(@track.phase, further.track.phase).abs()
+  aside = turn * further.start / stretch_of(@track.twist)
+  if aside > ample_room { return false }
+
+  puddle = further.drop().settled_radius()
+  widest = max(puddle, @drop().settled_radius())
+  is_near = @position().distance_to(further.position()) < gathering_radius + widest
+  is_in_path = further.start - puddle < @end + overrun and aside - puddle < @spread_at(further.start)
+  is_near or is_in_path
+}
+
+// How far from its track the drop may touch paint. It shrinks as it goes, but its aim gets worse.
+fn Drip.spread_at(self, distance: F64) -> F64 {
+  share_left = max(@end - distance, 0.0) / (@end - @start)
+  @drop().radius() * share_left.sqrt() + distance / @start
 }

@@ -65,6 +65,19 @@ test "a line that no drop could follow is made from many short runs" {
   expect plan.drips.size >= 10 and sketch.percent_painted(carried_out(plan)) >= 70
 }
 
+test "lines that are made from short runs keep all their drips where they cross" {
+  chord = line(Point { x: -250.0, y: 200.0 }, Point { x: 250.0, y: 200.0 })
+  alone = plan_for(sketch_of(chord)).drips.size
+  expect plan_for(sketch_of(chord, times: 12)).drips.size == 12 * alone
+}
+
+test "a stroke that goes out and back along one line gets one drip" {
+  var stroke = line(Point {}, Point { x: 395.0 })
+  stroke.extend_to(Point {})
+  sketch = sketch_of(stroke)
+  expect sketch.rays.size == 2 and plan_for(sketch).drips.size == 1
+}
+
 type Coordinate = Int where -480 <= it <= 480
 
 test "any scribble gets drips that lie on the card and run outward" (
@@ -74,7 +87,13 @@ test "any scribble gets drips that lie on the card and run outward" (
   for (x, y) in corners { stroke.extend_to(Point { x: F64(x), y: F64(y) }) }
   sketch.add(stroke, 1) catch _ { return }
   plan = plan_for(sketch)
-  expect plan.drips.size >= sketch.rays.size
+
+  // A ray only goes without a drip if another's is in its way. A path's points can be 40 apart.
+  paths = plan.drips.flat_map(drip => drip.path())
+  for ray in sketch.rays {
+    expect ray.points.any(point => paths.any(near => near.distance_to(point) < 30.0))
+  }
+
   for drip in plan.drips {
     expect drip.position().is_on_card() and drip.drop().can_run(plan.spin)
     expect drip.start < drip.end <= card_radius

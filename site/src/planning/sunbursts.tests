@@ -127,6 +127,30 @@ test "72 rays from the center each get a trail of their own color" {
   expect card.wet_units() + card.film.dry_total + card.flung == card.poured
 }
 
+test "a ray that's drawn over another is left out, or begins where the other ends" {
+  hidden = sketch_of(8, [ray(:blue, 0.0), ray(:red, 0.0)])
+  expect plan_for(hidden).drips.map(drip => drip.color) == List.filled(8, Color.blue)
+
+  longer = sketch_of(1, [ray(:red, 0.0, from: 100.0), ray(:blue, 0.0, from: 90.0, to: 250.0)])
+  card = painted(longer)
+  expect percent_in_color(ray(:blue, 0.0, to: 250.0), card) == 100
+  expect percent_in_color(ray(:red, 0.0, from: 260.0), card) == 100
+}
+
+test "rays to near the rim all get drips at 2 degrees apart, but not at 1" {
+  for (gap, has_room) in [(2.0, true), (1.0, false)] {
+    sketch = sketch_of(1, List.filled_by(40, index => ray(:red, gap * F64(index))))
+    expect (plan_for(sketch).drips.size == 40) == has_room
+  }
+}
+
+test "short rays in the middle keep their colors, by themselves or beside long ones" {
+  for end in [60.0, 370.0] {
+    sketch = sketch_of(12, [ray(:red, 0.0, to: end), ray(:blue, 15.0, to: 60.0)])
+    expect plan_for(sketch).drips.size == 24 and percent_mixed(painted(sketch)) == 0
+  }
+}
+
 type RayCount = Int where 1 <= it <= 36
 type Degrees = Int where 0 <= it < 360
 
@@ -186,8 +210,8 @@ test "any curls from the center keep their own colors" (
   card = painted(sketch)
   expect percent_mixed(card) == 0
 
-  // No track is quite the shape of such a curl, so its paint may be further from it.
-  for sketched in sketch.rays { expect percent_in_color(sketched, card, within: 16.0) >= 90 }
+  // A curl may be 10 cells from its track, and on a fast card a drop may drift as far again.
+  for sketched in sketch.rays { expect percent_in_color(sketched, card, within: 20.0) >= 90 }
 }
 
 fn previewed(drip: Drip) -> Stroke {
@@ -196,13 +220,28 @@ fn previewed(drip: Drip) -> Stroke {
   stroke
 }
 
+fn expect_as_previewed(sketch: Sketch) {
+  card = painted(sketch)
+  drips = plan_for(sketch).drips
+  for drip in drips { expect percent_in_color(previewed(drip), card) >= 90 }
+
+  // Whether its own or one that crowded it out, a drop passes within 25 cells of each ray's tip.
+  paths = drips.flat_map(drip => previewed(drip).points + drip.path())
+  for sketched in sketch.rays {
+    tip = sketched.points.max_by(point => point.length()) else panic("a ray has points")
+    expect paths.any(point => point.distance_to(tip) < 25.0)
+  }
+}
+
 test "however crowded the rays are, each drip paints the line that the preview shows" (
   count: RayCount,
   first: Degrees,
   seed: u32,
 ) {
   set_time_limit(120s)
-  sketch = fan(count, first, 0.0, 8.0, seed)
-  card = painted(sketch)
-  for drip in plan_for(sketch).drips { expect percent_in_color(previewed(drip), card) >= 90 }
+  expect_as_previewed(fan(count, first, 0.0, 8.0, seed))
+}
+
+test "a long run that drifts from its track doesn't pick up its neighbor's drip" {
+  expect_as_previewed(fan(30, 2, 0.0, 8.0, 64))
 }
