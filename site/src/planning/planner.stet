@@ -209,7 +209,8 @@ fn Drip.crowds(self, further: Drip) -> Bool {
   puddle = further.drop().settled_radius()
   widest = max(puddle, @drop().settled_radius())
   is_near = @position().distance_to(further.position()) < gathering_radius + widest
-  is_in_path = further.start - puddle < @end + overrun and aside - puddle < @spread_at(further.start)
+  is_in_path =
+    further.start - puddle < @end + overrun and aside - puddle < @spread_at(further.start)
   is_near or is_in_path
 }
 
