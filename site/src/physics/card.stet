@@ -14,7 +14,7 @@ const probe_stride = 395_543
 // The air passes over the whole card in this many ticks.
 const ticks_an_airing = 32
 
-// More drops than this would slow the page, so the rest of the paint waits its turn.
+// More drops than this would slow the page, so the rest wait their turn to form or to split.
 const most_drops = 700
 
 pub type Card {
@@ -28,6 +28,7 @@ pub type Card {
   // Paint on the card plus paint flung off always equals the units poured.
   claim @film.wet_total + @film.dry_total + units_in(@drops) + @flung == @poured
   claim @flung >= 0
+  claim @drops.size <= most_drops
 
 spec fn units_in(drops: [Drop]) -> Int { drops.sum(drop => Int(drop.units)) }
 
@@ -99,6 +100,7 @@ fn run_drops(edit film: Film, edit drops: List<Drop>, spin: Spin) -> List<Drop> 
   claim same_dry_paint(old film, film)
   claim if (old drops).is_empty() { identical(film, old film) }
   claim if (old drops).is_empty() or spin == 0 { drops.is_empty() and result.is_empty() }
+  claim drops.size <= max((old drops).size, most_drops)
 
   running = replace(edit drops, [])
   var flown = List<Drop>()
@@ -112,7 +114,9 @@ fn run_drops(edit film: Film, edit drops: List<Drop>, spin: Spin) -> List<Drop> 
     } else if not drop.position.is_on_card() {
       flown.push(drop)
     } else {
-      if drop.units > largest_drop { drops.push(drop.split()) }
+      // This drop and those that haven't had their turn yet keep their places.
+      has_room = drops.size + (running.size - index) < most_drops
+      if drop.units > largest_drop and has_room { drops.push(drop.split()) }
       drops.push(drop)
     }
   }
@@ -124,6 +128,7 @@ fn run_drops(edit film: Film, edit drops: List<Drop>, spin: Spin) -> List<Drop> 
 fn start_drops(edit film: Film, edit drops: List<Drop>, first: Cell, spin: Spin) -> Cell {
   claim film.wet_total + units_in(drops) == old film.wet_total + units_in(old drops)
   claim same_dry_paint(old film, film)
+  claim drops.size <= max((old drops).size, most_drops)
   claim if spin == 0 or is_gripped(old film, spin) {
     identical(film, old film) and identical(drops, old drops)
   }

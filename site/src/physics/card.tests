@@ -64,3 +64,31 @@ test "paint dries by itself in about half a minute" {
   for _ in 0..60 * 3 { card.air() }
   expect card.film.dry_total == 450_000
 }
+
+test "a deep puddle runs as at most 700 drops at a time, and all of it gets its turn" {
+  set_time_limit(120s)
+
+  // This is what the thick nozzle pours in half a minute. It once split into 1,600 drops.
+  var card = Card(), most = 0
+  card.pour(Point { x: 150.0 }, 80.0, 420.0, 64_800_000, Color.red.tint)
+  for _ in 0..400 {
+    _ = card.flow(180)
+    most = max(most, card.drops.size)
+  }
+
+  expect most == 700 and card.drops.is_empty() and card.flung > 60_000_000
+}
+
+test "a large drop splits only if there's room for its other half" {
+  small = Drop(Point { x: -200.0 }, 5000, Color.red.tint)
+  large = Drop(Point { x: 200.0 }, 100_000, Color.red.tint)
+  for others in [698, 699] {
+    for place in [0, 300, others] {
+      var film = Film(), drops = List.filled(others, small)
+      drops.insert(place, large)
+      _ = run_drops(edit film, edit drops, 100)
+      expect drops.size == 700
+      expect drops.any(drop => drop.units > 90_000) == (others == 699)
+    }
+  }
+}

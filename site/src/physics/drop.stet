@@ -12,7 +12,7 @@ pub const steepness = 100.0
 // A drop that stops slumps into a dome, which is this many times as wide.
 const slump = 1.8
 
-// A drop that grows past this breaks in two.
+// A drop that grows past this breaks in two, once the card has room for another.
 pub const largest_drop = 60_000
 
 // A drop that breaks away takes the loose paint within this distance.
