@@ -29,8 +29,13 @@ pub type Card {
   claim @film.wet_total + @film.dry_total + units_in(@drops) + @flung == @poured
   claim @flung >= 0
   claim @drops.size <= most_drops
+  claim are_on_card(@drops)
 
 spec fn units_in(drops: [Drop]) -> Int { drops.sum(drop => Int(drop.units)) }
+
+spec fn are_on_card(drops: [Drop]) -> Bool {
+  every drop in drops { drop.position.is_on_card() }
+}
 
 pub fn Card.new() -> Card {
   claim result.poured == 0
@@ -60,12 +65,13 @@ pub fn Card.pour(edit self, at: Point, radius: F64, level: F64, units: u32, tint
   @poured += units
 }
 
-// Sets one drop down, and lets it slump.
+// Sets one drop down, and lets it slump. One that misses the card counts as flung off.
 pub fn Card.drip(edit self, drop: Drop) {
-  claim @poured == old @poured + drop.units and @flung == old @flung
+  claim @poured == old @poured + drop.units
+  claim @flung == old @flung + (if drop.position.is_on_card() { 0 } else { Int(drop.units) })
   claim same_dry_paint(old @film, @film)
 
-  drop.settle(edit @film)
+  if drop.position.is_on_card() { drop.settle(edit @film) } else { @flung += drop.units }
   @poured += drop.units
 }
 
@@ -94,6 +100,8 @@ pub fn Card.flow(edit self, spin: Spin) -> List<Drop> {
 }
 
 fn run_drops(edit film: Film, edit drops: List<Drop>, spin: Spin) -> List<Drop> {
+  proved require are_on_card(drops)
+  claim are_on_card(drops)
   claim film.wet_total + units_in(drops) + units_in(result)
     == old film.wet_total + units_in(old drops)
   claim every drop in result { not drop.position.is_on_card() }
@@ -126,6 +134,8 @@ fn run_drops(edit film: Film, edit drops: List<Drop>, spin: Spin) -> List<Drop> 
 
 // Returns the cell at which to go on looking next time.
 fn start_drops(edit film: Film, edit drops: List<Drop>, first: Cell, spin: Spin) -> Cell {
+  proved require are_on_card(drops)
+  claim are_on_card(drops)
   claim film.wet_total + units_in(drops) == old film.wet_total + units_in(old drops)
   claim same_dry_paint(old film, film)
   claim drops.size <= max((old drops).size, most_drops)

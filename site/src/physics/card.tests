@@ -92,3 +92,33 @@ test "a large drop splits only if there's room for its other half" {
     }
   }
 }
+
+// This is worked out in whole half cells, and shares nothing with the card's own geometry.
+fn units_outside_rim(card: Card) -> Int {
+  var units = 0
+  for cell in 0..800 * 800 {
+    (x, y) = (cell % 800 * 2 - 799, cell / 800 * 2 - 799)
+    if x * x + y * y > 784 * 784 { units += Int(card.film.wet[cell]) + card.film.dry[cell] }
+  }
+
+  units
+}
+
+test "paint that lands just inside the rim is all kept inside it" {
+  var card = Card()
+  for step in 0..500 {
+    at = polar(391.99, F64(step))
+    card.pour(at, 4.5, 260.0, 6000, Color.red.tint)
+    card.drip(Drop(at, 3, Color.red.tint))
+  }
+
+  expect (card.wet_units(), card.flung, units_outside_rim(card)) == (500 * 6003, 0, 0)
+}
+
+test "a drip that misses the card counts as flung, as a pour does" {
+  for x in [392.5, 900.0, F64.nan()] {
+    var card = Card()
+    card.drip(Drop(Point { x }, 20_000, Color.red.tint))
+    expect (card.poured, card.wet_units(), card.flung) == (20_000, 0, 20_000)
+  }
+}

@@ -115,6 +115,7 @@ pub fn Drop.split(edit self) -> Drop {
 
 // The drop becomes part of the film, where it is.
 pub fn Drop.settle(self, edit film: Film) {
+  proved require @position.is_on_card()
   claim film.wet_total == old film.wet_total + @units
   claim same_dry_paint(old film, film)
 
@@ -126,6 +127,7 @@ pub fn Drop.settle(self, edit film: Film) {
 pub fn break_away(edit film: Film, cell: Cell, spin: Spin) -> Drop? {
   claim result is none or overcomes_grip(old film.wet[cell], distance_of(middle_of(cell)), spin)
   claim if result is none { identical(film, old film) }
+  claim if result is some(formed) { formed.position.is_on_card() }
   claim film.wet_total + (result?.units else 0) == old film.wet_total
   claim same_dry_paint(old film, film)
 

@@ -1,7 +1,7 @@
 // The paint that lies on the card, cell by cell. Every change to a cell is made in this file.
 import ./color { Tint, mix, paper }
 import ./footprint { Spot }
-import ./geometry { Cell, Point, cell_count, grid_size }
+import ./geometry { Cell, Point, cell_count, grid_size, is_inside_rim }
 
 // Paint that's this thick hides what's under it.
 pub const opaque = 10.0
@@ -33,6 +33,8 @@ pub type Film {
   claim @wet_tint.size == @dry_tint.size == cell_count
   claim @wet_total == @wet.sum(units => Int(units))
   claim @dry_total == @dry.sum(units => Int(units))
+  // The grid's corners and margin never hold paint.
+  claim every cell in 0..cell_count { is_inside_rim(cell) or (@wet[cell] == 0 and @dry[cell] == 0) }
 
 pub fn Film.new() -> Film {
   claim result.wet_total == 0 and result.dry_total == 0
@@ -64,6 +66,7 @@ pub fn Film.tint_at(self, cell: Cell) -> Tint {
 
 // Fresh paint lies on top, so it hides at least `cover`, from 0 to 1, of the wet paint below.
 pub fn Film.add(edit self, cell: Cell, units: u32, tint: Tint, cover: F64) {
+  proved require is_inside_rim(cell)
   claim @wet_total == old @wet_total + units
   claim same_dry_paint(old self, self)
 
@@ -91,6 +94,7 @@ pub fn Film.lift(edit self, cell: Cell, wanted: u32) -> u32 {
 // Shares out exactly `units` among the spots around `center`. Most goes where the paint is still
 // below `level`, so a growing puddle stays flat and keeps a clean edge.
 pub fn Film.spread(edit self, center: Point, spots: [Spot], level: F64, units: u32, tint: Tint) {
+  proved require center.is_on_card()
   claim @wet_total == old @wet_total + units
   claim same_dry_paint(old self, self)
 
@@ -108,7 +112,7 @@ pub fn Film.spread(edit self, center: Point, spots: [Spot], level: F64, units: u
     left -= share
   }
 
-  @add(center.cell(), left, tint, 0.0)
+  @add(center.cell_inside_rim(), left, tint, 0.0)
 }
 
 fn Film.room_at(self, spot: Spot, level: F64) -> F64 {

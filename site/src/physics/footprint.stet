@@ -1,8 +1,9 @@
 // The cells that a puddle or a running drop covers.
-import ./geometry { Cell, Point, card_radius, grid_line, grid_size, line_middle }
+import ./geometry { Cell, Point, grid_line, grid_size, is_inside_rim, line_middle }
 
 // `depth` is 1 in the body of a shape, and falls smoothly to 0 at its edge.
-pub data Spot { cell: Cell, depth: F64 }
+pub type Spot { pub readonly cell: Cell, pub readonly depth: F64 }
+  claim is_inside_rim(@cell)
 
 // The cells of the card within `radius` of a point. The edge slopes over the outer `bevel` cells.
 pub fn disc(center: Point, radius: F64, bevel: F64) -> List<Spot> {
@@ -29,10 +30,14 @@ fn spots_near(center: Point, reach: F64, bevel: F64, inset: fn(F64, F64) -> F64)
   var spots = List<Spot>()
   for row in grid_line(center.y - reach)..=grid_line(center.y + reach) {
     for column in grid_line(center.x - reach)..=grid_line(center.x + reach) {
-      (x, y) = (line_middle(column), line_middle(row))
-      inside = inset(x, y)
-      if inside > 0.0 and x * x + y * y <= card_radius * card_radius {
-        spots.push(Spot { cell: row * grid_size + column, depth: eased(inside / bevel) })
+      place = Point { x: line_middle(column), y: line_middle(row) }
+      inside = inset(place.x, place.y)
+      if inside > 0.0 and place.is_on_card() {
+        cell = row * grid_size + column
+
+        // The proof is several times as slow without this.
+        prove cell % grid_size == column and cell / grid_size == row
+        spots.push(Spot { cell, depth: eased(inside / bevel) })
       }
     }
   }

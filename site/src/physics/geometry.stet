@@ -47,3 +47,16 @@ pub fn Point.cell(self) -> Cell { grid_line(@y) * grid_size + grid_line(@x) }
 pub fn middle_of(cell: Cell) -> Point {
   Point { x: line_middle(cell % grid_size), y: line_middle(cell / grid_size) }
 }
+
+// A cell belongs to the card if its middle does.
+pub fn is_inside_rim(cell: Cell) -> Bool { middle_of(cell).is_on_card() }
+
+// A point at the very edge can fall in a cell that isn't the card's, so this looks inward from it.
+pub fn Point.cell_inside_rim(self) -> Cell {
+  proved require @is_on_card()
+  claim is_inside_rim(result)
+
+  var place = self
+  while not is_inside_rim(place.cell()) { place *= 0.999 }
+  place.cell()
+}

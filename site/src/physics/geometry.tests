@@ -14,3 +14,19 @@ test "the card is round" {
   expect Point { x: 391.0, y: 0.0 }.is_on_card()
   expect not Point { x: 300.0, y: 300.0 }.is_on_card()
 }
+
+test "the card's cells are just those whose middles are within 392 of the spindle" {
+  for cell in 0..cell_count {
+    (x, y) = (cell % 800 * 2 - 799, cell / 800 * 2 - 799)
+    expect is_inside_rim(cell) == (x * x + y * y <= 784 * 784)
+  }
+}
+
+test "a point at the edge gets its own cell, or else a neighbor that's inside the rim" {
+  for step in 0..5000 {
+    point = polar(391.999, F64(step))
+    found = point.cell_inside_rim()
+    expect middle_of(found).distance_to(point) < 1.5
+    expect (found == point.cell()) == is_inside_rim(point.cell())
+  }
+}
