@@ -2,7 +2,7 @@
 import math { pi }
 import ./card { Card }
 import ./color { Color }
-import ./film { same_dry_paint }
+import ./film { none_taken, same_dry_paint }
 import ./geometry { Point }
 
 // `flow` is in units a tick, `level` is how thick a puddle lies, and `radius` is half the width of
@@ -39,7 +39,8 @@ pub fn Stream.landing(self) -> Point { @bottle_position.turned(-@card_angle) }
 // Pours for one tick, during which the bottle moves to its position and the card turns by `turn`.
 pub fn Stream.pour(edit self, edit card: Card, bottle: Bottle, turn: F64) {
   claim card.poured == old card.poured + bottle.nozzle.flow
-  claim same_dry_paint(old card.film, card.film)
+  claim card.flung >= old card.flung
+  claim same_dry_paint(old card.film, card.film) and none_taken(old card.film, card.film)
 
   nozzle = bottle.nozzle
   travel = @landing().distance_to(@landing_on_way(bottle.position, turn, 1.0))

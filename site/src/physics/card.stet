@@ -1,7 +1,7 @@
 // The card, and the account of all the paint that has been poured on it.
 import ./color { Tint }
 import ./drop { Drop, break_away, largest_drop }
-import ./film { Film, only_dried, same_dry_paint, whole_units }
+import ./film { Film, keeps_dry_paint, none_taken, only_dried, same_dry_paint, whole_units }
 import ./footprint { disc }
 import ./geometry { Cell, Point, cell_count, middle_of }
 import ./grip { Spin, distance_of, overcomes_grip, thin_coat }
@@ -30,8 +30,9 @@ pub type Card {
   claim @flung >= 0
   claim @drops.size <= most_drops
   claim are_on_card(@drops)
+  claim every method { keeps_dry_paint(old @film, @film) }
 
-spec fn units_in(drops: [Drop]) -> Int { drops.sum(drop => Int(drop.units)) }
+pub spec fn units_in(drops: [Drop]) -> Int { drops.sum(drop => Int(drop.units)) }
 
 spec fn are_on_card(drops: [Drop]) -> Bool {
   every drop in drops { drop.position.is_on_card() }
@@ -54,7 +55,7 @@ pub fn Card.wet_units(self) -> Int {
 pub fn Card.pour(edit self, at: Point, radius: F64, level: F64, units: u32, tint: Tint) {
   claim @poured == old @poured + units
   claim @flung == old @flung + (if at.is_on_card() { 0 } else { Int(units) })
-  claim same_dry_paint(old @film, @film)
+  claim same_dry_paint(old @film, @film) and none_taken(old @film, @film)
 
   if at.is_on_card() {
     @film.spread(at, disc(at, radius, min(radius, 7.0)), level, units, tint)
@@ -69,7 +70,7 @@ pub fn Card.pour(edit self, at: Point, radius: F64, level: F64, units: u32, tint
 pub fn Card.drip(edit self, drop: Drop) {
   claim @poured == old @poured + drop.units
   claim @flung == old @flung + (if drop.position.is_on_card() { 0 } else { Int(drop.units) })
-  claim same_dry_paint(old @film, @film)
+  claim same_dry_paint(old @film, @film) and none_taken(old @film, @film)
 
   if drop.position.is_on_card() { drop.settle(edit @film) } else { @flung += drop.units }
   @poured += drop.units
@@ -82,16 +83,26 @@ spec fn is_gripped(film: Film, spin: Spin) -> Bool {
   }
 }
 
+// Nothing is running, and nothing is ready to at this spin.
+pub spec fn Card.is_held(self, spin: Spin) -> Bool { @drops.is_empty() and is_gripped(@film, spin) }
+
+// Every cell has the paint that it had, in amount and in color, though some may have dried.
+pub spec fn stayed_put(before: Card, after: Card) -> Bool {
+  only_dried(before.film, after.film) and after.drops.is_empty() and after.flung == before.flung
+}
+
 // Lets the wet paint run for one tick, and returns the drops that flew off the rim.
 pub fn Card.flow(edit self, spin: Spin) -> List<Drop> {
   claim @poured == old @poured and @flung == old @flung + units_in(result)
   claim every drop in result { not drop.position.is_on_card() }
   claim same_dry_paint(old @film, @film)
-  claim if (old @drops).is_empty() and is_gripped(old @film, spin) {
+  claim if (old self).is_held(spin) {
     identical(@film, old @film) and @drops.is_empty() and result.is_empty()
   }
 
-  claim if spin == 0 { result.is_empty() and @drops.is_empty() }
+  claim if spin == 0 {
+    result.is_empty() and @drops.is_empty() and none_taken(old @film, @film)
+  }
 
   flown = run_drops(edit @film, edit @drops, spin)
   @flung += flown.sum(drop => Int(drop.units))
@@ -107,6 +118,7 @@ fn run_drops(edit film: Film, edit drops: List<Drop>, spin: Spin) -> List<Drop> 
   claim every drop in result { not drop.position.is_on_card() }
   claim same_dry_paint(old film, film)
   claim if (old drops).is_empty() { identical(film, old film) }
+  claim if spin == 0 { none_taken(old film, film) }
   claim if (old drops).is_empty() or spin == 0 { drops.is_empty() and result.is_empty() }
   claim drops.size <= max((old drops).size, most_drops)
 
@@ -160,6 +172,7 @@ fn start_drops(edit film: Film, edit drops: List<Drop>, first: Cell, spin: Spin)
 // Lets one tick's worth of air over the card.
 pub fn Card.air(edit self) {
   claim only_dried(old @film, @film) and @poured == old @poured and @flung == old @flung
+  claim identical(@drops, old @drops)
 
   if @film.wet_total == 0 { return }
   band = cell_count / ticks_an_airing
@@ -174,6 +187,7 @@ pub fn Card.blow_dry(edit self) {
   }
 
   claim @poured == old @poured and @flung == old @flung
+  claim if (old @drops).is_empty() { stayed_put(old self, self) }
 
   _ = @flow(0)
   @film.set_all()

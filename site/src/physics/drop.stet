@@ -1,7 +1,7 @@
 // A drop that has broken away from the film, and runs outward as a finger of paint.
 import math { pi }
 import ./color { Tint, mix }
-import ./film { Film, opaque, same_dry_paint, whole_units }
+import ./film { Film, none_taken, opaque, same_dry_paint, whole_units }
 import ./footprint { disc, swath }
 import ./geometry { Cell, Point, middle_of, polar }
 import ./grip { Spin, distance_of, overcomes_grip, thin_coat, top_speed }
@@ -117,7 +117,7 @@ pub fn Drop.split(edit self) -> Drop {
 pub fn Drop.settle(self, edit film: Film) {
   proved require @position.is_on_card()
   claim film.wet_total == old film.wet_total + @units
-  claim same_dry_paint(old film, film)
+  claim same_dry_paint(old film, film) and none_taken(old film, film)
 
   radius = @settled_radius()
   film.spread(@position, disc(@position, radius, radius), F64(@thickness()), @units, @tint)

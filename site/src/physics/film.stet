@@ -35,6 +35,7 @@ pub type Film {
   claim @dry_total == @dry.sum(units => Int(units))
   // The grid's corners and margin never hold paint.
   claim every cell in 0..cell_count { is_inside_rim(cell) or (@wet[cell] == 0 and @dry[cell] == 0) }
+  claim every method { keeps_dry_paint(old self, self) }
 
 pub fn Film.new() -> Film {
   claim result.wet_total == 0 and result.dry_total == 0
@@ -58,6 +59,21 @@ pub spec fn same_dry_paint(before: Film, after: Film) -> Bool {
     and after.dry_total == before.dry_total
 }
 
+// No cell loses any dry paint, and its color only changes if more paint has dried over it.
+pub spec fn keeps_dry_paint(before: Film, after: Film) -> Bool {
+  every cell in 0..cell_count {
+    after.dry[cell] > before.dry[cell]
+      or (after.dry[cell] == before.dry[cell] and after.dry_tint[cell] == before.dry_tint[cell])
+  }
+}
+
+// No paint has left any cell, though more may have come, and some may have dried.
+pub spec fn none_taken(before: Film, after: Film) -> Bool {
+  every cell in 0..cell_count {
+    after.wet[cell] + after.dry[cell] >= before.wet[cell] + before.dry[cell]
+  }
+}
+
 // What a cell looks like from above.
 pub fn Film.tint_at(self, cell: Cell) -> Tint {
   if @wet[cell] == 0 { return @dry_tint[cell] }
@@ -68,7 +84,7 @@ pub fn Film.tint_at(self, cell: Cell) -> Tint {
 pub fn Film.add(edit self, cell: Cell, units: u32, tint: Tint, cover: F64) {
   proved require is_inside_rim(cell)
   claim @wet_total == old @wet_total + units
-  claim same_dry_paint(old self, self)
+  claim same_dry_paint(old self, self) and none_taken(old self, self)
 
   if units == 0 { return }
   @wet[cell] += units
@@ -96,7 +112,7 @@ pub fn Film.lift(edit self, cell: Cell, wanted: u32) -> u32 {
 pub fn Film.spread(edit self, center: Point, spots: [Spot], level: F64, units: u32, tint: Tint) {
   proved require center.is_on_card()
   claim @wet_total == old @wet_total + units
-  claim same_dry_paint(old self, self)
+  claim same_dry_paint(old self, self) and none_taken(old self, self)
 
   total_room = spots.sum(spot => @room_at(spot, level))
   var left = units, due = 0.0
@@ -122,13 +138,13 @@ fn Film.room_at(self, spot: Spot, level: F64) -> F64 {
 
 pub fn whole_units(amount: F64) -> u32 { u32(amount.to_int_clamped(0, 2_000_000_000)) }
 
-// Drying turns wet paint into dry paint in the same cell, and does nothing else.
+// Drying turns wet paint into dry paint in the same cell, and leaves it the color that it was.
 pub spec fn only_dried(before: Film, after: Film) -> Bool {
   after.wet_total + after.dry_total == before.wet_total + before.dry_total
+    and keeps_dry_paint(before, after)
     and every cell in 0..cell_count {
-      after.dry[cell] >= before.dry[cell]
-        and after.wet[cell] + after.dry[cell] == before.wet[cell] + before.dry[cell]
-        and (after.dry[cell] > before.dry[cell] or after.dry_tint[cell] == before.dry_tint[cell])
+      after.wet[cell] + after.dry[cell] == before.wet[cell] + before.dry[cell]
+        and after.tint_at(cell) == before.tint_at(cell)
     }
 }
 

@@ -19,6 +19,9 @@ pub fn distance_of(point: Point) -> Distance { point.length().to_int_clamped(0, 
 // The outward pull grows with the thickness above a thin coat, the distance, and the square of the
 // spin.
 pub fn overcomes_grip(thickness: u32, distance: Distance, spin: Spin) -> Bool {
+  // This is the rule as README.md gives it.
+  claim result == ((thickness - 28) * distance * spin * spin > 110_000_000)
+
   // Nothing runs on a stopped card or at its very center, and a thin coat never runs.
   claim if spin == 0 or distance == 0 or thickness <= thin_coat { not result }
 

@@ -1,9 +1,9 @@
 // The spinner: a motor that turns the card under a bottle, a tick at a time.
 import math { tau }
 import ./bottle { Bottle, Stream }
-import ./card { Card }
+import ./card { Card, stayed_put, units_in }
 import ./drop { Drop }
-import ./geometry { cell_count }
+import ./film { keeps_dry_paint, none_taken }
 import ./grip { Spin }
 
 pub const ticks_a_second = 60
@@ -29,8 +29,22 @@ pub fn turn_at(spin: Spin) -> F64 { tau * F64(spin) / 60.0 / F64(ticks_a_second)
 pub fn Machine.tick(edit self, wanted_spin: Spin, bottle: Bottle?) -> List<Drop> {
   claim @card.poured == old @card.poured + (bottle?.nozzle.flow else 0)
 
-  // Whatever is poured and however the card spins, no cell ever loses any dry paint.
-  claim every cell in 0..cell_count { @card.film.dry[cell] >= old @card.film.dry[cell] }
+  // With no bottle to miss the card, the only paint that's flung is the drops that leave the rim.
+  claim every drop in result { not drop.position.is_on_card() }
+  claim @card.flung >= old @card.flung + units_in(result)
+  claim if bottle is none { @card.flung == old @card.flung + units_in(result) }
+
+  // Whatever is poured and however the card spins, dry paint keeps its place and its color.
+  claim keeps_dry_paint(old @card.film, @card.film)
+
+  // Paint stays put unless it overcomes its grip, at the speed that the card has really reached.
+  claim if bottle is none and (old @card).is_held(@spin) { stayed_put(old @card, @card) }
+  claim min(old @spin, wanted_spin) <= @spin <= max(old @spin, wanted_spin)
+
+  // On a stopped card, nothing runs and no paint leaves a cell, even under the bottle.
+  claim if @spin == 0 {
+    @card.drops.is_empty() and result.is_empty() and none_taken(old @card.film, @card.film)
+  }
 
   @spin = next_spin(@spin, wanted_spin)
   turn = turn_at(@spin)

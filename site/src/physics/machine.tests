@@ -1,4 +1,5 @@
 import ./color { Color }
+import ./footprint { disc }
 import ./geometry { Point, polar }
 
 fn red_bottle_at(x: F64) -> Bottle {
@@ -68,4 +69,36 @@ test "the motor takes a third of a second to reach top speed, and a second to st
   expect machine.spin == -180
   for _ in 0..59 { _ = machine.tick(0, none) }
   expect machine.spin == -3
+}
+
+// The claims say nothing of one puddle while another runs, or that paint ever does run.
+test "a puddle that holds isn't disturbed while another runs off the card" {
+  var machine = Machine {}
+  for x in [15.0, 330.0] {
+    machine.card.pour(Point { x }, 10.0, 200.0, 50_000, Color.red.tint)
+  }
+
+  before = copy machine.card.film
+  for _ in 0..300 { _ = machine.tick(100, none) }
+  expect machine.card.flung > 25_000
+  for spot in disc(Point {}, 300.0, 1.0) {
+    expect machine.card.film.wet[spot.cell] == before.wet[spot.cell]
+  }
+}
+
+test "a puddle starts to run at the very speed where its paint overcomes its grip" {
+  var poured = Machine {}
+  poured.card.pour(Point { y: -200.0 }, 25.0, 300.0, 450_000, Color.red.tint)
+  pulls = disc(Point { y: -200.0 }, 30.0, 1.0).map(spot => {
+    (x, y) = (F64(spot.cell % 800) - 399.5, F64(spot.cell / 800) - 399.5)
+    (F64(poured.card.film.wet[spot.cell]) - 28.0) * (x * x + y * y).sqrt().floor()
+  })
+
+  fastest_held =
+    (110_000_000.0 / (pulls.max_by(pull => pull) else 0.0)).sqrt().to_int_clamped(0, 179)
+  for (spin, runs) in [(fastest_held, false), (fastest_held + 1, true)] {
+    var machine = copy poured
+    for _ in 0..150 { _ = machine.tick(spin, none) }
+    expect (machine.card.film.wet != poured.card.film.wet) == runs
+  }
 }
