@@ -1,8 +1,10 @@
 // A list of moves that the machine carries out by itself, under the same rules as a person.
 import math { tau }
 import ../physics/bottle { Bottle, Nozzle }
+import ../physics/card { Card, stayed_put, units_in }
 import ../physics/color { Color }
 import ../physics/drop { Drop }
+import ../physics/film { keeps_dry_paint, none_taken, same_dry_paint }
 import ../physics/geometry { polar, turn_between }
 import ../physics/grip { Spin }
 import ../physics/machine { Machine, turn_at }
@@ -36,20 +38,82 @@ pub type Routine {
 
 pub fn Routine.new(take moves: List<Move>) -> Routine { Routine { moves } }
 
+spec fn units_of(drips: [Drip]) -> Int { drips.sum(drip => Int(drip.units)) }
+
+spec fn units_dripped_by(move: Move) -> Int {
+  if move is :drip(drips) { units_of(drips) } else { 0 }
+}
+
+// The paint in the drips that haven't been set down yet. A move sets its drips down as it begins.
+spec fn Routine.units_to_drip(self) -> Int {
+  first = if @ticks_in_move == 0 { @index } else { @index + 1 }
+  @moves[min(first, @moves.size)..].sum(units_dripped_by)
+}
+
 // Drips on the stopped card, spins it until the paint has run, and stops it again at `angle`.
 // A large plan sets down several drips at a time, so that none takes long.
 pub fn routine_for(plan: Plan, angle: F64) -> Routine {
+  claim result.units_to_drip() == units_of(plan.drips)
+
   at_a_time = max(plan.drips.size.ceil_div(most_drip_moves), 1)
   var moves: List<Move> = [:reach(0)]
-  for drips in plan.drips.chunks(at_a_time) { moves.push(:drip(drips)) }
+  proof sum_by_pieces(plan.drips, plan.drips.chunks(at_a_time).remaining(), drip => Int(drip.units))
+  for drips in plan.drips.chunks(at_a_time) {
+    invariant moves.sum(units_dripped_by) + _rest.remaining().sum(units_of) == units_of(plan.drips)
+
+    moves.push(:drip(drips))
+  }
+
   Routine(moves + [Move.run_out(plan.spin), Move.reach(0), Move.park(angle)])
 }
 
-pub fn Routine.is_finished(self) -> Bool { @index >= @moves.size }
+pub fn Routine.is_finished(self) -> Bool {
+  claim if result { @units_to_drip() == 0 }
+
+  @index >= @moves.size
+}
+
 pub fn Routine.is_resting(self) -> Bool { @moves.get(@index) is some(:rest(_)) }
 
 // Runs the machine for one tick, and returns the drops that flew off.
 pub fn Routine.tick(edit self, edit machine: Machine) -> List<Drop> {
+  spec current = (old @moves).get(old @index)
+  spec adds_paint = current is some(:pour(_, _) | :drip(_))
+  spec flow = if current is some(:pour(gesture, _)) { Int(gesture.nozzle.flow) } else { 0 }
+
+  // No drip is skipped or made twice, and the only other paint is from a gesture's bottle.
+  claim machine.card.poured + @units_to_drip()
+    == old machine.card.poured + (old self).units_to_drip() + flow
+  claim if not adds_paint { machine.card.poured == old machine.card.poured }
+
+  // Paint obeys the same rules as it does for a person.
+  claim every drop in result { not drop.position.is_on_card() }
+  claim machine.card.flung >= old machine.card.flung + units_in(result)
+  claim if not adds_paint {
+    machine.card.flung == old machine.card.flung + units_in(result)
+  }
+
+  claim keeps_dry_paint(old machine.card.film, machine.card.film)
+  claim if not adds_paint and (old machine.card).is_held(machine.spin) {
+    stayed_put(old machine.card, machine.card)
+  }
+
+  claim if machine.spin == 0 {
+    machine.card.drops.is_empty() and none_taken(old machine.card.film, machine.card.film)
+  }
+
+  // The moves are made in order, and none ends before it has done its job.
+  claim identical(@moves, old @moves) and old @index <= @index <= old @index + 1
+  claim if @index > old @index {
+    match current {
+      some(:reach(spin)) => machine.spin == spin
+      some(:run_out(_)) => machine.card.drops.is_empty()
+      some(:park(_)) => machine.spin == 0
+      some(:drip(_) | :pour(_, _)) => true
+      some(:rest(_)) | none => false
+    }
+  }
+
   move = @moves.get(@index) else return machine.tick(0, none)
   @bottle = none
   flown = match move {
@@ -61,8 +125,8 @@ pub fn Routine.tick(edit self, edit machine: Machine) -> List<Drop> {
     }
     :park(angle) => machine.tick(creep_toward(angle, machine), none)
     :drip(drips) => {
-      for drip in drips {
-        if @ticks_in_move == 0 { machine.card.drip(drip.drop()) }
+      if @ticks_in_move == 0 { set_down(drips, edit machine.card) }
+      if drips.last() is some(drip) {
         position = drip.position().turned(machine.angle)
         @bottle = Bottle { position, color: drip.color, nozzle: :fine }
       }
@@ -78,6 +142,13 @@ pub fn Routine.tick(edit self, edit machine: Machine) -> List<Drop> {
   }
 
   flown
+}
+
+fn set_down(drips: [Drip], edit card: Card) {
+  claim card.poured == old card.poured + units_of(drips) and card.flung >= old card.flung
+  claim same_dry_paint(old card.film, card.film) and none_taken(old card.film, card.film)
+
+  for drip in drips { card.drip(drip.drop()) }
 }
 
 fn Gesture.bottle_after(self, turn: F64) -> Bottle {

@@ -28,3 +28,30 @@ test "parking ends even if the strobe hides the turning" {
   var machine = Machine { is_strobing: true }
   expect play(Routine([:park(2.0)]), edit machine) == 1
 }
+
+test "drips wait for the card to stop, and all lie where they're planned before it spins" {
+  var sketch = Sketch(), machine = Machine { spin: -180, angle: 1.0 }
+  sketch.add(line(Point { x: 200.0 }, Point { x: 330.0 }, color: :green), 45)
+  plan = plan_for(sketch)
+  var routine = routine_for(plan, 1.0)
+  while machine.spin < 0 {
+    expect machine.card.poured == 0
+    _ = routine.tick(edit machine)
+  }
+
+  while machine.spin == 0 {
+    before = machine.card.poured
+    _ = routine.tick(edit machine)
+    if machine.card.poured == before { continue }
+
+    // The bottle is seen over the paint that it has just let go.
+    bottle = routine.bottle else panic("the machine should be holding a bottle")
+    under = bottle.position.turned(-machine.angle).cell()
+    expect machine.spin == 0 and machine.card.film.tint_at(under) == bottle.color.tint
+  }
+
+  expect plan.drips.size == 45 and routine.bottle is none
+  for drip in plan.drips {
+    expect machine.card.film.tint_at(drip.position().cell()) == Color.green.tint
+  }
+}
