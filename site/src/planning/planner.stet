@@ -36,6 +36,9 @@ const longest_throw = 6.5
 // A drip that can't stay where it is moves outward by this many cells at a time.
 const nudge = 2.0
 
+// The smallest drip's puddle just fits on the card this far out.
+const furthest_drip = card_radius - 4.0
+
 // One more drip is as bad as missing a point of the sketch by this many cells.
 const cost_of_drip = 120.0
 
@@ -61,7 +64,8 @@ data Sample { distance: F64, log_distance: F64, angle: F64 }
 data SampledRay { color: Color, samples: List<Sample> }
 
 // The stretch of a track that one drip is to paint, between two distances from the spindle.
-data Piece { color: Color, track: Track, inner: F64, outer: F64 }
+// `tip_phase` is that of the track through its outermost point, until that has been tried.
+data Piece { color: Color, track: Track, inner: F64, outer: F64, tip_phase: F64? = none }
 data Attempt { spin: Spin, pieces: List<Piece>, cost: F64 }
 
 pub fn plan_for(sketch: Sketch) -> Plan {
@@ -132,13 +136,13 @@ fn fit_track(samples: [Sample], twist: F64) -> (Size, Track) {
 }
 
 fn piece_of(samples: [Sample], color: Color, track: Track) -> Piece {
-  var inner = card_radius - tolerance, outer = 0.0
+  var inner = card_radius - tolerance, tip = samples[0]
   for sample in samples {
     inner = min(inner, sample.distance)
-    outer = max(outer, sample.distance)
+    if sample.distance > tip.distance { tip = sample }
   }
 
-  Piece { color, track, inner, outer }
+  Piece { color, track, inner, outer: tip.distance, tip_phase: phase_of(tip, track.twist) }
 }
 
 fn Piece.drip(self, spin: Spin) -> Drip {
@@ -193,6 +197,11 @@ fn spaced_drips(take pieces: List<Piece>, spin: Spin) -> List<Drip> {
     } else if piece.inner + nudge <= min(piece.outer, card_radius - tolerance) {
       piece.inner += nudge
       waiting.push((distance + nudge, index), (a, b) => a < b)
+    } else if piece.tip_phase.take() is some(phase) {
+      // The very tip may still have room, if it's beside the track or near the rim.
+      piece.track.phase = phase
+      piece.inner = max(piece.inner, min(piece.outer, furthest_drip))
+      waiting.push((max(distance, piece.inner.round()), index), (a, b) => a < b)
     }
   }
 

@@ -26,6 +26,21 @@ fn carried_out(plan: Plan) -> Card {
   machine.card
 }
 
+// How far a point is from the line that the drip's drop is to follow.
+fn gap_to_path(point: Point, drip: Drip) -> F64 {
+  var gap = point.distance_to(drip.track.point_at(drip.end)), distance = drip.start
+  while distance < drip.end {
+    gap = min(gap, point.distance_to(drip.track.point_at(distance)))
+    distance += 1.0
+  }
+
+  gap
+}
+
+fn tip_of(ray: Stroke) -> Point {
+  ray.points.max_by(point => point.length()) else panic("a ray has points")
+}
+
 test "an empty sketch needs no drips" { expect plan_for(Sketch()).drips.is_empty() }
 
 test "a straight ray gets one drip at its inner end, whichever way it was drawn" {
@@ -76,6 +91,33 @@ test "a stroke that goes out and back along one line gets one drip" {
   stroke.extend_to(Point {})
   sketch = sketch_of(stroke)
   expect sketch.rays.size == 2 and plan_for(sketch).drips.size == 1
+}
+
+// The second ray's tip is 25 cells from the first one's path, so it has to get a drip.
+fn expect_kept(first: Stroke, second: Stroke) {
+  var sketch = sketch_of(first)
+  sketch.add(second, 1) catch _ { panic("the stroke was refused") }
+  drips = plan_for(sketch).drips
+  expect gap_to_path(tip_of(second), drips[0]) >= 25.0
+  expect drips.map(drip => drip.color) == [first.color, second.color]
+}
+
+test "a short stroke beside a large drip isn't left out, if its tip has room" {
+  across = line(Point { x: 62.0, y: 8.0 }, Point { x: 60.0, y: 30.0 }, color: :blue)
+  expect_kept(line(Point { x: 60.0 }, Point { x: 376.0 }), across)
+}
+
+// A ray from 60 cells out that follows a track at top speed.
+fn spiral(color: Color, phase: F64, end: F64) -> Stroke {
+  track = Track { phase, twist: twist_at(top_speed) }
+  Stroke {
+    color,
+    points: List.filled_by(65, step => track.point_at(60.0 + (end - 60.0) * F64(step) / 64.0)),
+  }
+}
+
+test "nor is a curl that runs beside another, and only has room at the rim" {
+  expect_kept(spiral(:red, 0.0, 374.0), spiral(:blue, -0.029, 391.9))
 }
 
 type Coordinate = Int where -480 <= it <= 480
