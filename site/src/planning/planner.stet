@@ -68,7 +68,12 @@ data SampledRay { color: Color, samples: List<Sample> }
 data Piece { color: Color, track: Track, inner: F64, outer: F64, tip_phase: F64? = none }
 data Attempt { spin: Spin, pieces: List<Piece>, cost: F64 }
 
+// The drop is forecast to end at most 6.5 times as far out as it begins.
+spec fn Drip.is_aimed(self) -> Bool { @end <= 6.5 * @start }
+
 pub fn plan_for(sketch: Sketch) -> Plan {
+  claim every drip in result.drips { drip.is_aimed() }
+
   rays = sketch.rays.map(sampled)
   var best = attempt(rays, slowest)
   for speed in slowest + 5..=top_speed by 5 {
@@ -153,6 +158,8 @@ fn Piece.drip(self, spin: Spin) -> Drip {
 
 // Gives up as much of the inner end as is too near the spindle to aim from, and returns the drip.
 fn Piece.aim(edit self, spin: Spin) -> Drip {
+  claim result.is_aimed()
+
   loop {
     drip = @drip(spin)
     if drip.end <= longest_throw * drip.start { return drip }
@@ -175,11 +182,15 @@ fn total_miss(samples: [Sample], drip: Drip) -> F64 {
 // Each drip moves out along its piece until it has room, and is left out if it finds none. Drips
 // take their places from the spindle outward, and in the order that they were sketched.
 fn spaced_drips(take pieces: List<Piece>, spin: Spin) -> List<Drip> {
+  claim every drip in result { drip.is_aimed() }
+
   var drips = List<Drip?>(), placed = List<Drip>(), waiting = Heap<(F64, Size)>()
-  for index, piece in pieces {
+  for index, edit piece in pieces {
+    invariant every slot in drips { slot?.is_aimed() else true }
+
     // A line across the tracks is made of short runs, and would have gaps if they couldn't touch.
     if piece.outer - piece.inner < shortest_run and piece.inner >= middle {
-      drips.push(piece.drip(spin))
+      drips.push(piece.aim(spin))
     } else {
       drips.push(none)
 
@@ -189,8 +200,10 @@ fn spaced_drips(take pieces: List<Piece>, spin: Spin) -> List<Drip> {
   }
 
   while waiting.pop((a, b) => a < b) is some((distance, index)) {
+    invariant every slot in drips { slot?.is_aimed() else true }
+
     edit piece = pieces[index]
-    drip = piece.drip(spin)
+    drip = piece.aim(spin)
     if not placed.any(other => other.crowds(drip)) {
       placed.push(drip)
       drips[index] = drip

@@ -1,3 +1,4 @@
+import random
 import ../physics/card { Card }
 import ../physics/geometry { polar }
 import ../physics/machine { Machine }
@@ -120,24 +121,147 @@ test "nor is a curl that runs beside another, and only has room at the rim" {
   expect_kept(spiral(:red, 0.0, 374.0), spiral(:blue, -0.029, 391.9))
 }
 
-type Coordinate = Int where -480 <= it <= 480
+test "a long ray from the center is dripped about as far in as the limit of 6.5 times allows" {
+  for end in [200.0, 260.0, 325.0, 390.0] {
+    [drip] = plan_for(sketch_of(line(Point {}, Point { x: end }))).drips else panic("one drip")
 
-test "any scribble gets drips that lie on the card and run outward" (
-  corners: [(Coordinate, Coordinate)],
+    // A drip moves out 2 cells at a time. Near the center it's larger, and runs a little too far.
+    expect end - 1.0 < drip.end < end + 5.0
+    expect drip.end / 6.5 <= drip.start < drip.end / 6.5 + 2.0
+  }
+}
+
+// Whether a second ray is dripped where it begins, which is `aside` cells from the first one's
+// line.
+fn has_room(first: (F64, F64), second: (F64, F64), aside: F64) -> Bool {
+  angle = (aside / second.0).asin()
+  var sketch = sketch_of(line(Point { x: first.0 }, Point { x: first.1 }))
+  sketch.add(line(polar(second.0, angle), polar(second.1, angle), color: :blue), 1) catch _ {
+    panic("the stroke was refused")
+  }
+
+  plan_for(sketch).drips.any(drip => drip.color == :blue and drip.start.is_near(second.0, 0.01))
+}
+
+test "room is 14 cells from another drip for the shortest runs, and 21 for the longest" {
+  short = (340.0, 381.0)
+  long = (61.0, 392.0)
+  expect has_room(short, short, 14.0) and not has_room(short, short, 13.0)
+  expect has_room(long, long, 21.0) and not has_room(long, long, 19.0)
+}
+
+test "room is about 5 cells from the path of a short run, and up to 18 from a long one's" {
+  short = (300.0, 341.0)
+  long = (61.0, 392.0)
+  expect has_room(short, (340.0, 381.0), 5.5) and not has_room(short, (340.0, 381.0), 4.5)
+  expect has_room(long, (80.0, 392.0), 18.0) and not has_room(long, (80.0, 392.0), 16.0)
+}
+
+test "runs of under 36 cells need no room, if they begin 80 cells out or more" {
+  for (inner, length, is_exempt) in [(80.0, 35.9, true), (80.0, 36.0, false), (79.9, 20.0, false)] {
+    piece = Piece {
+      color: :red,
+      track: Track { phase: 0.0, twist: 0.0 },
+      inner,
+      outer: inner + length,
+    }
+
+    starts = spaced_drips([piece, piece], 100).map(drip => drip.start)
+    expect (starts == [inner, inner]) == is_exempt
+  }
+}
+
+// Up to ten pieces that all need room, each in its own color, and close enough to crowd each other.
+fn huddle(spin: Spin, seed: u32) -> List<Piece> {
+  var rng = random.new(seed), pieces = List<Piece>()
+  width = 0.4 * rng.float()
+  for color in Color.all[..rng.between(2, Color.all.size)] {
+    track = Track { phase: width * rng.float(), twist: twist_at(spin) }
+    inner = 24.0 + 330.0 * rng.float().powi(3)
+    outer = inner + 37.0 + (355.0 - inner) * rng.float()
+    var piece = Piece { color, track, inner, outer }
+    _ = piece.aim(spin)
+    pieces.push(piece)
+  }
+
+  pieces
+}
+
+type Speed = Int where 100 <= it <= 180
+
+// This holds the planner to README.md's figures, before they're rounded, by plain distances.
+test "each drip has room, and none is moved or left out from a place that had plenty" (
+  speed: Speed,
+  is_clockwise: Bool,
+  seed: u32,
 ) {
-  var sketch = Sketch(), stroke = Stroke { color: :red, points: [Point {}] }
-  for (x, y) in corners { stroke.extend_to(Point { x: F64(x), y: F64(y) }) }
-  sketch.add(stroke, 1) catch _ { return }
-  plan = plan_for(sketch)
+  spin = if is_clockwise { speed } else { -speed }
+  pieces = huddle(spin, seed)
+  drips = spaced_drips(pieces, spin)
+  for piece in pieces {
+    own = drips.first_where(drip => drip.color == piece.color)
+    others = drips.filter(drip => drip.color != piece.color)
+    if own is some(drip) {
+      expect others.all(other => drip.position().distance_to(other.position()) >= 13.5)
+      expect others.all(other => gap_to_path(drip.position(), other) >= 4.5)
+    }
 
-  // A ray only goes without a drip if another's is in its way. A path's points can be 40 apart.
-  paths = plan.drips.flat_map(drip => drip.path())
+    var distance = piece.inner
+    while distance < (own?.start else min(piece.outer, 382.0)) - 0.01 {
+      expect others.any(other => could_crowd(other, piece.track.point_at(distance)))
+      distance += 2.0
+    }
+  }
+}
+
+fn could_crowd(drip: Drip, place: Point) -> Bool {
+  place.distance_to(drip.position()) < 21.0
+    or gap_to_path(place, drip) < (if place.length() <= drip.end { 18.5 } else { 28.5 })
+}
+
+fn expect_planned(sketch: Sketch) {
+  plan = plan_for(sketch)
   for ray in sketch.rays {
-    expect ray.points.any(point => paths.any(near => near.distance_to(point) < 30.0))
+    // Whether it's the ray's own drop or one that crowded it out, a drop passes each ray's tip.
+    expect plan.drips.any(drip => gap_to_path(tip_of(ray), drip) < 25.0)
+
+    // So does one at each point that's far enough out to aim from. A point may be 10 cells from
+    // its track, and that may be crowded by a drip that's 21 away.
+    for point in ray.points.filter(point => point.length() >= 62.0) {
+      expect plan.drips.any(drip => gap_to_path(point, drip) < 31.0)
+    }
   }
 
   for drip in plan.drips {
     expect drip.position().is_on_card() and drip.drop().can_run(plan.spin)
     expect drip.start < drip.end <= card_radius
   }
+}
+
+type Coordinate = Int where -480 <= it <= 480
+
+test "any scribble gets drips all along it, which lie on the card and run outward" (
+  corners: [(Coordinate, Coordinate)],
+) {
+  set_time_limit(120s)
+  var sketch = Sketch(), stroke = Stroke { color: :red, points: [Point {}] }
+  for (x, y) in corners { stroke.extend_to(Point { x: F64(x), y: F64(y) }) }
+  sketch.add(stroke, 1) catch _ { return }
+  expect_planned(sketch)
+}
+
+type Offset = Int where -40 <= it <= 40
+
+test "so do small strokes that are heaped in one place" (
+  distance: Coordinate,
+  strokes: [(Offset, Offset, Offset, Offset)],
+) {
+  set_time_limit(120s)
+  var sketch = Sketch()
+  for (x, y, end_x, end_y) in strokes {
+    from = Point { x: F64(distance + x), y: F64(y) }
+    _ = sketch.add(line(from, Point { x: F64(distance + end_x), y: F64(end_y) }), 1) catch _ {}
+  }
+
+  expect_planned(sketch)
 }
