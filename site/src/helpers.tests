@@ -59,9 +59,12 @@ pub fn look(tab: BrowserTab) {
   wait(40ms)
 }
 
-// The name of the color that's seen at a place, or "paper", or "other" if it's close to none.
 pub fn seen_at(tab: BrowserTab, x: F64, y: F64) -> Text {
-  seen = tab.color_at(css(canvas), pixel_of(x), pixel_of(y))
+  name_of(tab.color_at(css(canvas), pixel_of(x), pixel_of(y)))
+}
+
+// The name of the nearest paint, or "paper", or "other" if it's close to none.
+pub fn name_of(seen: TestColor) -> Text {
   if difference(seen, paper) < 40 { return "paper" }
   nearest =
     Color.all.min_by(color => difference(seen, color.tint)) else panic("there are no colors")

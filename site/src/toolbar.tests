@@ -1,7 +1,9 @@
-import test_tabs { open_blank_tab, wait }
+import test_tabs { BrowserTab, open_blank_tab, wait }
 import ./helpers {
-  account, count_around, dot, look, open_page, open_stopped, point, pour, seen_at, shown_speed,
+  account, count_around, dot, look, name_of, open_page, open_stopped, point, pour, seen_at,
+  shown_speed,
 }
+import ./png { Picture, read_png }
 
 with test_tabs
 
@@ -63,14 +65,42 @@ test "someone who prefers less motion starts with the strobe on" {
   expect tab.is_checked("Strobe makes the card seem to stand still")
 }
 
-test "Save downloads a picture" {
-  tab = open_stopped()
-  dot(tab, 100.0, 0.0)
+fn save(tab: BrowserTab) -> Picture {
   tab.click("Save")
   wait(1s)
-  [picture] = tab.downloads() else panic("there should be one download")
-  expect picture.name == "spin-painting.png" and picture.body[1..4] == "PNG".bytes
-  expect picture.body.be32(16) == 1600 and picture.body.be32(20) == 1600
+  [file] = tab.downloads() else panic("there should be one download")
+  expect file.name == "spin-painting.png"
+  read_png(file.body)
+}
+
+// A saved picture has two pixels to a cell.
+fn saved_at(picture: Picture, x: Int, y: Int) -> Text {
+  seen = picture.color_at(800 + 2 * x, 800 + 2 * y)
+  if seen.a == 0 { "clear" } else { name_of(seen) }
+}
+
+test "Save downloads the card as it's seen, with its wet and dry paint, on a clear background" {
+  set_time_limit(120s)
+
+  // This card has stopped part of the way round.
+  tab = open_stopped()
+  pour(tab, 250.0, 0.0, 100ms)
+  tab.click("Blow dry")
+  tab.click("Green")
+  pour(tab, -100.0, 200.0, 100ms)
+  picture = save(tab)
+  expect (picture.width, picture.height) == (1600, 1600)
+  for (x, y, name) in [
+    (250, 0, "pink"),
+    (-100, 200, "green"),
+    (-250, 0, "paper"),
+    (-100, -200, "paper"),
+    (0, 388, "paper"),
+    (0, 394, "clear"),
+    (300, -300, "clear"),
+  ] {
+    expect saved_at(picture, x, y) == name
+  }
 }
 
 test "flung paint stains the drum, until there's a new card" {
