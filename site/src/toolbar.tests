@@ -128,3 +128,18 @@ test "two cards with paint in the same place aren't mistaken for each other" {
   look(tab)
   expect seen_at(tab, 100.0, 0.0) == "pink"
 }
+
+// A frame follows each step of a test, so the blank card is drawn between those two presses. With a
+// double click it isn't, and the tiles' versions alone can't tell the two dots apart.
+test "nor are they when one takes the other's place between two frames" {
+  tab = open_stopped()
+  dot(tab, 100.0, 0.0)
+  tab.click("New card")
+  tab.click("Blue")
+  dot(tab, 100.0, 0.0)
+  for (button, name) in [("Undo", "pink"), ("Redo", "blue")] {
+    tab.double_click(button)
+    look(tab)
+    expect seen_at(tab, 100.0, 0.0) == name
+  }
+}
