@@ -14,6 +14,9 @@ import ./stage { Stage }
 import ./studio { Mode }
 import ./toolbar { Toolbar }
 
+// Nothing is kept after a reload.
+claim never uses Storage
+
 view Page() {
   <main class="booth dark" on.keydown={keys.press(event)}>
     <header>

@@ -33,6 +33,10 @@ test "a sketched ray is planned, and then painted where it was drawn" {
   expect [(5.0, 100.0), (0.0, 200.0)].all(((x, y)) => seen_at(tab, x, y) != "paper")
   expect [(8.0, 200.0), (8.0, 300.0)].all(((x, y)) => seen_at(tab, x, y) == "paper")
 
+  // A dotted line shows where the drop should run.
+  dashes = List.filled_by(14, step => seen_at(tab, 0.0, 200.0 + 2.0 * F64(step)))
+  expect dashes.has("green") and dashes.any(name => name is not "green" | "paper")
+
   paint(tab)
   expect plan_text(tab) == "The paint followed 100% of your sketch."
   along = [70.0, 110.0, 200.0, 330.0].map(y => seen_at(tab, 0.0, y))
@@ -76,6 +80,18 @@ test "copies multiply the drips, and a curl chooses the spin" {
   tab = open_sketching("×5")
   drag(tab, [(60.0, 0.0), (117.0, 28.0), (184.0, 79.0), (258.0, 153.0)])
   expect plan_text(tab) == "5 drips, then 165 rpm counterclockwise."
+}
+
+test "a stroke can have 12 copies, and one that's drawn over it adds no drips to the plan" {
+  tab = open_sketching("×12")
+  for color in ["Red", "Blue"] {
+    tab.click(color)
+    drag(tab, [(100.0, 0.0), (300.0, 0.0)])
+    expect plan_text(tab).starts_with("12 drips,")
+
+    // The drip's dot is drawn over the sketch.
+    expect seen_at(tab, 100.0, 0.0) == "red"
+  }
 }
 
 test "a click with no drag adds nothing, and says why" {

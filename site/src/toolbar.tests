@@ -34,6 +34,20 @@ test "Undo and Redo go through strokes and new cards" {
   expect account(tab).poured == 30_000
 }
 
+test "Undo goes back 15 steps" {
+  set_time_limit(120s)
+  tab = open_stopped()
+  point(tab, 100.0, 0.0)
+  for _ in 0..16 {
+    tab.pointer_down()
+    tab.pointer_up()
+    wait(20ms)
+  }
+
+  for _ in 0..15 { tab.click("Undo") }
+  expect tab.is_disabled("Undo") and account(tab).poured == 15_000
+}
+
 test "undoing a whirl brings the paint back, and it stays" {
   set_time_limit(120s)
   tab = open_stopped()

@@ -35,7 +35,19 @@ test "redrawing the tiles that changed gives the same picture as redrawing them 
     if tick == 95 { machine.card.blow_dry() }
     shade_changes(machine.card.film, shown, edit pixels)
     shown = machine.card.film.tile_versions
-  }
 
-  expect pixels == shaded(machine.card.film)
+    // Blow drying redraws every wet tile, which would hide one that was missed before it.
+    if tick is 39 | 70 | 94 | 99 { expect pixels == shaded(machine.card.film) }
+  }
+}
+
+test "a tile is redrawn when paint is only lifted from it" {
+  var film = Film()
+  cell = Point { x: 50.0 }.cell()
+  film.add(cell, 100, Color.red.tint, 1.0)
+  var pixels = shaded(film)
+  shown = copy film.tile_versions
+  _ = film.lift(cell, 100)
+  shade_changes(film, shown, edit pixels)
+  expect pixel_at(pixels, 50.0, 0.0) == [250, 244, 230, 255]
 }

@@ -77,3 +77,15 @@ test "a drop that has settled can break away again, from where it lay" {
   drop = break_away(edit film, cell, 150) else panic("it should run")
   expect drop.position.distance_to(Point { x: 100.5, y: 0.0 }) < 1.0 and drop.units > 25_000
 }
+
+test "a speck that overcomes its grip stays put, if the drop that it would make couldn't run" {
+  var film = Film()
+  cell = Point { x: 100.5 }.cell()
+  film.add(cell, 200, Color.red.tint, 1.0)
+  expect overcomes_grip(200, 100, 100) and break_away(edit film, cell, 100) is none
+  expect break_away(edit film, cell, 180) is not none
+}
+
+test "rays only curl above 100 rpm" (spin: Spin) {
+  expect (bend_at(spin) != 0.0) == (spin.abs() > 100)
+}

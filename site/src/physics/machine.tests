@@ -102,3 +102,15 @@ test "a puddle starts to run at the very speed where its paint overcomes its gri
     expect (machine.card.film.wet != poured.card.film.wet) == runs
   }
 }
+
+test "the machine dries paint in about half a minute, counted from when it was last added to" {
+  var machine = Machine {}
+  for _ in 0..2 {
+    machine.card.pour(Point { x: 100.0 }, 10.0, 200.0, 50_000, Color.red.tint)
+    for _ in 0..30 * ticks_a_second { _ = machine.tick(0, none) }
+    expect machine.card.film.dry[Point { x: 100.0 }.cell()] == 0
+  }
+
+  for _ in 0..3 * ticks_a_second { _ = machine.tick(0, none) }
+  expect machine.card.film.dry_total == 100_000
+}

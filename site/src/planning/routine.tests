@@ -55,3 +55,19 @@ test "drips wait for the card to stop, and all lie where they're planned before 
     expect machine.card.film.tint_at(drip.position().cell()) == Color.green.tint
   }
 }
+
+test "one gesture isn't joined to the next by a line" {
+  var machine = Machine { spin: 40 }
+  rings = [100.0, 200.0].map(distance => {
+    Move.pour(Gesture { color: :red, nozzle: :fine, distance, sway: 0.0, petals: 0 }, 40)
+  })
+
+  _ = play(Routine(rings), edit machine)
+  for step in 0..1000 {
+    wet = [100.0, 150.0, 200.0].map(distance => {
+      machine.card.film.wet[polar(distance, tau * F64(step) / 1000.0).cell()] > 0
+    })
+
+    expect wet == [true, false, true]
+  }
+}

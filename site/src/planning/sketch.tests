@@ -46,3 +46,24 @@ test "only the part of a sketch that's near wet paint counts as painted" {
   card.blow_dry()
   expect sketch.percent_painted(card) == 0
 }
+
+test "only the part of a stroke that's within 24 cells of the center is left out" {
+  for (from, first_kept) in [(23.9, 28.9), (24.0, 24.0)] {
+    var sketch = Sketch()
+    sketch.add(line(Point { x: from }, Point { x: 100.0 }), 1)
+    expect sketch.rays[0].points[0].x.is_near(first_kept, 0.01)
+  }
+}
+
+test "paint counts toward the score within 8 cells, which is a hundredth of the card's width" {
+  var sketch = Sketch()
+  sketch.add(line(Point { x: 100.5 }, Point { x: 116.0 }), 1)
+  for (y, percent) in [(7.5, 100), (8.5, 0)] {
+    var card = Card()
+    for point in sketch.rays[0].points {
+      card.pour(Point { x: point.x, y }, 0.5, 200.0, 100, Color.red.tint)
+    }
+
+    expect sketch.percent_painted(card) == percent
+  }
+}
