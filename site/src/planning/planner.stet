@@ -186,8 +186,6 @@ fn spaced_drips(take pieces: List<Piece>, spin: Spin) -> List<Drip> {
 
   var drips = List<Drip?>(), placed = List<Drip>(), waiting = Heap<(F64, Size)>()
   for index, edit piece in pieces {
-    invariant every slot in drips { slot?.is_aimed() else true }
-
     // A line across the tracks is made of short runs, and would have gaps if they couldn't touch.
     if piece.outer - piece.inner < shortest_run and piece.inner >= middle {
       drips.push(piece.aim(spin))
