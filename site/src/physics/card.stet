@@ -28,7 +28,7 @@ pub type Card {
   // Paint on the card plus paint flung off always equals the units poured.
   claim @film.wet_total + @film.dry_total + units_in(@drops) + @flung == @poured
   claim @flung >= 0
-  claim @drops.size <= most_drops
+  claim @drops.size <= 700  // README.md gives this figure.
   claim are_on_card(@drops)
   claim every method { keeps_dry_paint(old @film, @film) }
 
