@@ -11,7 +11,13 @@ import ./routine { play, routine_for }
 import ./sketch { Sketch, Stroke }
 
 // Its angle grows evenly with its distance, by `curl` degrees in all.
-fn ray(color: Color, degrees: F64, from: F64 = 0.0, to: F64 = 370.0, curl: F64 = 0.0) -> Stroke {
+pub fn ray(
+  color: Color,
+  degrees: F64,
+  from: F64 = 0.0,
+  to: F64 = 370.0,
+  curl: F64 = 0.0,
+) -> Stroke {
   var stroke = Stroke { color, points: [polar(from, degrees.to_radians())] }
   for step in 1..=40 {
     share = F64(step) / 40.0
@@ -21,7 +27,7 @@ fn ray(color: Color, degrees: F64, from: F64 = 0.0, to: F64 = 370.0, curl: F64 =
   stroke
 }
 
-fn sketch_of(copies: Size, strokes: [Stroke]) -> Sketch {
+pub fn sketch_of(copies: Size, strokes: [Stroke]) -> Sketch {
   var sketch = Sketch()
   for stroke in strokes {
     sketch.add(stroke, copies) catch _ { panic("a stroke was refused") }
@@ -30,7 +36,7 @@ fn sketch_of(copies: Size, strokes: [Stroke]) -> Sketch {
   sketch
 }
 
-fn painted(sketch: Sketch) -> Card {
+pub fn painted(sketch: Sketch) -> Card {
   var machine = Machine {}
   _ = play(routine_for(plan_for(sketch), 0.0), edit machine)
   machine.card
@@ -214,7 +220,7 @@ test "any curls from the center keep their own colors" (
   for sketched in sketch.rays { expect percent_in_color(sketched, card, within: 20.0) >= 90 }
 }
 
-fn previewed(drip: Drip) -> Stroke {
+pub fn previewed(drip: Drip) -> Stroke {
   var stroke = Stroke { color: drip.color, points: [drip.position()] }
   for point in drip.path() { stroke.extend_to(point) }
   stroke
