@@ -39,3 +39,35 @@ test "nor does a row of dashes" {
   dashes = [90.0, 110.0, 130.0, 150.0, 170.0].map(from => ray(:red, 0.0, from, from + 16.0))
   expect stray_cells(sketch_of(8, dashes)) == 0
 }
+
+type Coordinate = Int where -300 <= it <= 300
+type Copies = Int where 1 <= it <= 12
+
+test "whatever is sketched, with any number of copies, paint only goes where the preview shows" (
+  copies: Copies,
+  first: (Coordinate, Coordinate),
+  corners: [(Coordinate, Coordinate)],
+) {
+  set_time_limit(120s)
+  var sketch = Sketch(), from = Point { x: F64(first.0), y: F64(first.1) }
+  for (x, y) in corners {
+    to = Point { x: F64(x), y: F64(y) }
+    _ = sketch.add(stroke_through([from, to]), copies) catch _ {}
+    from = to
+  }
+
+  expect stray_cells(sketch) == 0
+}
+
+type Radius = Int where 10 <= it <= 390
+
+test "that goes for circles too, wherever they are" (
+  copies: Copies,
+  off_center: Coordinate,
+  radius: Radius,
+) {
+  set_time_limit(120s)
+  var sketch = Sketch()
+  sketch.add(circle(Point { x: F64(off_center) }, F64(radius)), copies) catch _ { return }
+  expect stray_cells(sketch) == 0
+}
