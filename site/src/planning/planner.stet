@@ -20,9 +20,6 @@ const slowest = 100
 // Even a piece that goes straight round the card gets a drip that runs this far.
 const shortest_run = 36.0
 
-// Nearer the spindle than this, even the smallest drips on rays 10 degrees apart would merge.
-const middle = 80.0
-
 // A drop may come to rest this many cells past its forecast.
 const overrun = 5.0
 
@@ -185,16 +182,11 @@ fn spaced_drips(take pieces: List<Piece>, spin: Spin) -> List<Drip> {
   claim every drip in result { drip.is_aimed() }
 
   var drips = List<Drip?>(), placed = List<Drip>(), waiting = Heap<(F64, Size)>()
-  for index, edit piece in pieces {
-    // A line across the tracks is made of short runs, and would have gaps if they couldn't touch.
-    if piece.outer - piece.inner < shortest_run and piece.inner >= middle {
-      drips.push(piece.aim(spin))
-    } else {
-      drips.push(none)
+  for index, piece in pieces {
+    drips.push(none)
 
-      // This is rounded so that the copies of a stroke count as equally far out.
-      waiting.push((piece.inner.round(), index), (a, b) => a < b)
-    }
+    // This is rounded so that the copies of a stroke count as equally far out.
+    waiting.push((piece.inner.round(), index), (a, b) => a < b)
   }
 
   while waiting.pop((a, b) => a < b) is some((distance, index)) {

@@ -81,10 +81,12 @@ test "a line that no drop could follow is made from many short runs" {
   expect plan.drips.size >= 10 and sketch.percent_painted(carried_out(plan)) >= 70
 }
 
-test "lines that are made from short runs keep all their drips where they cross" {
+test "lines that are made from short runs are still painted where they cross" {
   chord = line(Point { x: -250.0, y: 200.0 }, Point { x: 250.0, y: 200.0 })
-  alone = plan_for(sketch_of(chord)).drips.size
-  expect plan_for(sketch_of(chord, times: 12)).drips.size == 12 * alone
+  alone = sketch_of(chord)
+  crossing = sketch_of(chord, times: 12)
+  expect crossing.percent_painted(carried_out(plan_for(crossing)))
+    >= alone.percent_painted(carried_out(plan_for(alone)))
 }
 
 test "a stroke that goes out and back along one line gets one drip" {
@@ -157,28 +159,14 @@ test "room is about 5 cells from the path of a short run, and up to 18 from a lo
   expect has_room(long, (80.0, 392.0), 18.0) and not has_room(long, (80.0, 392.0), 16.0)
 }
 
-test "runs of under 36 cells need no room, if they begin 80 cells out or more" {
-  for (inner, length, is_exempt) in [(80.0, 35.9, true), (80.0, 36.0, false), (79.9, 20.0, false)] {
-    piece = Piece {
-      color: :red,
-      track: Track { phase: 0.0, twist: 0.0 },
-      inner,
-      outer: inner + length,
-    }
-
-    starts = spaced_drips([piece, piece], 100).map(drip => drip.start)
-    expect (starts == [inner, inner]) == is_exempt
-  }
-}
-
-// Up to ten pieces that all need room, each in its own color, and close enough to crowd each other.
+// Up to ten pieces, each in its own color, and close enough to crowd each other.
 fn huddle(spin: Spin, seed: u32) -> List<Piece> {
   var rng = random.new(seed), pieces = List<Piece>()
   width = 0.4 * rng.float()
   for color in Color.all[..rng.between(2, Color.all.size)] {
     track = Track { phase: width * rng.float(), twist: twist_at(spin) }
     inner = 24.0 + 330.0 * rng.float().powi(3)
-    outer = inner + 37.0 + (355.0 - inner) * rng.float()
+    outer = inner + (392.0 - inner) * rng.float()
     var piece = Piece { color, track, inner, outer }
     _ = piece.aim(spin)
     pieces.push(piece)
