@@ -46,3 +46,40 @@ test "Reverse reverses a show, even if the card was reversed before it" {
   wait(600ms)
   expect seen_spin(tab) == -55
 }
+
+table Control    | spin_after: Int {
+  faster_key     | 65
+  slower_key     | 45
+  wheel_up       | 65
+  wheel_down     | 45
+  slider         | 70
+  reverse_button | -55
+  whirl_button   | 140
+  stop_button    | 0
+}
+
+fn work(tab: BrowserTab, control: Control) {
+  match control {
+    :faster_key => tab.press("d")
+    :slower_key => tab.press("a")
+    :wheel_up => tab.scroll_by(css("canvas"), 0.0, -100.0)
+    :wheel_down => tab.scroll_by(css("canvas"), 0.0, 100.0)
+    :slider => tab.type("Speed", "70")
+    :reverse_button => tab.click("Reverse")
+    :whirl_button => tab.click("Whirl")
+    :stop_button => tab.click("Stop")
+  }
+}
+
+test "each control works from the spin that a show is seen to have, and not from an earlier one" {
+  set_time_limit(240s)
+  for (speed, is_reversed) in [("0", true), ("180", false)] {
+    for control in Control.all {
+      tab = show_after(speed, is_reversed)
+      work(tab, control)
+      wait(600ms)
+      expect (control, seen_spin(tab)) == (control, control.spin_after)
+      tab.close()
+    }
+  }
+}
