@@ -1,7 +1,6 @@
 // Turns the pointer, the wheel and the keys on the canvas into movements of the hand.
 import ./drawing/drum { room_size }
 import ./hand
-import ./motor
 import ./physics/geometry { Point, card_radius }
 import ./sketchpad
 import ./studio
@@ -52,7 +51,7 @@ pub fn turn_wheel(event: PointerEvent) {
   if event.ctrl or event.dy == 0.0 or studio.mode != :pour { return }
   event.prevent_default()
   change = (event.dy.abs() / 10.0).ceil() * event.dy.sign()
-  studio.set_speed(motor.speed - change.to_int_clamped(-10, 10))
+  studio.change_speed(-change.to_int_clamped(-10, 10))
 }
 
 pub fn press_key(event: KeyEvent) {

@@ -1,7 +1,6 @@
 // The keyboard shortcuts, which let one hand run the motor while the other draws.
 import widgets/shortcuts { Command, Listener }
 import ./hand
-import ./motor
 import ./physics/color { Color }
 import ./studio
 
@@ -44,8 +43,8 @@ var listener = Listener()
 pub fn press(event: KeyEvent) {
   order = @listener.press(event, @commands) else return
   match order {
-    :slower => studio.set_speed(motor.speed - speed_step)
-    :faster => studio.set_speed(motor.speed + speed_step)
+    :slower => studio.change_speed(-speed_step)
+    :faster => studio.change_speed(speed_step)
     :undo => studio.undo()
     :redo => studio.redo()
 

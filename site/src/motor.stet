@@ -22,6 +22,12 @@ pub fn set_speed(chosen: Int) {
   @speed = chosen.clamp(0, top_speed)
 }
 
+// Speeding up doesn't end a whirl, since that would slow the card.
+pub fn change_speed(change: Int) {
+  if change < 0 { whirl.stop() }
+  @speed = (@speed + change).clamp(0, top_speed)
+}
+
 pub fn start() { set_speed(@speed_before_stop) }
 
 pub fn stop() {
@@ -30,6 +36,7 @@ pub fn stop() {
 }
 
 pub fn turn_other_way() { @is_clockwise = not @is_clockwise }
+pub fn turn_clockwise() { @is_clockwise = true }
 
 pub fn end_whirl() { whirl.stop() }
 

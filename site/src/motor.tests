@@ -3,7 +3,8 @@ import ./helpers { open_page, pixel_of, shown_speed }
 
 with test_tabs
 
-// The speed that's shown, which is negative if the bulbs are lit counterclockwise.
+// The speed that's shown, which is negative if the bulbs are lit counterclockwise. At top speed
+// they're all lit, so this can't tell.
 fn seen_spin(tab: BrowserTab) -> Int {
   rpm = shown_speed(tab).strip_suffix(" rpm")?.to_int() else panic("the speed should be a number")
   if tab.color_at(css("canvas"), pixel_of(-80.0), pixel_of(-454.0)).g > 200 { -rpm } else { rpm }
@@ -73,7 +74,7 @@ fn work(tab: BrowserTab, control: Control) {
 
 test "each control works from the spin that a show is seen to have, and not from an earlier one" {
   set_time_limit(240s)
-  for (speed, is_reversed) in [("0", true), ("180", false)] {
+  for (speed, is_reversed) in [("0", true), ("120", false)] {
     for control in Control.all {
       tab = show_after(speed, is_reversed)
       work(tab, control)

@@ -7,9 +7,6 @@ import ./physics/grip { top_speed }
 import ./studio
 
 pub view PourControls() {
-  // During a show, the slider moves by itself.
-  live slider_speed = if studio.routine is none { motor.speed } else { studio.machine.spin.abs() }
-
   <div class="field">
     <span id="nozzle-label">"Nozzle"</span>
     <div class="segmented" role="group" aria-labelledby="nozzle-label">
@@ -27,7 +24,7 @@ pub view PourControls() {
       type="range"
       min="0"
       max={top_speed}
-      value={@slider_speed}
+      value={studio.slider_speed}
       on.input={studio.set_speed(value)}
     />
     <span class="rpm number">"{studio.machine.spin.abs()} rpm"</span>

@@ -44,6 +44,13 @@ pub live is_stopped = motor.is_stopped and @routine is none
 pub live is_painting_sketch = @mode == :sketch and @routine is not none
 pub live is_showing = @mode == :pour and @routine?.is_resting() == false
 
+// This is what the slider shows. During a show, it moves by itself.
+pub live slider_speed = if @mode == :pour and @routine is not none {
+  @machine.spin.abs()
+} else {
+  motor.speed
+}
+
 pub live can_paint_sketch =
   @mode == :sketch and @routine is none and not sketchpad.is_empty and not sketchpad.is_painted
 
@@ -145,6 +152,9 @@ pub fn paint_sketch() {
 pub fn start_show() {
   start_new_card()
   @mode = :pour
+
+  // Every show turns clockwise, and whoever takes over goes on from there.
+  motor.turn_clockwise()
   @routine = show_for(@next_show)
   @next_show += 1
 }
@@ -155,13 +165,22 @@ pub fn set_speed(speed: Int) {
   motor.set_speed(speed)
 }
 
+pub fn change_speed(change: Int) {
+  take_over_at_same_speed()
+  motor.change_speed(change)
+}
+
+fn take_over_at_same_speed() {
+  if @routine is not none { set_speed(@slider_speed) }
+}
+
 pub fn stop_or_start() {
   if @is_stopped { motor.start() } else { motor.stop() }
   @routine = none
 }
 
 pub fn turn_other_way() {
-  @routine = none
+  take_over_at_same_speed()
   motor.turn_other_way()
 }
 
