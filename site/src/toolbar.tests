@@ -157,3 +157,13 @@ test "nor are they when one takes the other's place between two frames" {
     expect seen_at(tab, 100.0, 0.0) == name
   }
 }
+
+test "a wet card that Undo brings back isn't wrecked by a speed that was chosen since" {
+  tab = open_stopped()
+  pour(tab, 350.0, 0.0, 200ms)
+  tab.click("New card")
+  tab.type("Speed", "180")
+  tab.click("Undo")
+  wait(1s)
+  expect account(tab).flung == 0 < account(tab).wet
+}
