@@ -1,6 +1,6 @@
 import test_tabs { BrowserTab, open_blank_tab, wait }
 import ./helpers {
-  account, count_around, dot, look, name_of, open_page, open_stopped, point, pour, seen_at,
+  account, count_around, dot, drag, look, name_of, open_page, open_stopped, point, pour, seen_at,
   shown_speed,
 }
 import ./png { Picture, read_png }
@@ -166,4 +166,50 @@ test "a wet card that Undo brings back isn't wrecked by a speed that was chosen 
   tab.click("Undo")
   wait(1s)
   expect account(tab).flung == 0 < account(tab).wet
+}
+
+// Each way in which a card gets into the history.
+type Step = new_card | blow_dry | surprise | whirl | second_dot | stroke | undo
+
+fn take_step(tab: BrowserTab, step: Step) {
+  match step {
+    :new_card => tab.click("New card")
+    :blow_dry => tab.click("Blow dry")
+    :surprise => tab.click("Surprise me")
+    :whirl => tab.click("Whirl")
+    :second_dot => dot(tab, 100.0, 0.0)
+    :undo => tab.click("Undo")
+    :stroke => {
+      tab.click("Sketch rays")
+      drag(tab, [(100.0, 0.0), (200.0, 0.0)])
+      tab.click("Pour paint")
+    }
+  }
+}
+
+test "however a card was put aside, it comes back as it was, and no faster than it was going" {
+  set_time_limit(240s)
+  for step in Step.all {
+    tab = open_stopped()
+    pour(tab, 350.0, 0.0, 200ms)
+    tab.type("Speed", "15")
+    before = account(tab)
+    take_step(tab, step)
+    tab.type("Speed", "180")
+    tab.click(if step == :undo { "Redo" } else { "Undo" })
+    tab.click("Pour paint")
+    wait(500ms)
+    expect (step, account(tab), shown_speed(tab)) == (step, before, "15 rpm")
+    tab.close()
+  }
+}
+
+test "Undo doesn't start a card that has been stopped since" {
+  tab = open_page()
+  dot(tab, 100.0, 0.0)
+  tab.click("New card")
+  tab.click("Stop")
+  tab.click("Undo")
+  wait(300ms)
+  expect shown_speed(tab) == "0 rpm" and account(tab).wet == 15_000
 }
