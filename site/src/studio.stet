@@ -16,8 +16,8 @@ pub table Mode | label: Str {
   sketch       | "Sketch rays"
 }
 
-// This is what Undo brings back.
-data Work { card: Card, pad: Pad, mode: Mode }
+// This is what Undo brings back, and the speed that the card had when it was put aside.
+data Work { card: Card, pad: Pad, mode: Mode, speed: Int }
 
 // A step can hold several megabytes.
 const undo_steps = 15
@@ -185,8 +185,8 @@ pub fn turn_other_way() {
 }
 
 pub fn whirl() {
-  @routine = none
   if @is_wet and not motor.whirl.running { remember() }
+  @routine = none
   motor.whirl()
 }
 
@@ -205,7 +205,8 @@ pub fn start_new_card() {
 
 // The sketch is kept, so that it can be painted again.
 fn put_on_blank_card() {
-  restore(Work { card: Card(), pad: Pad { sketch: sketchpad.pad.sketch }, mode: @mode })
+  pad = Pad { sketch: sketchpad.pad.sketch }
+  restore(Work { card: Card(), pad, mode: @mode, speed: @slider_speed })
 }
 
 pub fn undo() {
@@ -219,15 +220,17 @@ pub fn redo() {
 }
 
 fn current_work() -> Work {
-  Work { card: @machine.card, pad: sketchpad.pad, mode: @mode }
+  Work { card: @machine.card, pad: sketchpad.pad, mode: @mode, speed: @slider_speed }
 }
 
 fn remember() { @history.record(current_work()) }
 
-// The machine halts for this, or a whirl that was undone would throw the same paint again.
+// The machine halts for this, and then turns a wet card no faster than before. Otherwise a whirl or
+// a higher speed would throw its paint, and there'd be no step to bring that back.
 fn restore(take work: Work) {
   interrupt()
   @machine.spin = 0
+  if work.card.wet_units() > 0 { motor.set_speed(min(motor.speed, work.speed)) }
   @machine.card = work.card
   @card_number += 1
   @has_sample_card = false
