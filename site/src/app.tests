@@ -1,5 +1,5 @@
 import test_tabs { css, wait }
-import ./helpers { account, dot, open_page, open_show, painted_around, shown_speed }
+import ./helpers { account, dot, drag, open_page, open_show, painted_around, shown_speed }
 
 with test_tabs
 
@@ -70,4 +70,22 @@ test "the ledger still adds up after any clicking about" {
   tab.press("escape")
   now = account(tab)
   expect now.wet + now.dry + now.flung == now.poured
+}
+
+test "the browser asks before a reload, once the person has poured or sketched" {
+  set_time_limit(120s)
+  for (made, messages) in [("nothing", 0), ("a dot", 1), ("a ray", 1)] {
+    tab = open_page()
+    if made == "a dot" { dot(tab, 100.0, 0.0) }
+    if made == "a ray" {
+      tab.click("Sketch rays")
+      drag(tab, [(100.0, 0.0), (200.0, 0.0)])
+    }
+
+    // Undo could still bring it back.
+    tab.click("Surprise me")
+    tab.reload()
+    expect tab.browser_messages() == List.filled(messages, "Leave site?")
+    tab.close()
+  }
 }
