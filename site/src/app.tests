@@ -84,8 +84,9 @@ test "the browser asks before a reload, once the person has poured or sketched" 
 
     // Undo could still bring it back.
     tab.click("Surprise me")
+    earlier = tab.browser_messages()
     tab.reload()
-    expect tab.browser_messages() == List.filled(messages, "Leave site?")
+    expect tab.browser_messages() == earlier + List.filled(messages, "Leave site?")
     tab.close()
   }
 }

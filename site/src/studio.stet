@@ -1,5 +1,6 @@
 // The machine with its card, and everything that the person can do to it.
 import extra/undo { History }
+import router
 import widgets/toasts
 import ./hand
 import ./motor
@@ -36,6 +37,9 @@ var next_show: Size = 1 + Random.below(1_000_000)
 pub var card_number = 0
 var history = History<Work>.new(max_steps: undo_steps)
 
+// The machine's shows don't count, since the person loses nothing with them.
+var has_own_work = false
+
 pub live can_undo = @history.can_undo()
 pub live can_redo = @history.can_redo()
 pub live is_blank = @machine.card.poured == 0
@@ -53,6 +57,13 @@ pub live slider_speed = if @mode == :pour and @routine is not none {
 
 pub live can_paint_sketch =
   @mode == :sketch and @routine is none and not sketchpad.is_empty and not sketchpad.is_painted
+
+// Nothing is kept after a reload. Save doesn't end this, as it leaves out the sketch and the steps.
+task warn_of_loss {
+  run while @has_own_work
+
+  await router.ask_before_leaving("Leave, and lose your painting?")
+}
 
 // Returns the drops that flew off the card.
 pub fn tick() -> List<Drop> {
@@ -111,6 +122,7 @@ fn start_pouring() {
   if @has_sample_card { put_on_blank_card() }
   @routine = none
   @machine.stream = none
+  @has_own_work = true
   hand.squeeze()
 }
 
@@ -133,6 +145,7 @@ fn finish_stroke() {
   }
 
   remember()
+  @has_own_work = true
   sketchpad.replace_pad(pad)
 }
 
