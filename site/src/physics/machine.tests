@@ -114,3 +114,12 @@ test "the machine dries paint in about half a minute, counted from when it was l
   for _ in 0..3 * ticks_a_second { _ = machine.tick(0, none) }
   expect machine.card.film.dry_total == 100_000
 }
+
+test "paint lands under the bottle when the strobe is switched off in the middle of a pour" {
+  var machine = Machine { spin: 40, is_strobing: true }
+  for _ in 0..30 { _ = machine.tick(40, red_bottle_at(200.0)) }
+  machine.is_strobing = false
+  for _ in 0..30 { _ = machine.tick(0, red_bottle_at(200.0)) }
+  for _ in 0..10 { _ = machine.tick(0, red_bottle_at(100.0)) }
+  expect is_red(machine, Point { x: 100.0 }.turned(-machine.angle))
+}
