@@ -123,3 +123,35 @@ test "paint lands under the bottle when the strobe is switched off in the middle
   for _ in 0..10 { _ = machine.tick(0, red_bottle_at(100.0)) }
   expect is_red(machine, Point { x: 100.0 }.turned(-machine.angle))
 }
+
+data Spell { spin: Spin, is_strobing: Bool, is_squeezed: Bool }
+
+test "with the strobe off, the stream is seen to land under the bottle, whatever came before" (
+  spells: [Spell],
+) {
+  var machine = Machine {}
+  bottle = red_bottle_at(200.0)
+  for spell in spells {
+    machine.is_strobing = spell.is_strobing
+    for _ in 0..3 {
+      _ = machine.tick(spell.spin, if spell.is_squeezed { bottle } else { none })
+    }
+
+    if not spell.is_strobing and machine.stream is some(stream) {
+      expect stream.landing().turned(machine.angle).distance_to(bottle.position) < 0.001
+    }
+  }
+}
+
+test "however the strobe is switched, a line of paint stays as it would have been" (
+  strobes: [Bool],
+) {
+  var plain = Machine { spin: 40 }, switched = Machine { spin: 40 }
+  for is_strobing in strobes {
+    switched.is_strobing = is_strobing
+    _ = plain.tick(40, red_bottle_at(200.0))
+    _ = switched.tick(40, red_bottle_at(200.0))
+  }
+
+  expect plain.card.film.wet == switched.card.film.wet
+}
