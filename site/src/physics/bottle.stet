@@ -20,7 +20,9 @@ const widest_puddle = 80.0
 
 pub type Stream {
   bottle_position: Point,
-  card_angle: F64,
+
+  // This goes on counting the card's turns while the strobe hides them.
+  pub readonly card_angle: F64,
 
   // This much has been poured in about the same place, and makes the puddle there wider.
   pooled: F64 = 0.0,

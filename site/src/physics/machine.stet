@@ -56,7 +56,11 @@ pub fn Machine.tick(edit self, wanted_spin: Spin, bottle: Bottle?) -> List<Drop>
     @stream = none
   }
 
-  if not @is_strobing { @angle = (@angle + turn).floor_mod(tau) }
+  // If the strobe goes off during a pour, the card is seen where the stream knows it to be.
+  if not @is_strobing {
+    @angle = (@stream?.card_angle else (@angle + turn)).floor_mod(tau)
+  }
+
   flown = @card.flow(@spin)
   @card.air()
   flown
