@@ -65,3 +65,10 @@ test "Undo in the middle of a pour ends it" {
   tab.pointer_up()
   expect account(tab).poured == 0 and tab.is_enabled("Redo")
 }
+
+test "a double click that comes between two frames pours twice" {
+  tab = open_stopped()
+  tab.double_click(css("canvas"))
+  wait(100ms)
+  expect account(tab).poured == 30_000
+}
