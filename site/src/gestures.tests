@@ -72,3 +72,27 @@ test "a double click that comes between two frames pours twice" {
   wait(100ms)
   expect account(tab).poured == 30_000
 }
+
+test "at any frame rate, each tap leaves its own dot, and Undo takes them back one by one" {
+  set_time_limit(120s)
+  for frames_a_second in [2, 20, 60, 144] {
+    tab = open_stopped()
+    tab.set_frame_rate(frames_a_second)
+    for x in [-100.0, 0.0, 100.0] {
+      point(tab, x, 0.0)
+      tab.pointer_down()
+      tab.pointer_up()
+    }
+
+    tab.hover(css("h1"))
+    wait(600ms)
+    expect [-100.0, -50.0, 0.0, 50.0, 100.0].map(x => seen_at(tab, x, 0.0))
+      == ["pink", "paper", "pink", "paper", "pink"]
+    for dots in [3, 2, 1] {
+      expect account(tab).poured == dots * 15_000
+      tab.click("Undo")
+    }
+
+    tab.close()
+  }
+}
