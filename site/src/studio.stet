@@ -118,6 +118,8 @@ pub fn release() {
 }
 
 fn start_pouring() {
+  // On a slow page, the last tap may not have had its tick yet.
+  if hand.has_tap_waiting { _ = tick() }
   remember()
   if @has_sample_card { put_on_blank_card() }
   @routine = none
