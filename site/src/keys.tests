@@ -70,3 +70,14 @@ test "the help lists the keys, and closes with Escape" {
   tab.press("escape")
   expect not tab.is_visible("Next color")
 }
+
+test "paint that's poured where the arrow keys stop lands on the card" {
+  set_time_limit(120s)
+  tab = open_page()
+  tab.click("Fine")
+  tab.focus("The card")
+  for _ in 0..30 { tab.press("right") }
+  tab.key_down("space")
+  wait(500ms)
+  expect account(tab).flung == 0 < account(tab).wet
+}
