@@ -1,7 +1,7 @@
 // Turns the pointer, the wheel and the keys on the canvas into movements of the hand.
 import ./drawing/drum { room_size }
 import ./hand
-import ./physics/geometry { Point, card_radius }
+import ./physics/geometry { Point }
 import ./sketchpad
 import ./studio
 
@@ -70,9 +70,7 @@ pub fn press_key(event: KeyEvent) {
 }
 
 // The keys can't take the hand past the rim, where it could be lost.
-fn step_to(position: Point) {
-  studio.move_to(position * min(card_radius / max(position.length(), 1.0), 1.0))
-}
+fn step_to(position: Point) { studio.move_to(position.kept_on_card()) }
 
 pub fn lift_key(event: KeyEvent) {
   if event.key == " " { end_press(:space_bar) }

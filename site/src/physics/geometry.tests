@@ -30,3 +30,15 @@ test "a point at the edge gets its own cell, or else a neighbor that's inside th
     expect (found == point.cell()) == is_inside_rim(point.cell())
   }
 }
+
+type Coordinate = Int where -480 <= it <= 480
+
+test "a point that's kept on the card stays on it as the card turns, and is moved little" (
+  x: Coordinate,
+  y: Coordinate,
+) {
+  point = Point { x: F64(x), y: F64(y) }
+  kept = point.kept_on_card()
+  expect kept.distance_to(point) <= max(point.length() - 389.0, 0.0)
+  for degrees in 0..360 { expect kept.turned(F64(degrees).to_radians()).is_on_card() }
+}
