@@ -32,8 +32,10 @@ pub fn Point.turned(self, angle: F64) -> Point {
   Point { x: @x * cos - @y * sin, y: @x * sin + @y * cos }
 }
 
-// The point itself, or else the nearest one on the card.
-pub fn Point.kept_on_card(self) -> Point { self * min(card_radius / max(@length(), 1.0), 1.0) }
+// Brings a point in to just short of the rim. On the rim itself, rounding could put it outside.
+pub fn Point.kept_on_card(self) -> Point {
+  self * min((card_radius - 2.0) / max(@length(), 1.0), 1.0)
+}
 
 // The column that an x falls in, or the row that a y does. Past the grid, it's the outermost one.
 pub fn grid_line(coordinate: F64) -> Int {
