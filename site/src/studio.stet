@@ -1,6 +1,6 @@
 // The machine with its card, and everything that the person can do to it.
-import extra/undo { History }
 import router
+import extra/undo { History }
 import widgets/toasts
 import ./hand
 import ./motor

@@ -86,6 +86,11 @@ spec fn is_gripped(film: Film, spin: Spin) -> Bool {
 // Nothing is running, and nothing is ready to at this spin.
 pub spec fn Card.is_held(self, spin: Spin) -> Bool { @drops.is_empty() and is_gripped(@film, spin) }
 
+// How many of the drops overcome their grip.
+pub spec fn runners_among(drops: [Drop], spin: Spin) -> Int {
+  drops.count(drop => overcomes_grip(drop.thickness(), distance_of(drop.position), spin))
+}
+
 // Every cell has the paint that it had, in amount and in color, though some may have dried.
 pub spec fn stayed_put(before: Card, after: Card) -> Bool {
   only_dried(before.film, after.film) and after.drops.is_empty() and after.flung == before.flung
@@ -95,6 +100,7 @@ pub spec fn stayed_put(before: Card, after: Card) -> Bool {
 pub fn Card.flow(edit self, spin: Spin) -> List<Drop> {
   claim @poured == old @poured and @flung == old @flung + units_in(result)
   claim every drop in result { not drop.position.is_on_card() }
+  claim result.size <= runners_among(old @drops, spin)
   claim same_dry_paint(old @film, @film)
   claim if (old self).is_held(spin) {
     identical(@film, old @film) and @drops.is_empty() and result.is_empty()
@@ -122,11 +128,17 @@ fn run_drops(edit film: Film, edit drops: List<Drop>, spin: Spin) -> List<Drop> 
   claim if (old drops).is_empty() or spin == 0 { drops.is_empty() and result.is_empty() }
   claim drops.size <= max((old drops).size, most_drops)
 
+  // Just the drops that overcome their grip go on, though one that stays on the card may split.
+  claim drops.size + result.size >= runners_among(old drops, spin)
+  claim drops.size + 2 * result.size <= 2 * runners_among(old drops, spin)
+
   running = replace(edit drops, [])
   var flown = List<Drop>()
   for index, waiting in running {
     invariant film.wet_total + units_in(drops) + units_in(flown)
       == old film.wet_total + units_in(running[..index])
+    invariant drops.size + flown.size >= runners_among(running[..index], spin)
+    invariant drops.size + 2 * flown.size <= 2 * runners_among(running[..index], spin)
 
     var drop = copy waiting
     if not drop.run(edit film, spin) {

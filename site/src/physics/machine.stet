@@ -1,7 +1,7 @@
 // The spinner: a motor that turns the card under a bottle, a tick at a time.
 import math { tau }
 import ./bottle { Bottle, Stream }
-import ./card { Card, stayed_put, units_in }
+import ./card { Card, runners_among, stayed_put, units_in }
 import ./drop { Drop }
 import ./film { keeps_dry_paint, none_taken }
 import ./grip { Spin }
@@ -39,6 +39,7 @@ pub fn Machine.tick(edit self, wanted_spin: Spin, bottle: Bottle?) -> List<Drop>
 
   // Paint stays put unless it overcomes its grip, at the speed that the card has really reached.
   claim if bottle is none and (old @card).is_held(@spin) { stayed_put(old @card, @card) }
+  claim result.size <= runners_among(old @card.drops, @spin)
   claim min(old @spin, wanted_spin) <= @spin <= max(old @spin, wanted_spin)
 
   // On a stopped card, nothing runs and no paint leaves a cell, even under the bottle.

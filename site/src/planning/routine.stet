@@ -55,6 +55,9 @@ spec fn Routine.units_to_drip(self) -> Int {
 pub fn routine_for(plan: Plan, angle: F64) -> Routine {
   claim result.units_to_drip() == units_of(plan.drips)
 
+  // A gesture would add paint that isn't in the plan.
+  claim every move in result.moves { move is not :pour(_, _) }
+
   at_a_time = max(plan.drips.size.ceil_div(most_drip_moves), 1)
   var moves: List<Move> = [:reach(0)]
   proof sum_by_pieces(plan.drips, plan.drips.chunks(at_a_time).remaining(), drip => Int(drip.units))
