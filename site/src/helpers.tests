@@ -108,3 +108,17 @@ pub fn dot(tab: BrowserTab, x: F64, y: F64) {
 }
 
 pub fn shown_speed(tab: BrowserTab) -> Text { tab.texts(css(".rpm")).join("") }
+
+pub fn open_with_two_puddles() -> BrowserTab {
+  tab = open_stopped()
+  for (color, x) in [("Red", 100.0), ("Blue", 350.0)] {
+    tab.click(color)
+    pour(tab, x, 0.0, 200ms)
+  }
+
+  expect account(tab) == two_puddles
+  tab
+}
+
+pub const two_puddles = Account { wet: 360_000, dry: 0, flung: 0, poured: 360_000 }
+pub const red_puddle = Account { wet: 180_000, dry: 0, flung: 0, poured: 180_000 }
