@@ -1,8 +1,8 @@
 // The machine with its card, and everything that the person can do to it.
 import router
-import extra/undo { History }
 import widgets/toasts
 import ./hand
+import ./history { History, Step }
 import ./motor
 import ./physics/card { Card }
 import ./physics/drop { Drop }
@@ -18,10 +18,11 @@ pub table Mode | label: Str {
 }
 
 // This is what Undo brings back, and the speed that the card had when it was put aside.
-data Work { card: Card, pad: Pad, mode: Mode, speed: Int }
+data Work { card: Card, pad: Pad, mode: Mode, speed: Int, is_machines: Bool = false }
 
-// A step can hold several megabytes.
-const undo_steps = 15
+Work is Step {
+  fn is_machines(self) -> Bool { @is_machines }
+}
 
 pub var mode = Mode.pour
 pub var machine = Machine { is_strobing: Window.matches_media("(prefers-reduced-motion: reduce)") }
@@ -31,11 +32,15 @@ pub var routine: Routine? = show_for(0)
 
 // The page opens with a show, whose card is put aside when the person starts to paint.
 pub var has_sample_card = true
+
+// A show's card is the machine's until the person pours on it, changes the sketch or has it
+// painted.
+var is_machines_card = true
 var next_show: Size = 1 + Random.below(1_000_000)
 
 // This goes up whenever another card is put on the machine.
 pub var card_number = 0
-var history = History<Work>.new(max_steps: undo_steps)
+var history = History<Work>.new()
 
 // The machine's shows don't count, since the person loses nothing with them.
 var has_own_work = false
@@ -125,6 +130,7 @@ fn start_pouring() {
   @routine = none
   @machine.stream = none
   @has_own_work = true
+  @is_machines_card = false
   hand.squeeze()
 }
 
@@ -148,17 +154,20 @@ fn finish_stroke() {
 
   remember()
   @has_own_work = true
+  @is_machines_card = false
   sketchpad.replace_pad(pad)
 }
 
 pub fn clear_sketch() {
   remember()
+  @is_machines_card = false
   sketchpad.replace_pad(Pad {})
 }
 
 // The plan is made for a dry card, and would set any wet paint running too.
 pub fn paint_sketch() {
   remember()
+  @is_machines_card = false
   interrupt()
   @machine.card.blow_dry()
   @routine = routine_for(sketchpad.plan, @machine.angle)
@@ -167,6 +176,7 @@ pub fn paint_sketch() {
 pub fn start_show() {
   start_new_card()
   @mode = :pour
+  @is_machines_card = true
 
   // Every show turns clockwise, and whoever takes over goes on from there.
   motor.turn_clockwise()
@@ -225,17 +235,21 @@ fn put_on_blank_card() {
 }
 
 pub fn undo() {
-  var work = current_work()
-  if @history.undo(edit work) { restore(work) }
+  if @history.undo(current_work()) is some(work) { restore(work) }
 }
 
 pub fn redo() {
-  var work = current_work()
-  if @history.redo(edit work) { restore(work) }
+  if @history.redo(current_work()) is some(work) { restore(work) }
 }
 
 fn current_work() -> Work {
-  Work { card: @machine.card, pad: sketchpad.pad, mode: @mode, speed: @slider_speed }
+  Work {
+    card: @machine.card,
+    pad: sketchpad.pad,
+    mode: @mode,
+    speed: @slider_speed,
+    is_machines: @is_machines_card,
+  }
 }
 
 fn remember() { @history.record(current_work()) }
@@ -249,6 +263,7 @@ fn restore(take work: Work) {
   @machine.card = work.card
   @card_number += 1
   @has_sample_card = false
+  @is_machines_card = work.is_machines
   @mode = work.mode
   sketchpad.replace_pad(work.pad)
 }

@@ -1,0 +1,53 @@
+// The steps that Undo and Redo go through.
+
+// A step can hold several megabytes.
+const most_steps = 15
+
+pub trait Step {
+  // Whether this is a show's card, with none of the person's work on it.
+  is_machines(self) -> Bool
+}
+
+// In each list, the step that comes back first is the last.
+pub type History<T: Step> { earlier: List<T> = [], later: List<T> = [] }
+  claim @earlier.size + @later.size <= 15  // README.md gives this figure.
+  // The machine's cards never follow one another, so a run of shows takes up one step.
+  claim every i in 1..@earlier.size {
+    not (@earlier[i - 1].is_machines() and @earlier[i].is_machines())
+  }
+
+pub fn History.new<T: Step>() -> History<T> { History {} }
+
+pub fn History.can_undo(self) -> Bool { not @earlier.is_empty() }
+pub fn History.can_redo(self) -> Bool { not @later.is_empty() }
+
+spec fn latest_own<T: Step>(steps: [T]) -> T? { steps.last_where(step => not step.is_machines()) }
+
+// Adds a step. `before` is what Undo will bring back.
+pub fn History.record(edit self, take before: T) {
+  claim identical(@earlier.last(), some(before)) and @later.is_empty()
+
+  // However many shows are watched, the person's own card isn't pushed out.
+  claim if before.is_machines() { identical(latest_own(@earlier), latest_own(old @earlier)) }
+
+  @later.clear()
+  if @earlier.size == most_steps { _ = @earlier.remove(0) }
+  @earlier.push(before)
+}
+
+// Returns the step to go back to, and keeps `current` for Redo.
+pub fn History.undo(edit self, take current: T) -> T? {
+  claim identical(result, (old @earlier).last())
+
+  step = try @earlier.pop()
+  @later.push(current)
+  step
+}
+
+pub fn History.redo(edit self, take current: T) -> T? {
+  claim identical(result, (old @later).last())
+
+  step = try @later.pop()
+  @earlier.push(current)
+  step
+}
