@@ -27,12 +27,8 @@ spec fn latest_own<T: Step>(steps: [T]) -> T? { steps.last_where(step => not ste
 pub fn History.record(edit self, take before: T) {
   claim identical(@earlier.last(), some(before)) and @later.is_empty()
 
-  // However many shows are watched, the person's own card isn't pushed out.
-  claim if before.is_machines() { identical(latest_own(@earlier), latest_own(old @earlier)) }
-
   @later.clear()
-  if @earlier.size == most_steps { _ = @earlier.remove(0) }
-  @earlier.push(before)
+  @put_aside(before)
 }
 
 // Returns the step to go back to, and keeps `current` for Redo.
@@ -48,6 +44,21 @@ pub fn History.redo(edit self, take current: T) -> T? {
   claim identical(result, (old @later).last())
 
   step = try @later.pop()
-  @earlier.push(current)
+  @put_aside(current)
   step
+}
+
+fn History.put_aside(edit self, take step: T) {
+  proved require @later.is_empty() or @earlier.size + @later.size < most_steps
+
+  // However many shows are watched, the person's own card isn't pushed out.
+  claim if step.is_machines() { identical(latest_own(@earlier), latest_own(old @earlier)) }
+
+  if step.is_machines() and @earlier.last()?.is_machines() == true {
+    _ = @earlier.pop()
+  } else if @earlier.size == most_steps {
+    _ = @earlier.remove(0)
+  }
+
+  @earlier.push(step)
 }

@@ -1,6 +1,6 @@
 // What Undo has left after the machine's shows.
 import test_tabs { BrowserTab, wait }
-import ./helpers { Account, account, dot, open_with_two_puddles, red_puddle, two_puddles }
+import ./helpers { Account, account, dot, drag, open_with_two_puddles, red_puddle, two_puddles }
 
 with test_tabs
 
@@ -43,4 +43,46 @@ test "a show that I've poured on is kept, and so is that show without my paint" 
   expect undo(tab).poured == with_dot.poured
   expect undo(tab).poured == without_dot.poured
   expect undo(tab) == two_puddles
+}
+
+table Touch     | makes_it_mine: Bool {
+  pour          | true
+  sketch        | true
+  clear_sketch  | true
+  drip_and_spin | true
+  whirl         | false
+  blow_dry      | false
+  undo_and_redo | false
+  change_mode   | false
+}
+
+fn apply(tab: BrowserTab, touch: Touch) {
+  if touch is :sketch | :clear_sketch | :drip_and_spin | :change_mode { tab.click("Sketch rays") }
+  match touch {
+    :pour => dot(tab, 100.0, 0.0)
+    :sketch => drag(tab, [(0.0, 100.0), (0.0, 200.0)])
+    :clear_sketch => tab.click("Clear sketch")
+    :drip_and_spin => tab.click("Drip and spin")
+    :whirl => tab.click("Whirl")
+    :blow_dry => tab.click("Blow dry")
+    :undo_and_redo => for button in ["Undo", "Redo"] { tab.click(button) }
+    :change_mode => {}
+  }
+}
+
+test "a show's card is the machine's until I pour, change the sketch or press Drip and spin" {
+  set_time_limit(240s)
+  for touch in Touch.all {
+    tab = open_with_two_puddles()
+    tab.click("Sketch rays")
+    drag(tab, [(100.0, 0.0), (200.0, 0.0)])
+    _ = watch_show(tab, 200ms)
+    apply(tab, touch)
+    for _ in 0..2 { _ = watch_show(tab, 200ms) }
+
+    // A card of mine is a step, and so is the show that it was made from.
+    for _ in 0..(if touch.makes_it_mine { 3 } else { 1 }) { expect undo(tab) != two_puddles }
+    expect (touch, undo(tab)) == (touch, two_puddles)
+    tab.close()
+  }
 }
