@@ -14,6 +14,7 @@ pub var position: Point? = none
 var press = Press.up
 
 pub live bottle = @position.map(position => Bottle { position, color: @color, nozzle: @nozzle })
+pub live is_squeezing = @press is :just_down | :down
 pub live has_tap_waiting = @press is :tapped(_)
 
 pub fn choose_color(chosen: Color) { @color = chosen }

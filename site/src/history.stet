@@ -8,8 +8,12 @@ pub trait Step {
   is_machines(self) -> Bool
 }
 
+// The raises of the speed since the last other step, Undo or Redo. Together they're one step, which
+// waits until a drop runs.
+type Raise<T> = absent | waiting(before: T) | recorded
+
 // In each list, the step that comes back first is the last.
-pub type History<T: Step> { earlier: List<T> = [], later: List<T> = [] }
+pub type History<T: Step> { earlier: List<T> = [], later: List<T> = [], raise: Raise<T> = :absent }
   claim @earlier.size + @later.size <= 15  // README.md gives this figure.
   // The machine's cards never follow one another, so a run of shows takes up one step.
   claim every i in 1..@earlier.size {
@@ -20,15 +24,41 @@ pub fn History.new<T: Step>() -> History<T> { History {} }
 
 pub fn History.can_undo(self) -> Bool { not @earlier.is_empty() }
 pub fn History.can_redo(self) -> Bool { not @later.is_empty() }
+pub fn History.has_raise(self) -> Bool { @raise is not :absent }
+
+// What Undo would bring back, if a drop ran now.
+pub fn History.before_waiting_raise(self) -> read T? {
+  if @raise is :waiting(before) { before } else { none }
+}
 
 spec fn latest_own<T: Step>(steps: [T]) -> T? { steps.last_where(step => not step.is_machines()) }
 
 // Adds a step. `before` is what Undo will bring back.
 pub fn History.record(edit self, take before: T) {
-  claim identical(@earlier.last(), some(before)) and @later.is_empty()
+  claim identical(@earlier.last(), some(before)) and @later.is_empty() and not @has_raise()
 
+  @raise = :absent
   @later.clear()
   @put_aside(before)
+}
+
+pub fn History.begin_raise(edit self, take before: T) {
+  require not @has_raise()
+  claim identical(@earlier, old @earlier) and identical(@later, old @later)
+
+  @raise = :waiting(before)
+}
+
+// A drop has run, so a raise that was waiting becomes a step.
+pub fn History.confirm_raise(edit self) {
+  claim match old @raise {
+    :waiting(before) => identical(@earlier.last(), some(before)) and @raise is :recorded
+    else => identical(self, old self)
+  }
+
+  if @raise is not :waiting(_) { return }
+  if replace(edit @raise, :absent) is :waiting(before) { @record(before) }
+  @raise = :recorded
 }
 
 // Returns the step to go back to, and keeps `current` for Redo.
@@ -36,6 +66,7 @@ pub fn History.undo(edit self, take current: T) -> T? {
   claim identical(result, (old @earlier).last())
 
   step = try @earlier.pop()
+  @raise = :absent
   @later.push(current)
   step
 }
@@ -44,6 +75,7 @@ pub fn History.redo(edit self, take current: T) -> T? {
   claim identical(result, (old @later).last())
 
   step = try @later.pop()
+  @raise = :absent
   @put_aside(current)
   step
 }

@@ -1,6 +1,10 @@
 // What Undo does after the speed has been raised.
+import random
 import test_tabs { BrowserTab, css, wait }
-import ./helpers { account, dot, look, open_with_two_puddles, red_puddle, shown_speed, two_puddles }
+import ./helpers {
+  Account, account, dot, look, open_page, open_stopped, open_with_two_puddles, point, pour,
+  red_puddle, shown_speed, two_puddles,
+}
 
 with test_tabs
 
@@ -40,6 +44,93 @@ test "a raise after which nothing runs is no step, and leaves Redo alone" {
   expect account(tab) == two_puddles
 }
 
+test "a raise while the bottle is held down belongs to that pour" {
+  tab = open_with_two_puddles()
+  point(tab, -300.0, 0.0)
+  tab.pointer_down()
+  for _ in 0..6 { tab.press("d") }
+  wait(300ms)
+  tab.pointer_up()
+  wait(1s)
+  expect account(tab).flung > 0
+  tab.click("Undo")
+  look(tab)
+  expect account(tab) == two_puddles and shown_speed(tab) == "0 rpm"
+}
+
+test "raises are one step however far apart they are, until another step comes between them" {
+  set_time_limit(120s)
+  tab = open_with_two_puddles()
+  for speed in ["10", "60", "20", "90"] {
+    tab.type("Speed", speed)
+    wait(500ms)
+  }
+
+  dot(tab, 0.0, 0.0)
+  tab.type("Speed", "180")
+  wait(1s)
+  for (poured, speed) in [(375_000, "90 rpm"), (360_000, "90 rpm"), (360_000, "0 rpm")] {
+    tab.click("Undo")
+    wait(300ms)
+    expect account(tab).poured == poured and shown_speed(tab) == speed
+  }
+
+  expect account(tab) == two_puddles
+}
+
+test "a raise after an Undo is a new step, which takes the place of what Redo had" {
+  set_time_limit(120s)
+  tab = open_with_two_puddles()
+  for _ in 0..2 {
+    tab.type("Speed", "180")
+    wait(1s)
+    expect account(tab).flung > 0 and tab.is_disabled("Redo")
+    tab.click("Undo")
+    expect account(tab) == two_puddles
+  }
+}
+
+test "a harmless raise doesn't become a step when a later whirl throws the paint" {
+  tab = open_with_two_puddles()
+  tab.type("Speed", "10")
+  tab.click("Whirl")
+  wait(1s)
+  tab.click("Undo")
+  wait(300ms)
+  expect account(tab) == two_puddles and shown_speed(tab) == "10 rpm"
+  tab.click("Undo")
+  expect account(tab) == red_puddle
+}
+
+test "slowing down is no step, though drops go on running" {
+  tab = open_page()
+  tab.type("Speed", "180")
+  pour(tab, 200.0, 0.0, 300ms)
+  tab.press("d")
+  tab.press("a")
+  tab.type("Speed", "150")
+  wait(500ms)
+  tab.click("Undo")
+  expect account(tab).poured == 0 and tab.is_disabled("Undo")
+}
+
+test "a tap that's still waiting for its tick isn't taken back with the spin that follows it" {
+  for key in ["d", "w"] {
+    tab = open_stopped()
+    tab.set_frame_rate(2)
+    point(tab, 350.0, 0.0)
+    tab.pointer_down()
+    tab.pointer_up()
+    for _ in 0..(if key == "d" { 18 } else { 1 }) { tab.press(key) }
+    tab.set_frame_rate(60)
+    wait(2s)
+    expect account(tab).flung > 0
+    tab.click("Undo")
+    expect account(tab) == Account { wet: 15_000, dry: 0, flung: 0, poured: 15_000 }
+    tab.close()
+  }
+}
+
 type Raise = slider | faster | wheel | start | whirl
 
 fn raise(tab: BrowserTab, by: Raise) {
@@ -53,7 +144,9 @@ fn raise(tab: BrowserTab, by: Raise) {
 }
 
 type Action = raise(Raise) | pause | slower | reverse | dot | new_card | surprise | change_mode
-type Actions = List<Action> where it.size <= 4
+
+const actions: List<Action> = Raise.all.map(by => Action.raise(by))
+  + [Action.pause, :slower, :reverse, :dot, :new_card, :surprise, :change_mode]
 
 fn act(tab: BrowserTab, action: Action) {
   match action {
@@ -74,25 +167,28 @@ fn has_puddles_at_rest(tab: BrowserTab) -> Bool {
   account(tab) == two_puddles and shown_speed(tab) is "0 rpm" | "10 rpm" | "20 rpm" | "30 rpm"
 }
 
-fn expect_puddles_within_reach(first: Raise, actions: [Action]) {
+fn expect_puddles_within_reach(first: Raise, next: [Action]) {
   tab = open_with_two_puddles()
   raise(tab, first)
-  for action in actions { act(tab, action) }
+  for action in next { act(tab, action) }
   wait(600ms)
   while not has_puddles_at_rest(tab) {
     tab.click("Undo")
-    expect account(tab) != red_puddle
+    expect (first, next, account(tab)) != (first, next, red_puddle)
   }
 
   tab.close()
 }
 
-test "however the paint was thrown, Undo reaches a card where it's all there and stays put" (
-  first: Raise,
-  actions: Actions,
-) {
-  set_time_limit(120s)
-  expect_puddles_within_reach(first, actions)
+// A session takes several seconds, so a dozen are drawn. Between them they have every action.
+test "however the paint was thrown, Undo reaches a card where it's all there and stays put" {
+  set_time_limit(480s)
+  var rng = random.new(1)
+  for action in actions {
+    var next = List.filled_by(3, _ => actions[rng.below(actions.size)])
+    next.insert(rng.below(4), action)
+    expect_puddles_within_reach(Raise.all[rng.below(Raise.all.size)], next)
+  }
 }
 
 test "that goes for each control by itself" {

@@ -78,7 +78,14 @@ pub fn tick() -> List<Drop> {
     return flown
   }
 
-  @machine.tick(if @mode == :pour { motor.wanted_spin } else { 0 }, hand.tick())
+  flown = @machine.tick(if @mode == :pour { motor.wanted_spin } else { 0 }, hand.tick())
+  if not flown.is_empty() or not @machine.card.drops.is_empty() { @history.confirm_raise() }
+  flown
+}
+
+// On a slow page, the last tap may not have had its tick yet, and the next step would leave it out.
+fn finish_tap() {
+  if hand.has_tap_waiting { _ = tick() }
 }
 
 fn finish_routine() {
@@ -123,8 +130,7 @@ pub fn release() {
 }
 
 fn start_pouring() {
-  // On a slow page, the last tap may not have had its tick yet.
-  if hand.has_tap_waiting { _ = tick() }
+  finish_tap()
   remember()
   if @has_sample_card { put_on_blank_card() }
   @routine = none
@@ -186,13 +192,12 @@ pub fn start_show() {
 
 // Each of the motor's controls takes over from a show.
 pub fn set_speed(speed: Int) {
-  @routine = none
-  motor.set_speed(speed)
+  work_motor(() => motor.set_speed(speed))
 }
 
 pub fn change_speed(change: Int) {
   take_over_at_same_speed()
-  motor.change_speed(change)
+  work_motor(() => motor.change_speed(change))
 }
 
 fn take_over_at_same_speed() {
@@ -200,8 +205,18 @@ fn take_over_at_same_speed() {
 }
 
 pub fn stop_or_start() {
-  if @is_stopped { motor.start() } else { motor.stop() }
+  if @is_stopped { work_motor(() => motor.start()) } else { work_motor(() => motor.stop()) }
+}
+
+// A higher speed begins a step, unless it's part of a pour or of an earlier raise.
+fn work_motor(control: fn()) {
+  finish_tap()
+  speed_before = @slider_speed
   @routine = none
+  control()
+  if motor.speed > speed_before and @is_wet and not hand.is_squeezing and not @history.has_raise() {
+    @history.begin_raise(Work { ..current_work(), speed: speed_before })
+  }
 }
 
 pub fn turn_other_way() {
@@ -210,6 +225,7 @@ pub fn turn_other_way() {
 }
 
 pub fn whirl() {
+  finish_tap()
   if @is_wet and not motor.whirl.running { remember() }
   @routine = none
   motor.whirl()
@@ -247,9 +263,15 @@ fn current_work() -> Work {
     card: @machine.card,
     pad: sketchpad.pad,
     mode: @mode,
-    speed: @slider_speed,
+    speed: speed_to_come_back_at(),
     is_machines: @is_machines_card,
   }
+}
+
+// A raise that's about to throw the paint doesn't count, since it will never become a step now.
+fn speed_to_come_back_at() -> Int {
+  before = @history.before_waiting_raise() else return @slider_speed
+  if @machine.card.would_run_at(motor.speed) { min(motor.speed, before.speed) } else { motor.speed }
 }
 
 fn remember() { @history.record(current_work()) }

@@ -51,6 +51,7 @@ table Touch     | makes_it_mine: Bool {
   clear_sketch  | true
   drip_and_spin | true
   whirl         | false
+  raise         | false
   blow_dry      | false
   undo_and_redo | false
   change_mode   | false
@@ -64,6 +65,10 @@ fn apply(tab: BrowserTab, touch: Touch) {
     :clear_sketch => tab.click("Clear sketch")
     :drip_and_spin => tab.click("Drip and spin")
     :whirl => tab.click("Whirl")
+    :raise => {
+      tab.type("Speed", "180")
+      wait(500ms)
+    }
     :blow_dry => tab.click("Blow dry")
     :undo_and_redo => for button in ["Undo", "Redo"] { tab.click(button) }
     :change_mode => {}

@@ -86,6 +86,18 @@ spec fn is_gripped(film: Film, spin: Spin) -> Bool {
 // Nothing is running, and nothing is ready to at this spin.
 pub spec fn Card.is_held(self, spin: Spin) -> Bool { @drops.is_empty() and is_gripped(@film, spin) }
 
+pub fn Card.would_run_at(self, spin: Spin) -> Bool {
+  claim result == not @is_held(spin)
+
+  for cell, units in @film.wet {
+    if units > thin_coat and overcomes_grip(units, distance_of(middle_of(cell)), spin) {
+      return true
+    }
+  }
+
+  not @drops.is_empty()
+}
+
 // How many of the drops overcome their grip.
 pub spec fn runners_among(drops: [Drop], spin: Spin) -> Int {
   drops.count(drop => overcomes_grip(drop.thickness(), distance_of(drop.position), spin))
