@@ -168,3 +168,56 @@ test "a sketch stays under the pointer on a card that stopped part of the way ro
   drag(tab, [(100.0, 0.0), (300.0, 0.0)])
   expect plan_text(tab).starts_with("1 drip,") and seen_at(tab, 200.0, 0.0) != "paper"
 }
+
+fn percents(tab: BrowserTab) -> List<Int> {
+  plan_text(tab).words().list().filter_map(word => word.strip_suffix("%")?.to_int())
+}
+
+test "rays that are left out under another color don't score" {
+  set_time_limit(120s)
+  for (colors, percent) in [("Red Blue", 50), ("Red", 100)] {
+    tab = open_sketching("×8")
+    for color in colors.words() {
+      tab.click(color)
+      drag(tab, [(60.0, 0.0), (340.0, 0.0)])
+    }
+
+    paint(tab)
+    expect plan_text(tab) == "The paint followed {percent}% of your sketch."
+    tab.close()
+  }
+}
+
+test "a ring's fringe is astray, and Undo and Redo bring both figures back" {
+  set_time_limit(120s)
+  tab = open_sketching("×1")
+  tab.click("Red")
+  ring = List.filled_by(73, step => polar(200.0, F64(step * 5).to_radians()))
+  drag(tab, ring.map(place => (place.x, place.y)))
+  paint(tab)
+  [followed, astray] = percents(tab) else panic("there should be two figures")
+  expect followed >= 95 and 30 <= astray <= 45
+  said = "The paint followed {followed}% of your sketch. {astray}% of the paint went astray."
+  expect plan_text(tab) == said
+  for (away, back) in [("Undo", "Redo"), ("New card", "Undo")] {
+    tab.click(away)
+    expect percents(tab).is_empty()
+    tab.click(back)
+    expect plan_text(tab) == said
+  }
+}
+
+test "36 close rays in three colors get the same plan, and a lower score" {
+  set_time_limit(120s)
+  tab = open_sketching("×12")
+  for (color, degrees) in [("Red", 0.0), ("Yellow", 10.0), ("Blue", 20.0)] {
+    tab.click(color)
+    tip = polar(370.0, degrees.to_radians())
+    drag(tab, [(0.0, 0.0), (tip.x, tip.y)])
+  }
+
+  expect plan_text(tab) == "36 drips, then 100 rpm clockwise."
+  paint(tab)
+  [followed] = percents(tab) else panic("there should be one figure")
+  expect 83 <= followed <= 89
+}
