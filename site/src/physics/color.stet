@@ -73,4 +73,17 @@ pub table Color | label: Str | tint: Tint {
   black         | "Black"    | tint_of(0x1c1a2c)
 }
 
+// The color on the shelf that's nearest to a tint, by straight-line distance in red, green and blue.
+pub fn nearest_color(tint: Tint) -> Color {
+  claim every other: Color { squared_gap(tint, result.tint) <= squared_gap(tint, other.tint) }
+
+  Color.all.min_by(color => squared_gap(tint, color.tint)) else panic("the shelf isn't empty")
+}
+
+fn squared_gap(one: Tint, other: Tint) -> Int {
+  (a, b) = (rgb_of(one), rgb_of(other))
+  (red, green, blue) = (Int(a.red) - b.red, Int(a.green) - b.green, Int(a.blue) - b.blue)
+  red * red + green * green + blue * blue
+}
+
 pub const paper: Tint = tint_of(0xfaf4e6)

@@ -1,9 +1,9 @@
 // The rays that someone would like to see on the card.
 import math { tau }
 import ../physics/card { Card }
-import ../physics/color { Color }
+import ../physics/color { Color, nearest_color }
 import ../physics/footprint { disc }
-import ../physics/geometry { Point }
+import ../physics/geometry { Point, cell_count, middle_of }
 
 // A stroke is kept as points this many cells apart.
 pub const spacing = 5.0
@@ -65,8 +65,23 @@ pub fn Sketch.add(edit self, stroke: Stroke, times: Size) {
 
 fn point_count(rays: [Stroke]) -> Int { rays.sum(ray => ray.points.size) }
 
+// README.md's rule for a point that counts, with its figures.
+spec fn has_own_color_near(card: Card, point: Point, color: Color) -> Bool {
+  any cell in 0..cell_count {
+    middle_of(cell).distance_to(point) <= 8.0
+      and card.film.wet[cell] >= 5
+      and nearest_color(card.film.wet_tint[cell]) == color
+  }
+}
+
 // The share of the sketch that has wet paint within a hundredth of the card's width, as a percent.
 pub fn Sketch.percent_painted(self, card: Card) -> Int {
+  // Paint of another color earns nothing.
+  claim result * point_count(@rays)
+    <= 100 * @rays.sum(ray => {
+      ray.points.count(point => has_own_color_near(card, point, ray.color))
+    })
+
   painted = @rays.sum(ray => ray.points.count(point => is_painted_near(card, point)))
   painted * 100 / max(point_count(@rays), 1)
 }

@@ -1,3 +1,5 @@
+import ../physics/color { rgb_of }
+
 pub fn line(from: Point, to: Point, color: Color = :red) -> Stroke {
   var stroke = Stroke { color, points: [from] }
   stroke.extend_to(to)
@@ -66,4 +68,60 @@ test "paint counts toward the score within 8 cells, which is a hundredth of the 
 
     expect sketch.percent_painted(card) == percent
   }
+}
+
+// README.md's rule for a cell's color, worked out apart from the code's.
+fn plain_color_in(card: Card, cell: Int) -> Color? {
+  seen = rgb_of(card.film.wet_tint[cell])
+  Color.all.min_by(color => {
+    pure = rgb_of(color.tint)
+    [(seen.red, pure.red), (seen.green, pure.green), (seen.blue, pure.blue)].sum(
+      ((a, b)) => (Int(a) - b).pow(2)
+    )
+  })
+}
+
+// README.md's rule for the score, which measures from every wet cell to every point.
+fn plain_percent_followed(sketch: Sketch, card: Card) -> Int {
+  var wet = List<Int>(), points = 0, followed = 0
+  for cell, units in card.film.wet {
+    if units >= 5 { wet.push(cell) }
+  }
+
+  for ray in sketch.rays {
+    for point in ray.points {
+      near = wet.filter(cell => middle_of(cell).distance_to(point) <= 8.0)
+      if near.any(cell => plain_color_in(card, cell) == ray.color) { followed += 1 }
+      points += 1
+    }
+  }
+
+  if points == 0 { 0 } else { followed * 100 / points }
+}
+
+type Offset = Int where -30 <= it <= 30
+type Shade = Int where 0 <= it < 4
+type Units = u32 where it <= 20_000
+type Mark = stroke(Offset, Offset, Shade) | puddle(Offset, Offset, Shade, Units) | blow_dry
+
+// Puddles run together, so the colors between these come up too. Some marks go over the rim.
+const shades: List<Color> = [:red, :yellow, :blue, :green]
+
+test "the score of any strokes and puddles is the one that README.md gives" (marks: List<Mark>) {
+  set_time_limit(120s)
+  var sketch = Sketch(), card = Card()
+  for mark in marks {
+    match mark {
+      :stroke(x, y, shade) => {
+        from = Point { x: 360.5 + F64(x), y: 0.5 + F64(y) }
+        _ = sketch.add(line(from, Point { x: 330.0 }, color: shades[shade]), 1) catch _ {}
+      }
+      :puddle(x, y, shade, units) => {
+        card.pour(Point { x: 360.0 + F64(x), y: F64(y) }, 12.0, 50.0, units, shades[shade].tint)
+      }
+      :blow_dry => card.blow_dry()
+    }
+  }
+
+  expect sketch.percent_painted(card) == plain_percent_followed(sketch, card)
 }
