@@ -1,7 +1,7 @@
 // The controls for sketching, and what the planner has to say.
 import icons { Icon }
 import ./planning/planner { Plan }
-import ./sketchpad
+import ./sketchpad { Score }
 import ./studio
 
 const copy_choices: List<Size> = [1, 3, 5, 8, 12]
@@ -18,8 +18,8 @@ pub view SketchControls() {
     </div>
   </div>
   <p class="plan" role="status">
-    if sketchpad.pad.percent_painted is some(percent) {
-      "The paint followed {percent}% of your sketch."
+    if sketchpad.pad.score is some(score) {
+      {verdict(score)}
     } else if sketchpad.is_empty {
       <span class="waiting">"Sketch a ray to get its drips."</span>
     } else {
@@ -50,6 +50,12 @@ pub view SketchControls() {
       </button>
     }
   </div>
+}
+
+fn verdict(score: Score) -> Text {
+  followed = "The paint followed {score.percent_painted}% of your sketch."
+  if score.percent_astray == 0 { return followed }
+  "{followed} {score.percent_astray}% of the paint went astray."
 }
 
 fn summary(plan: Plan) -> Text {

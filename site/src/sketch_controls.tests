@@ -221,3 +221,6 @@ test "36 close rays in three colors get the same plan, and a lower score" {
   [followed] = percents(tab) else panic("there should be one figure")
   expect 83 <= followed <= 89
 }
+
+expect verdict(Score { percent_painted: 99, percent_astray: 1 })
+  == "The paint followed 99% of your sketch. 1% of the paint went astray."

@@ -4,8 +4,10 @@ import ./physics/geometry { Point }
 import ./planning/planner { plan_for }
 import ./planning/sketch { Sketch, Stroke }
 
-// Once the sketch has been painted, `percent_painted` says how well.
-pub data Pad { sketch: Sketch = Sketch(), percent_painted: Int? = none }
+pub data Score { percent_painted: Int, percent_astray: Int }
+
+// Once the sketch has been painted, `score` says how well.
+pub data Pad { sketch: Sketch = Sketch(), score: Score? = none }
 
 pub var pad = Pad {}
 pub var stroke: Stroke? = none
@@ -17,7 +19,7 @@ pub var is_comparing = false
 live sketch = @pad.sketch
 pub live plan = plan_for(@sketch)
 pub live is_empty = @sketch.rays.is_empty()
-pub live is_painted = @pad.percent_painted is not none
+pub live is_painted = @pad.score is not none
 
 pub fn set_copies(chosen: Size) { @copies = chosen }
 pub fn set_comparing(is_on: Bool) { @is_comparing = is_on }

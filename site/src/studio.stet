@@ -10,7 +10,7 @@ import ./physics/geometry { Point }
 import ./physics/machine { Machine }
 import ./planning/routine { Routine, routine_for }
 import ./planning/shows { show_for }
-import ./sketchpad { Pad }
+import ./sketchpad { Pad, Score }
 
 pub table Mode | label: Str {
   pour         | "Pour paint"
@@ -92,7 +92,12 @@ fn finish_routine() {
   @routine = none
   if @mode == :sketch {
     sketch = sketchpad.pad.sketch
-    sketchpad.replace_pad(Pad { sketch, percent_painted: sketch.percent_painted(@machine.card) })
+    score = Score {
+      percent_painted: sketch.percent_painted(@machine.card),
+      percent_astray: sketch.percent_astray(@machine.card),
+    }
+
+    sketchpad.replace_pad(Pad { sketch, score })
   }
 }
 

@@ -73,9 +73,12 @@ pub table Color | label: Str | tint: Tint {
   black         | "Black"    | tint_of(0x1c1a2c)
 }
 
-// The color on the shelf that's nearest to a tint, by straight-line distance in red, green and blue.
+// The color on the shelf that's nearest to a tint, by straight-line distance in red, green and
+// blue.
 pub fn nearest_color(tint: Tint) -> Color {
-  claim every other: Color { squared_gap(tint, result.tint) <= squared_gap(tint, other.tint) }
+  claim every other: Color {
+    squared_gap(tint, result.tint) <= squared_gap(tint, other.tint)
+  }
 
   Color.all.min_by(color => squared_gap(tint, color.tint)) else panic("the shelf isn't empty")
 }

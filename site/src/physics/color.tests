@@ -14,3 +14,8 @@ test "a mixture of all one tint is that tint" (base: Color, added: Color) {
 }
 
 expect css_of(Color.red.tint) == "rgb(242 38 60)"
+
+test "each color is nearest to itself" (color: Color) { expect nearest_color(color.tint) == color }
+
+// This is 71 from red and 79 from orange, though its three differences add up to less for orange.
+expect nearest_color(tint_of(0xc05020)) == :red

@@ -53,6 +53,21 @@ pub fn middle_of(cell: Cell) -> Point {
   Point { x: line_middle(cell % grid_size), y: line_middle(cell / grid_size) }
 }
 
+// The cells whose middles are at most `reach` from the point.
+pub fn Point.cells_within(self, reach: F64) -> List<Cell> {
+  claim every cell in result { middle_of(cell).distance_to(self) <= reach }
+
+  var cells = List<Cell>()
+  for row in grid_line(@y - reach)..=grid_line(@y + reach) {
+    for column in grid_line(@x - reach)..=grid_line(@x + reach) {
+      cell = row * grid_size + column
+      if middle_of(cell).distance_to(self) <= reach { cells.push(cell) }
+    }
+  }
+
+  cells
+}
+
 // A cell belongs to the card if its middle does.
 pub fn is_inside_rim(cell: Cell) -> Bool { middle_of(cell).is_on_card() }
 

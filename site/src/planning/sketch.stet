@@ -2,7 +2,6 @@
 import math { tau }
 import ../physics/card { Card }
 import ../physics/color { Color, nearest_color }
-import ../physics/footprint { disc }
 import ../physics/geometry { Point, cell_count, middle_of }
 
 // A stroke is kept as points this many cells apart.
@@ -13,6 +12,9 @@ pub const nearest = 24.0
 
 // Planning takes longer with every point, so a sketch has a limit.
 const most_points = 9000
+
+// The score ignores a cell that has fewer units of wet paint than this.
+const thinnest = 5
 
 pub data Stroke { color: Color, points: List<Point> }
 
@@ -74,7 +76,7 @@ spec fn has_own_color_near(card: Card, point: Point, color: Color) -> Bool {
   }
 }
 
-// The share of the sketch that has wet paint within a hundredth of the card's width, as a percent.
+// The share of the sketch that has wet paint of its own color within 8 cells, as a percent.
 pub fn Sketch.percent_painted(self, card: Card) -> Int {
   // Paint of another color earns nothing.
   claim result * point_count(@rays)
@@ -82,10 +84,28 @@ pub fn Sketch.percent_painted(self, card: Card) -> Int {
       ray.points.count(point => has_own_color_near(card, point, ray.color))
     })
 
-  painted = @rays.sum(ray => ray.points.count(point => is_painted_near(card, point)))
+  painted = @rays.sum(ray => ray.points.count(point => is_painted_near(card, point, ray.color)))
   painted * 100 / max(point_count(@rays), 1)
 }
 
-fn is_painted_near(card: Card, point: Point) -> Bool {
-  disc(point, 8.0, 1.0).any(spot => card.film.wet[spot.cell] >= 5)
+fn is_painted_near(card: Card, point: Point, color: Color) -> Bool {
+  claim if result { has_own_color_near(card, point, color) }
+
+  point.cells_within(8.0).any(cell => {
+    card.film.wet[cell] >= thinnest and nearest_color(card.film.wet_tint[cell]) == color
+  })
 }
+
+// The share of the wet cells that are more than 16 cells from every point, as a percent.
+pub fn Sketch.percent_astray(self, card: Card) -> Int {
+  var far = copy card.film.wet
+  for ray in @rays {
+    for point in ray.points {
+      for cell in point.cells_within(16.0) { far[cell] = 0 }
+    }
+  }
+
+  wet_cells(far) * 100 / max(wet_cells(card.film.wet), 1)
+}
+
+fn wet_cells(wet: [u32]) -> Int { wet.count(units => units >= thinnest) }

@@ -70,6 +70,46 @@ test "paint counts toward the score within 8 cells, which is a hundredth of the 
   }
 }
 
+// A red stroke of three points, in the middles of their cells.
+fn dash() -> Sketch {
+  var sketch = Sketch()
+  points = [100.5, 105.5, 110.5].map(x => Point { x, y: 0.5 })
+  sketch.add(Stroke { color: :red, points }, 1) catch _ { panic("the stroke was refused") }
+  sketch
+}
+
+// Pours into one cell, which is `aside` cells from the dash's first point.
+fn speck(edit card: Card, aside: F64, units: u32, color: Color) {
+  card.pour(Point { x: 100.5, y: 0.5 + aside }, 0.5, 200.0, units, color.tint)
+}
+
+test "paint is astray past 16 cells, whatever its color, and the share rounds down" {
+  var card = Card()
+  expect dash().percent_astray(card) == 0
+  speck(edit card, 16.0, 5, :blue)
+  expect dash().percent_astray(card) == 0
+  for aside in [17.0, -17.0] { speck(edit card, aside, 5, :red) }
+  expect dash().percent_astray(card) == 66
+}
+
+test "both figures ignore a cell with fewer than 5 units" {
+  for (units, painted, astray) in [(4, 0, 0), (5, 33, 50)] {
+    var card = Card()
+    for aside in [8.0, 30.0] { speck(edit card, aside, u32(units), :red) }
+    expect dash().percent_painted(card) == painted and dash().percent_astray(card) == astray
+  }
+}
+
+test "dry paint plays no part, even where it shows through" {
+  for (dry, wet, percent) in [(Color.red, Color.white, 0), (:black, :red, 66)] {
+    var card = Card()
+    for aside in [0.0, 30.0] { speck(edit card, aside, 100, dry) }
+    card.blow_dry()
+    speck(edit card, 0.0, 5, wet)
+    expect dash().percent_painted(card) == percent and dash().percent_astray(card) == 0
+  }
+}
+
 // README.md's rule for a cell's color, worked out apart from the code's.
 fn plain_color_in(card: Card, cell: Int) -> Color? {
   seen = rgb_of(card.film.wet_tint[cell])
@@ -81,13 +121,19 @@ fn plain_color_in(card: Card, cell: Int) -> Color? {
   })
 }
 
-// README.md's rule for the score, which measures from every wet cell to every point.
-fn plain_percent_followed(sketch: Sketch, card: Card) -> Int {
-  var wet = List<Int>(), points = 0, followed = 0
+fn plain_wet_cells(card: Card) -> List<Int> {
+  var wet = List<Int>()
   for cell, units in card.film.wet {
     if units >= 5 { wet.push(cell) }
   }
 
+  wet
+}
+
+// README.md's rule for the score, which measures from every wet cell to every point.
+fn plain_percent_followed(sketch: Sketch, card: Card) -> Int {
+  wet = plain_wet_cells(card)
+  var points = 0, followed = 0
   for ray in sketch.rays {
     for point in ray.points {
       near = wet.filter(cell => middle_of(cell).distance_to(point) <= 8.0)
@@ -97,6 +143,13 @@ fn plain_percent_followed(sketch: Sketch, card: Card) -> Int {
   }
 
   if points == 0 { 0 } else { followed * 100 / points }
+}
+
+fn plain_percent_astray(sketch: Sketch, card: Card) -> Int {
+  wet = plain_wet_cells(card)
+  points = sketch.rays.flat_map(ray => ray.points)
+  astray = wet.count(cell => points.all(point => middle_of(cell).distance_to(point) > 16.0))
+  if wet.is_empty() { 0 } else { astray * 100 / wet.size }
 }
 
 type Offset = Int where -30 <= it <= 30
@@ -124,4 +177,5 @@ test "the score of any strokes and puddles is the one that README.md gives" (mar
   }
 
   expect sketch.percent_painted(card) == plain_percent_followed(sketch, card)
+  expect sketch.percent_astray(card) == plain_percent_astray(sketch, card)
 }

@@ -65,10 +65,18 @@ fn percent_in_color(ray: Stroke, card: Card, within: F64 = 8.0) -> Int {
   followed * 100 / outer.size
 }
 
-fn expect_followed(sketch: Sketch, least_score: Int) {
+// How much of the sketch has wet paint within 8 cells, whatever its color.
+fn percent_covered(sketch: Sketch, card: Card) -> Int {
+  points = sketch.rays.flat_map(ray => ray.points)
+  covered = points.count(point => disc(point, 8.0, 1.0).any(spot => card.film.wet[spot.cell] >= 5))
+  covered * 100 / points.size
+}
+
+fn expect_followed(sketch: Sketch, least_score: Int, least_covered: Int) {
   card = painted(sketch)
   expect sketch.rays.count(ray => percent_in_color(ray, card) >= 90) == sketch.rays.size
   expect sketch.percent_painted(card) >= least_score
+  expect percent_covered(sketch, card) >= least_covered
 }
 
 // The color of each trail that a circle crosses, going clockwise from an angle.
@@ -87,23 +95,23 @@ fn trails_round(card: Card, distance: F64, degrees: F64) -> List<Color?> {
 }
 
 test "sixteen rays from the center come out red and blue by turns" {
-  expect_followed(sketch_of(8, [ray(:red, 0.0), ray(:blue, 22.5)]), 90)
+  expect_followed(sketch_of(8, [ray(:red, 0.0), ray(:blue, 22.5)]), 90, 90)
 }
 
 test "so do shorter ones, with blue drawn first" {
-  expect_followed(sketch_of(8, [ray(:blue, 22.5, to: 250.0), ray(:red, 0.0, to: 250.0)]), 90)
+  expect_followed(sketch_of(8, [ray(:blue, 22.5, to: 250.0), ray(:red, 0.0, to: 250.0)]), 90, 90)
 }
 
 test "twelve copies of a ray from the center stay on their lines" {
-  expect_followed(sketch_of(12, [ray(:red, 6.0)]), 90)
+  expect_followed(sketch_of(12, [ray(:red, 6.0)]), 90, 90)
 }
 
 test "a lone ray from the center stays on its line" {
-  expect_followed(sketch_of(1, [ray(:red, 0.0)]), 90)
+  expect_followed(sketch_of(1, [ray(:red, 0.0)]), 90, 90)
 }
 
 test "36 rays from the center keep their three colors" {
-  expect_followed(sketch_of(12, [ray(:red, 0.0), ray(:yellow, 10.0), ray(:blue, 20.0)]), 80)
+  expect_followed(sketch_of(12, [ray(:red, 0.0), ray(:yellow, 10.0), ray(:blue, 20.0)]), 80, 80)
 }
 
 test "curls from the center come out red and blue by turns" {
@@ -120,7 +128,7 @@ test "sixteen rays that begin 90 cells out are dripped where they begin" {
     expect drip.position().distance_to(sketch.rays[index].points[0]) < 0.01
   }
 
-  expect_followed(sketch, 100)
+  expect_followed(sketch, 100, 100)
 }
 
 test "72 rays from the center each get a trail of their own color" {
@@ -185,7 +193,18 @@ test "any straight rays that are 10 degrees apart come out on their lines and in
 ) {
   set_time_limit(120s)
   sketch = fan(count, first, 10.0, 360.0 / F64(count), seed)
-  expect_followed(sketch, if count <= 16 { 90 } else { 80 })
+  expect_followed(sketch, 80, if count <= 16 { 90 } else { 80 })
+}
+
+type FewRays = Int where 1 <= it <= 16
+
+test "up to 16 of them score 90%, if they're 20 degrees apart" (
+  count: FewRays,
+  first: Degrees,
+  seed: u32,
+) {
+  set_time_limit(120s)
+  expect_followed(fan(count, first, 20.0, 360.0 / F64(count), seed), 90, 90)
 }
 
 fn percent_mixed(card: Card) -> Int {
