@@ -91,7 +91,7 @@ h1 em { color: var(--gold) }
 .field > :first-child { flex: 0 0 3.6rem; color: var(--dusk); font-weight: 400 }
 .field input { flex: 1; min-width: 0 }
 .field, .plan { min-height: 2rem }
-.plan { display: grid; place-items: center; margin: 0; font-weight: 600 }
+.plan { display: grid; place-items: center; margin: 0; font-weight: 600; text-align: center; text-wrap: balance }
 .plan .waiting { color: var(--dusk); font-weight: 400 }
 .rpm { flex: 0 0 3.8rem; text-align: end }
 
