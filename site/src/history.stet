@@ -13,14 +13,18 @@ pub trait Step {
 type Raise<T> = absent | waiting(before: T) | recorded
 
 // In each list, the step that comes back first is the last.
-pub type History<T: Step> { earlier: List<T> = [], later: List<T> = [], raise: Raise<T> = :absent }
+pub type History<T: Step + Copy> {
+  earlier: List<T> = [],
+  later: List<T> = [],
+  raise: Raise<T> = :absent,
+}
   claim @earlier.size + @later.size <= 15  // README.md gives this figure.
   // The machine's cards never follow one another, so a run of shows takes up one step.
   claim every i in 1..@earlier.size {
     not (@earlier[i - 1].is_machines() and @earlier[i].is_machines())
   }
 
-pub fn History.new<T: Step>() -> History<T> { History {} }
+pub fn History.new<T: Step + Copy>() -> History<T> { History {} }
 
 pub fn History.can_undo(self) -> Bool { not @earlier.is_empty() }
 pub fn History.can_redo(self) -> Bool { not @later.is_empty() }
@@ -37,6 +41,9 @@ spec fn latest_own<T: Step>(steps: [T]) -> T? { steps.last_where(step => not ste
 pub fn History.record(edit self, take before: T) {
   claim identical(@earlier.last(), some(before)) and @later.is_empty() and not @has_raise()
 
+  // However many shows are watched, the person's own card isn't pushed out.
+  claim if before.is_machines() { identical(latest_own(@earlier), latest_own(old @earlier)) }
+
   @raise = :absent
   @later.clear()
   @put_aside(before)
@@ -44,7 +51,7 @@ pub fn History.record(edit self, take before: T) {
 
 pub fn History.begin_raise(edit self, take before: T) {
   require not @has_raise()
-  claim identical(@earlier, old @earlier) and identical(@later, old @later)
+  claim identical(self, History { ..old self, raise: :waiting(before) })
 
   @raise = :waiting(before)
 }
@@ -56,8 +63,8 @@ pub fn History.confirm_raise(edit self) {
     else => identical(self, old self)
   }
 
-  if @raise is not :waiting(_) { return }
-  if replace(edit @raise, :absent) is :waiting(before) { @record(before) }
+  :waiting(before) = @raise else return
+  @record(before)
   @raise = :recorded
 }
 
@@ -73,6 +80,7 @@ pub fn History.undo(edit self, take current: T) -> T? {
 
 pub fn History.redo(edit self, take current: T) -> T? {
   claim identical(result, (old @later).last())
+  claim if current.is_machines() { identical(latest_own(@earlier), latest_own(old @earlier)) }
 
   step = try @later.pop()
   @raise = :absent
@@ -82,9 +90,6 @@ pub fn History.redo(edit self, take current: T) -> T? {
 
 fn History.put_aside(edit self, take step: T) {
   proved require @later.is_empty() or @earlier.size + @later.size < most_steps
-
-  // However many shows are watched, the person's own card isn't pushed out.
-  claim if step.is_machines() { identical(latest_own(@earlier), latest_own(old @earlier)) }
 
   if step.is_machines() and @earlier.last()?.is_machines() == true {
     _ = @earlier.pop()

@@ -196,9 +196,7 @@ pub fn start_show() {
 }
 
 // Each of the motor's controls takes over from a show.
-pub fn set_speed(speed: Int) {
-  work_motor(() => motor.set_speed(speed))
-}
+pub fn set_speed(speed: Int) { work_motor(() => motor.set_speed(speed)) }
 
 pub fn change_speed(change: Int) {
   take_over_at_same_speed()
