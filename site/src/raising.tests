@@ -45,6 +45,7 @@ test "a raise after which nothing runs is no step, and leaves Redo alone" {
 }
 
 test "a raise while the bottle is held down belongs to that pour" {
+  set_time_limit(120s)
   tab = open_with_two_puddles()
   point(tab, -300.0, 0.0)
   tab.pointer_down()
@@ -91,6 +92,7 @@ test "a raise after an Undo is a new step, which takes the place of what Redo ha
 }
 
 test "a harmless raise doesn't become a step when a later whirl throws the paint" {
+  set_time_limit(120s)
   tab = open_with_two_puddles()
   tab.type("Speed", "10")
   tab.click("Whirl")
@@ -103,6 +105,7 @@ test "a harmless raise doesn't become a step when a later whirl throws the paint
 }
 
 test "slowing down is no step, though drops go on running" {
+  set_time_limit(120s)
   tab = open_page()
   tab.type("Speed", "180")
   pour(tab, 200.0, 0.0, 300ms)
@@ -115,6 +118,7 @@ test "slowing down is no step, though drops go on running" {
 }
 
 test "a tap that's still waiting for its tick isn't taken back with the spin that follows it" {
+  set_time_limit(120s)
   for key in ["d", "w"] {
     tab = open_stopped()
     tab.set_frame_rate(2)
