@@ -1,5 +1,5 @@
 // Steps and questions that the page's tests share. Places are in cells from the spindle.
-import test_tabs { BrowserTab, TestColor, css, open_tab, wait }
+import test_tabs { BrowserTab, TestColor, becomes_true, css, open_tab, wait }
 import ./physics/color { Color, Tint, paper, rgb_of }
 
 const canvas = "canvas"
@@ -122,3 +122,24 @@ pub fn open_with_two_puddles() -> BrowserTab {
 
 pub const two_puddles = Account { wet: 360_000, dry: 0, flung: 0, poured: 360_000 }
 pub const red_puddle = Account { wet: 180_000, dry: 0, flung: 0, poured: 180_000 }
+
+pub fn open_sketching(copies: Str) -> BrowserTab {
+  tab = open_page()
+  tab.click("Sketch rays")
+  tab.click(copies)
+  tab
+}
+
+pub fn plan_text(tab: BrowserTab) -> Text { tab.texts(css(".plan")).join("") }
+
+pub fn percents(tab: BrowserTab) -> List<Int> {
+  plan_text(tab).words().list().filter_map(word => word.strip_suffix("%")?.to_int())
+}
+
+pub fn paint(tab: BrowserTab) {
+  tab.click("Drip and spin")
+  tab.set_frame_rate(20)
+  expect becomes_true(10s, () => tab.is_visible("Compare"))
+  tab.set_frame_rate(60)
+  look(tab)
+}

@@ -1,25 +1,11 @@
-import test_tabs { BrowserTab, becomes_true, css, wait }
-import ./helpers { account, dot, drag, look, open_page, open_stopped, point, seen_at }
+import test_tabs { BrowserTab, wait }
+import ./helpers {
+  account, dot, drag, look, open_page, open_sketching, open_stopped, paint, percents, plan_text,
+  point, seen_at,
+}
 import ./physics/geometry { polar }
 
 with test_tabs
-
-fn open_sketching(copies: Str) -> BrowserTab {
-  tab = open_page()
-  tab.click("Sketch rays")
-  tab.click(copies)
-  tab
-}
-
-fn plan_text(tab: BrowserTab) -> Text { tab.texts(css(".plan")).join("") }
-
-fn paint(tab: BrowserTab) {
-  tab.click("Drip and spin")
-  tab.set_frame_rate(20)
-  expect becomes_true(10s, () => tab.is_visible("Compare"))
-  tab.set_frame_rate(60)
-  look(tab)
-}
 
 test "a sketched ray is planned, and then painted where it was drawn" {
   set_time_limit(120s)
@@ -167,10 +153,6 @@ test "a sketch stays under the pointer on a card that stopped part of the way ro
   tab.click("×1")
   drag(tab, [(100.0, 0.0), (300.0, 0.0)])
   expect plan_text(tab).starts_with("1 drip,") and seen_at(tab, 200.0, 0.0) != "paper"
-}
-
-fn percents(tab: BrowserTab) -> List<Int> {
-  plan_text(tab).words().list().filter_map(word => word.strip_suffix("%")?.to_int())
 }
 
 test "rays that are left out under another color don't score" {

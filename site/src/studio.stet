@@ -106,6 +106,9 @@ pub fn choose_mode(chosen: Mode) {
   if @has_sample_card { start_new_card() }
   interrupt()
   @mode = chosen
+
+  // This is no step, so Undo couldn't bring back paint that the motor threw.
+  if chosen == :pour and @machine.card.would_run_at(motor.speed) { motor.stop() }
 }
 
 // Ends whatever the hand or the machine was in the middle of.
