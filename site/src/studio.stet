@@ -93,8 +93,8 @@ fn finish_routine() {
   if @mode == :sketch {
     sketch = sketchpad.pad.sketch
     score = Score {
-      percent_painted: sketch.percent_painted(@machine.card),
-      percent_astray: sketch.percent_astray(@machine.card),
+      percent_painted: sketch.percent_painted([@machine.card.film]),
+      percent_astray: sketch.percent_astray([@machine.card.film]),
     }
 
     sketchpad.replace_pad(Pad { sketch, score })

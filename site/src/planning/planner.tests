@@ -66,7 +66,7 @@ test "carrying out a plan paints the rays, and nothing far from them" {
   for stroke in [line(polar(50.0, 1.0), polar(360.0, 1.0)), curl(0.7), curl(-0.3)] {
     sketch = sketch_of(stroke, times: 8)
     card = carried_out(plan_for(sketch))
-    expect sketch.percent_painted(card) >= 95 and card.flung == 0
+    expect sketch.percent_painted([card.film]) >= 95 and card.flung == 0
     for step in 0..3000 {
       point = polar(F64(step) * 0.13, F64(step))
       if card.film.wet[point.cell()] == 0 { continue }
@@ -78,15 +78,15 @@ test "carrying out a plan paints the rays, and nothing far from them" {
 test "a line that no drop could follow is made from many short runs" {
   sketch = sketch_of(line(Point { x: -250.0, y: 200.0 }, Point { x: 250.0, y: 200.0 }))
   plan = plan_for(sketch)
-  expect plan.drips.size >= 10 and sketch.percent_painted(carried_out(plan)) >= 70
+  expect plan.drips.size >= 10 and sketch.percent_painted([carried_out(plan).film]) >= 70
 }
 
 test "lines that are made from short runs are still painted where they cross" {
   chord = line(Point { x: -250.0, y: 200.0 }, Point { x: 250.0, y: 200.0 })
   alone = sketch_of(chord)
   crossing = sketch_of(chord, times: 12)
-  expect crossing.percent_painted(carried_out(plan_for(crossing)))
-    >= alone.percent_painted(carried_out(plan_for(alone)))
+  expect crossing.percent_painted([carried_out(plan_for(crossing)).film])
+    >= alone.percent_painted([carried_out(plan_for(alone)).film])
 }
 
 test "a stroke that goes out and back along one line gets one drip" {

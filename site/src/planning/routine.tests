@@ -20,7 +20,7 @@ test "a plan's routine pours just what the plan says, paints the sketch and park
     expect play(routine_for(plan, 2.0), edit machine) < 10 * 60
     expect machine.card.poured == plan.drips.sum(drip => Int(drip.units)) and machine.spin == 0
     expect machine.angle.is_near(2.0, 0.002)
-    expect sketch.percent_painted(machine.card) == 100
+    expect sketch.percent_painted([machine.card.film]) == 100
   }
 }
 

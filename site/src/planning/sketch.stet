@@ -1,8 +1,8 @@
 // The rays that someone would like to see on the card.
 import math { tau }
-import ../physics/card { Card }
 import ../physics/color { Color, nearest_color }
-import ../physics/geometry { Point, cell_count, middle_of }
+import ../physics/film { Film }
+import ../physics/geometry { Cell, Point, cell_count, middle_of }
 
 // A stroke is kept as points this many cells apart.
 pub const spacing = 5.0
@@ -13,7 +13,7 @@ pub const nearest = 24.0
 // Planning takes longer with every point, so a sketch has a limit.
 const most_points = 9000
 
-// The score ignores a cell that has fewer units of wet paint than this.
+// The score ignores a pass's paint in a cell where it left fewer units than this.
 const thinnest = 5
 
 pub data Stroke { color: Color, points: List<Point> }
@@ -68,44 +68,57 @@ pub fn Sketch.add(edit self, stroke: Stroke, times: Size) {
 fn point_count(rays: [Stroke]) -> Int { rays.sum(ray => ray.points.size) }
 
 // README.md's rule for a point that counts, with its figures.
-spec fn has_own_color_near(card: Card, point: Point, color: Color) -> Bool {
+spec fn has_own_color_near(layers: [Film], point: Point, color: Color) -> Bool {
   any cell in 0..cell_count {
-    middle_of(cell).distance_to(point) <= 8.0
-      and card.film.wet[cell] >= 5
-      and nearest_color(card.film.wet_tint[cell]) == color
+    middle_of(cell).distance_to(point) <= 8.0 and any pass in 0..layers.size {
+      layers[pass].wet[cell] >= 5
+        and nearest_color(layers[pass].wet_tint[cell]) == color
+        and every later in pass + 1..layers.size { layers[later].wet[cell] < 5 }
+    }
   }
 }
 
-// The share of the sketch that has wet paint of its own color within 8 cells, as a percent.
-pub fn Sketch.percent_painted(self, card: Card) -> Int {
-  // Paint of another color earns nothing.
+// The share of the sketch that has paint of its own color within 8 cells, as a percent. `layers`
+// has the film as each pass left it, whose wet paint is that pass's own.
+pub fn Sketch.percent_painted(self, layers: [Film]) -> Int {
+  // Paint earns nothing if it's of another color, was covered by a later pass, or was already dry.
   claim result * point_count(@rays)
     <= 100 * @rays.sum(ray => {
-      ray.points.count(point => has_own_color_near(card, point, ray.color))
+      ray.points.count(point => has_own_color_near(layers, point, ray.color))
     })
 
-  painted = @rays.sum(ray => ray.points.count(point => is_painted_near(card, point, ray.color)))
+  painted = @rays.sum(ray => ray.points.count(point => is_painted_near(layers, point, ray.color)))
   painted * 100 / max(point_count(@rays), 1)
 }
 
-fn is_painted_near(card: Card, point: Point, color: Color) -> Bool {
-  claim if result { has_own_color_near(card, point, color) }
+fn is_painted_near(layers: [Film], point: Point, color: Color) -> Bool {
+  claim if result { has_own_color_near(layers, point, color) }
 
-  point.cells_within(8.0).any(cell => {
-    card.film.wet[cell] >= thinnest and nearest_color(card.film.wet_tint[cell]) == color
-  })
+  point.cells_within(8.0).any(cell => color_on_top(layers, cell) == color)
 }
 
-// The share of the wet cells that are more than 16 cells from every point, as a percent.
-pub fn Sketch.percent_astray(self, card: Card) -> Int {
-  var far = copy card.film.wet
+fn color_on_top(layers: [Film], cell: Cell) -> Color? {
+  top = try layers.find_last_where(layer => layer.wet[cell] >= thinnest)
+  nearest_color(layers[top].wet_tint[cell])
+}
+
+// The share of the painted cells that are more than 16 cells from every point, as a percent.
+pub fn Sketch.percent_astray(self, layers: [Film]) -> Int {
+  thickest = List.filled_by(cell_count, cell => most_left_in(layers, cell))
+  var far = copy thickest
   for ray in @rays {
     for point in ray.points {
       for cell in point.cells_within(16.0) { far[cell] = 0 }
     }
   }
 
-  wet_cells(far) * 100 / max(wet_cells(card.film.wet), 1)
+  painted_cells(far) * 100 / max(painted_cells(thickest), 1)
 }
 
-fn wet_cells(wet: [u32]) -> Int { wet.count(units => units >= thinnest) }
+fn most_left_in(layers: [Film], cell: Cell) -> u32 {
+  var most: u32 = 0
+  for layer in layers { most = max(most, layer.wet[cell]) }
+  most
+}
+
+fn painted_cells(paint: [u32]) -> Int { paint.count(units => units >= thinnest) }

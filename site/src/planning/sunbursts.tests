@@ -75,7 +75,7 @@ fn percent_covered(sketch: Sketch, card: Card) -> Int {
 fn expect_followed(sketch: Sketch, least_score: Int, least_covered: Int) {
   card = painted(sketch)
   expect sketch.rays.count(ray => percent_in_color(ray, card) >= 90) == sketch.rays.size
-  expect sketch.percent_painted(card) >= least_score
+  expect sketch.percent_painted([card.film]) >= least_score
   expect percent_covered(sketch, card) >= least_covered
 }
 
