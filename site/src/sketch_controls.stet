@@ -1,6 +1,6 @@
 // The controls for sketching, and what the planner has to say.
 import icons { Icon }
-import ./planning/planner { Plan }
+import ./planning/planner { Pass }
 import ./sketchpad { Score }
 import ./studio
 
@@ -58,7 +58,7 @@ fn verdict(score: Score) -> Text {
   "{followed} {score.percent_astray}% of the paint went astray."
 }
 
-fn summary(plan: Plan) -> Text {
+fn summary(plan: Pass) -> Text {
   drips = plan.drips.size.with_noun("drip", "drips")
   direction = if plan.spin > 0 { "clockwise" } else { "counterclockwise" }
   "{drips}, then {plan.spin.abs()} rpm {direction}."

@@ -6,6 +6,7 @@ import ./history { History, Step }
 import ./motor
 import ./physics/card { Card }
 import ./physics/drop { Drop }
+import ./physics/film { Film }
 import ./physics/geometry { Point }
 import ./physics/machine { Machine }
 import ./planning/routine { Routine, routine_for }
@@ -74,7 +75,7 @@ task warn_of_loss {
 pub fn tick() -> List<Drop> {
   if edit @routine is some(routine) {
     flown = routine.tick(edit @machine)
-    if routine.is_finished() { finish_routine() }
+    if routine.is_finished() { finish_routine(routine.layers) }
     return flown
   }
 
@@ -88,13 +89,13 @@ fn finish_tap() {
   if hand.has_tap_waiting { _ = tick() }
 }
 
-fn finish_routine() {
+fn finish_routine(take layers: List<Film>) {
   @routine = none
   if @mode == :sketch {
     sketch = sketchpad.pad.sketch
     score = Score {
-      percent_painted: sketch.percent_painted([@machine.card.film]),
-      percent_astray: sketch.percent_astray([@machine.card.film]),
+      percent_painted: sketch.percent_painted(layers),
+      percent_astray: sketch.percent_astray(layers),
     }
 
     sketchpad.replace_pad(Pad { sketch, score })
@@ -184,7 +185,7 @@ pub fn paint_sketch() {
   @is_machines_card = false
   interrupt()
   @machine.card.blow_dry()
-  @routine = routine_for(sketchpad.plan, @machine.angle)
+  @routine = routine_for([sketchpad.plan], @machine.angle)
 }
 
 pub fn start_show() {

@@ -42,7 +42,8 @@ const cost_of_drip = 120.0
 // `start` and `end` are distances from the spindle.
 pub data Drip { color: Color, units: u32, track: Track, start: F64, end: F64 }
 
-pub data Plan { spin: Spin, drips: List<Drip> }
+// Drips on the stopped card, and then one spin.
+pub data Pass { spin: Spin, drips: List<Drip> }
 
 pub fn Drip.position(self) -> Point { @track.point_at(@start) }
 pub fn Drip.drop(self) -> Drop { Drop(@position(), @units, @color.tint) }
@@ -68,7 +69,7 @@ data Attempt { spin: Spin, pieces: List<Piece>, cost: F64 }
 // The drop is forecast to end at most 6.5 times as far out as it begins.
 spec fn Drip.is_aimed(self) -> Bool { @end <= 6.5 * @start }
 
-pub fn plan_for(sketch: Sketch) -> Plan {
+pub fn pass_for(sketch: Sketch) -> Pass {
   claim every drip in result.drips { drip.is_aimed() }
 
   rays = sketch.rays.map(sampled)
@@ -80,7 +81,7 @@ pub fn plan_for(sketch: Sketch) -> Plan {
     }
   }
 
-  Plan { spin: best.spin, drips: spaced_drips(best.pieces, best.spin) }
+  Pass { spin: best.spin, drips: spaced_drips(best.pieces, best.spin) }
 }
 
 // Each angle is within half a turn of the one before, so that they don't jump at nine o'clock.

@@ -4,11 +4,11 @@ import ../physics/bottle { Bottle, Nozzle }
 import ../physics/card { Card, stayed_put, units_in }
 import ../physics/color { Color }
 import ../physics/drop { Drop }
-import ../physics/film { keeps_dry_paint, none_taken, same_dry_paint }
+import ../physics/film { Film, keeps_dry_paint, none_taken, same_dry_paint }
 import ../physics/geometry { polar, turn_between }
 import ../physics/grip { Spin }
 import ../physics/machine { Machine, turn_at }
-import ./planner { Drip, Plan }
+import ./planner { Drip, Pass }
 
 // All the paint that's going to break away has done so by this tick.
 const ticks_to_break_away = 140
@@ -21,9 +21,11 @@ pub data Gesture { color: Color, nozzle: Nozzle, distance: F64, sway: F64, petal
 
 pub type Move =
   | reach(Spin)  // Lasts until the motor is at this speed.
+  | begin_pass   // Stops the card, and blow-dries it.
   | drip(List<Drip>)
   | pour(Gesture, Spin)
   | run_out(Spin)  // Lasts until the paint has stopped running.
+  | end_pass       // Stops the card, and keeps its film for the score.
   | park(angle: F64)
   | rest(Spin)  // Never ends.
 
@@ -34,6 +36,9 @@ pub type Routine {
 
   // The bottle that the machine is holding, to be drawn.
   pub readonly bottle: Bottle? = none,
+
+  // The film as each pass has left it.
+  pub readonly layers: List<Film> = [],
 }
 
 pub fn Routine.new(take moves: List<Move>) -> Routine { Routine { moves } }
@@ -50,24 +55,58 @@ spec fn Routine.units_to_drip(self) -> Int {
   @moves[min(first, @moves.size)..].sum(units_dripped_by)
 }
 
-// Drips on the stopped card, spins it until the paint has run, and stops it again at `angle`.
-// A large plan sets down several drips at a time, so that none takes long.
-pub fn routine_for(plan: Plan, angle: F64) -> Routine {
-  claim result.units_to_drip() == units_of(plan.drips)
+// A move, or one of its drips, so that it doesn't matter how many are set down at a time.
+type Act = drip(Drip) | other(Move)
+
+spec fn acts_in(move: Move) -> [Act] {
+  if move is :drip(drips) { drips.map(drip => Act.drip(drip)) } else { [Act.other(move)] }
+}
+
+// README.md's rule for a pass.
+spec fn acts_for(pass: Pass) -> [Act] {
+  [Act.other(:begin_pass)]
+    + pass.drips.map(drip => Act.drip(drip))
+    + [Act.other(:run_out(pass.spin)), Act.other(:end_pass)]
+}
+
+// Paints each pass in turn, and leaves the card stopped at `angle`.
+pub fn routine_for(plan: [Pass], angle: F64) -> Routine {
+  claim identical(
+    result.moves.flat_map(acts_in),
+    plan.flat_map(acts_for) + [Act.other(:park(angle))],
+  )
+  claim result.units_to_drip() == plan.sum(pass => units_of(pass.drips))
+  claim result.index == 0 and result.layers.is_empty()
 
   // A gesture would add paint that isn't in the plan.
   claim every move in result.moves { move is not :pour(_, _) }
 
-  at_a_time = max(plan.drips.size.ceil_div(most_drip_moves), 1)
-  var moves: List<Move> = [:reach(0)]
-  proof sum_by_pieces(plan.drips, plan.drips.chunks(at_a_time).remaining(), drip => Int(drip.units))
-  for drips in plan.drips.chunks(at_a_time) {
-    invariant moves.sum(units_dripped_by) + _rest.remaining().sum(units_of) == units_of(plan.drips)
+  var moves = List<Move>()
+  for pass in plan { moves.append(moves_for(pass)) }
+  Routine(moves + [Move.park(angle)])
+}
+
+// A large pass sets down several drips at a time, so that none takes long.
+fn moves_for(pass: Pass) -> List<Move> {
+  claim identical(result.flat_map(acts_in), acts_for(pass))
+  claim result.sum(units_dripped_by) == units_of(pass.drips)
+  claim every move in result { move is not :pour(_, _) }
+
+  at_a_time = max(pass.drips.size.ceil_div(most_drip_moves), 1)
+  var moves: List<Move> = [:begin_pass]
+  proof sum_by_pieces(pass.drips, pass.drips.chunks(at_a_time).remaining(), drip => Int(drip.units))
+  for drips in pass.drips.chunks(at_a_time) {
+    invariant moves.sum(units_dripped_by) + _rest.remaining().sum(units_of) == units_of(pass.drips)
 
     moves.push(:drip(drips))
   }
 
-  Routine(moves + [Move.run_out(plan.spin), Move.reach(0), Move.park(angle)])
+  moves + [Move.run_out(pass.spin), Move.end_pass]
+}
+
+// The pass that's being painted, counting from 1.
+pub fn Routine.pass_number(self) -> Int {
+  @moves[..min(@index + 1, @moves.size)].count(move => move is :begin_pass)
 }
 
 pub fn Routine.is_finished(self) -> Bool {
@@ -110,11 +149,25 @@ pub fn Routine.tick(edit self, edit machine: Machine) -> List<Drop> {
   claim if @index > old @index {
     match current {
       some(:reach(spin)) => machine.spin == spin
-      some(:run_out(_)) => machine.card.drops.is_empty()
-      some(:park(_)) => machine.spin == 0
+      some(:begin_pass) => machine.spin == 0 and machine.card.wet_units() == 0
+      some(:run_out(spin)) => machine.spin == spin and machine.card.drops.is_empty()
+      some(:end_pass | :park(_)) => machine.spin == 0
       some(:drip(_) | :pour(_, _)) => true
       some(:rest(_)) | none => false
     }
+  }
+
+  // The card stays stopped for the drips, and is never spun faster than their pass asks.
+  claim if current is some(:drip(_)) and old machine.spin == 0 { machine.spin == 0 }
+  claim if current is some(:run_out(wanted)) {
+    min(old machine.spin, wanted) <= machine.spin <= max(old machine.spin, wanted)
+  }
+
+  // The score gets the film as each pass ends, and no other.
+  claim if current is some(:end_pass) and @index > old @index {
+    identical(@layers, old @layers + [machine.card.film])
+  } else {
+    identical(@layers, old @layers)
   }
 
   move = @moves.get(@index) else return machine.tick(0, none)
@@ -126,6 +179,11 @@ pub fn Routine.tick(edit self, edit machine: Machine) -> List<Drop> {
       @bottle = gesture.bottle_after(turn_at(spin) * F64(@ticks_in_move))
       machine.tick(spin, @bottle)
     }
+    :begin_pass if machine.spin == 0 => {
+      machine.card.blow_dry()
+      []
+    }
+    :begin_pass | :end_pass => machine.tick(0, none)
     :park(angle) => machine.tick(creep_toward(angle, machine), none)
     :drip(drips) => {
       if @ticks_in_move == 0 { set_down(drips, edit machine.card) }
@@ -140,6 +198,7 @@ pub fn Routine.tick(edit self, edit machine: Machine) -> List<Drop> {
 
   @ticks_in_move += 1
   if is_over(move, @ticks_in_move, machine) {
+    if move is :end_pass { @layers.push(machine.card.film) }
     @index += 1
     @ticks_in_move = 0
   }
@@ -162,10 +221,13 @@ fn Gesture.bottle_after(self, turn: F64) -> Bottle {
 fn is_over(move: Move, ticks: Size, machine: Machine) -> Bool {
   match move {
     :reach(spin) => machine.spin == spin
+    :begin_pass => machine.spin == 0 and machine.card.wet_units() == 0
+    :end_pass => machine.spin == 0
     :drip(_) => ticks >= ticks_a_drip
     :pour(_, spin) => turn_at(spin).abs() * F64(ticks) >= tau
     :rest(_) => false
-    :run_out(_) => ticks >= ticks_to_break_away and machine.card.drops.is_empty()
+    :run_out(spin) =>
+      ticks >= ticks_to_break_away and machine.spin == spin and machine.card.drops.is_empty()
     :park(angle) => machine.spin == 0 and creep_toward(angle, machine) == 0
   }
 }

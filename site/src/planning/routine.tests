@@ -1,9 +1,9 @@
 import ../physics/geometry { Point }
-import ./planner { plan_for }
+import ./planner { pass_for }
 import ./sketch { Sketch, line }
 
 // Returns how many ticks it took.
-pub fn play(take routine: Routine, edit machine: Machine) -> Int {
+pub fn play(edit routine: Routine, edit machine: Machine) -> Int {
   for ticks in 0..3000 {
     if routine.is_finished() { return ticks }
     _ = routine.tick(edit machine)
@@ -16,24 +16,26 @@ test "a plan's routine pours just what the plan says, paints the sketch and park
   for copies in [1, 7, 45] {
     var sketch = Sketch(), machine = Machine { spin: 40 }
     sketch.add(line(Point { x: 200.0 }, Point { x: 330.0 }), copies)
-    plan = plan_for(sketch)
-    expect play(routine_for(plan, 2.0), edit machine) < 10 * 60
+    plan = pass_for(sketch)
+    var routine = routine_for([plan], 2.0)
+    expect play(edit routine, edit machine) < 10 * 60
     expect machine.card.poured == plan.drips.sum(drip => Int(drip.units)) and machine.spin == 0
     expect machine.angle.is_near(2.0, 0.002)
-    expect sketch.percent_painted([machine.card.film]) == 100
+    expect sketch.percent_painted(routine.layers) == 100
+    expect routine.layers.map(layer => layer.wet) == [machine.card.film.wet]
   }
 }
 
 test "parking ends even if the strobe hides the turning" {
-  var machine = Machine { is_strobing: true }
-  expect play(Routine([:park(2.0)]), edit machine) == 1
+  var machine = Machine { is_strobing: true }, routine = Routine([:park(2.0)])
+  expect play(edit routine, edit machine) == 1
 }
 
 test "drips wait for the card to stop, and all lie where they're planned before it spins" {
   var sketch = Sketch(), machine = Machine { spin: -180, angle: 1.0 }
   sketch.add(line(Point { x: 200.0 }, Point { x: 330.0 }, color: :green), 45)
-  plan = plan_for(sketch)
-  var routine = routine_for(plan, 1.0)
+  plan = pass_for(sketch)
+  var routine = routine_for([plan], 1.0)
   while machine.spin < 0 {
     expect machine.card.poured == 0
     _ = routine.tick(edit machine)
@@ -62,12 +64,63 @@ test "one gesture isn't joined to the next by a line" {
     Move.pour(Gesture { color: :red, nozzle: :fine, distance, sway: 0.0, petals: 0 }, 40)
   })
 
-  _ = play(Routine(rings), edit machine)
+  var routine = Routine(rings)
+  _ = play(edit routine, edit machine)
   for step in 0..1000 {
     wet = [100.0, 150.0, 200.0].map(distance => {
       machine.card.film.wet[polar(distance, tau * F64(step) / 1000.0).cell()] > 0
     })
 
     expect wet == [true, false, true]
+  }
+}
+
+fn pass_of(color: Color, from: Point, to: Point, copies: Size) -> Pass {
+  var sketch = Sketch()
+  sketch.add(line(from, to, color), copies) catch _ { panic("the stroke was refused") }
+  pass_for(sketch)
+}
+
+// What a pass leaves on a blank card, by plain ticks of the machine.
+fn left_by(pass: Pass) -> Film {
+  var machine = Machine {}
+  for drip in pass.drips { machine.card.drip(drip.drop()) }
+  for _ in 0..500 { _ = machine.tick(pass.spin, none) }
+  machine.card.film
+}
+
+test "each pass leaves the paint that it would on a blank card, and all but the last is dried" {
+  set_time_limit(120s)
+  plan = [
+    pass_of(:blue, Point { x: 90.0 }, Point { x: 300.0, y: 90.0 }, 8),
+    pass_of(:orange, Point { x: 60.0, y: 10.0 }, Point { x: 336.0, y: 56.0 }, 8),
+    pass_of(:green, Point { x: 200.0, y: 90.0 }, Point { x: 330.0, y: 80.0 }, 45),
+  ]
+
+  var machine = Machine { spin: 90 }, routine = routine_for(plan, 0.0)
+  var numbers = List<Int>(), top_speeds = [0, 0, 0]
+  machine.card.pour(Point {}, 20.0, 100.0, 50_000, Color.red.tint)
+  while not routine.is_finished() {
+    number = routine.pass_number()
+    if numbers.last() != number { numbers.push(number) }
+    _ = routine.tick(edit machine)
+    if machine.spin.abs() > top_speeds[number - 1].abs() { top_speeds[number - 1] = machine.spin }
+  }
+
+  expect numbers == [1, 2, 3] and top_speeds[..] == plan.map(pass => Int(pass.spin))
+  expect plan[0].spin < -100 and plan[1].spin == 100 and plan[2].spin > 100
+  alone = plan.map(left_by)
+  expect routine.layers.map(layer => layer.wet_total) == alone.map(film => film.wet_total)
+  for index, layer in routine.layers {
+    tint = plan[index].drips[0].color.tint
+    for cell, units in layer.wet {
+      if units > 0 { expect layer.wet_tint[cell] == tint }
+    }
+  }
+
+  expect machine.card.film.wet == routine.layers[2].wet
+  for cell, units in machine.card.film.dry {
+    expect units
+      == routine.layers[0].dry[cell] + routine.layers[0].wet[cell] + routine.layers[1].wet[cell]
   }
 }

@@ -1,7 +1,7 @@
 // Sketches of any shape, whose paint has to end up where the preview shows it.
 import ../physics/footprint { disc }
 import ../physics/geometry { Point, cell_count, polar }
-import ./planner { plan_for }
+import ./planner { pass_for }
 import ./sketch { Sketch, Stroke }
 import ./sunbursts { painted, previewed, ray, sketch_of }
 
@@ -18,7 +18,7 @@ fn circle(center: Point, radius: F64) -> Stroke {
 // How many cells get paint, though they're 20 cells or more from every line of the preview.
 fn stray_cells(sketch: Sketch) -> Int {
   var wet = copy painted(sketch).film.wet
-  for drip in plan_for(sketch).drips {
+  for drip in pass_for(sketch).drips {
     for point in previewed(drip).points + drip.path() {
       for spot in disc(point, 20.0, 1.0) { wet[spot.cell] = 0 }
     }
