@@ -23,7 +23,7 @@ pub view SketchControls() {
     } else if sketchpad.is_empty {
       <span class="waiting">"Sketch a ray to get its drips."</span>
     } else {
-      {summary(sketchpad.plan)}
+      {summary(sketchpad.plan[0])}
     }
   </p>
   <div class="buttons">
@@ -58,8 +58,8 @@ fn verdict(score: Score) -> Text {
   "{followed} {score.percent_astray}% of the paint went astray."
 }
 
-fn summary(plan: Pass) -> Text {
-  drips = plan.drips.size.with_noun("drip", "drips")
-  direction = if plan.spin > 0 { "clockwise" } else { "counterclockwise" }
-  "{drips}, then {plan.spin.abs()} rpm {direction}."
+fn summary(pass: Pass) -> Text {
+  drips = pass.drips.size.with_noun("drip", "drips")
+  direction = if pass.spin > 0 { "clockwise" } else { "counterclockwise" }
+  "{drips}, then {pass.spin.abs()} rpm {direction}."
 }

@@ -1,7 +1,7 @@
 // The sketch, the stroke that's being added to it, and the plan for painting it.
 import ./physics/color { Color }
 import ./physics/geometry { Point }
-import ./planning/planner { pass_for }
+import ./planning/passes { plan_for }
 import ./planning/sketch { Sketch, Stroke }
 
 pub data Score { percent_painted: Int, percent_astray: Int }
@@ -17,7 +17,7 @@ pub var copies: Size = 8
 pub var is_comparing = false
 
 live sketch = @pad.sketch
-pub live plan = pass_for(@sketch)
+pub live plan = plan_for(@sketch)
 pub live is_empty = @sketch.rays.is_empty()
 pub live is_painted = @pad.score is not none
 

@@ -185,7 +185,7 @@ pub fn paint_sketch() {
   @is_machines_card = false
   interrupt()
   @machine.card.blow_dry()
-  @routine = routine_for([sketchpad.plan], @machine.angle)
+  @routine = routine_for(sketchpad.plan, @machine.angle)
 }
 
 pub fn start_show() {

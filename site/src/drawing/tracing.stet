@@ -2,7 +2,7 @@
 import browser
 import ../physics/color { Color, css_of }
 import ../physics/geometry { Point, card_radius }
-import ../planning/planner { Pass }
+import ../planning/planner { Drip }
 import ../planning/sketch { Stroke, nearest }
 import ./pen { Pen, fill_circle, ink, stroke_circle, stroke_line, trace_circle }
 
@@ -35,11 +35,11 @@ pub fn draw_outlines(pen: Pen, strokes: [Stroke]) {
 }
 
 // Each drip is a dot of its size, with a dotted line where it should run.
-pub fn draw_plan(pen: Pen, plan: Pass) {
+pub fn draw_drips(pen: Pen, drips: [Drip]) {
   pen.set_line_dash([1, 6])
-  for drip in plan.drips { stroke_line(pen, drip.path(), ink, 2.0) }
+  for drip in drips { stroke_line(pen, drip.path(), ink, 2.0) }
   pen.set_line_dash(List<F64>())
-  for drip in plan.drips {
+  for drip in drips {
     radius = drip.drop().radius() * 1.6
     fill_circle(pen, drip.position(), radius + 1.5, ink)
     fill_circle(pen, drip.position(), radius, css_of(drip.color.tint))

@@ -1,4 +1,4 @@
-// Chooses the drips and the spin that come closest to a sketch.
+// Chooses the drips and the spin that come closest to the strokes of one pass.
 //
 // All the drops on one spin follow tracks of the same shape. So for each spin, the planner cuts the
 // rays into pieces that each lie along one track, and gives each piece a drip. The spin that needs
@@ -16,6 +16,12 @@ const tolerance = 10.0
 
 // Drops run straight at this speed, so nothing is gained by going slower.
 const slowest = 100
+
+// The spins that are tried, from the slowest up. A gear is a place in this list.
+const spins: List<Spin> = spins_to_try()
+
+pub type Gear = Int where 0 <= it < spins.size
+const gears: List<Gear> = List.filled_by(spins.size, gear => gear)
 
 // Even a piece that goes straight round the card gets a drip that runs this far.
 const shortest_run = 36.0
@@ -63,25 +69,73 @@ data SampledRay { color: Color, samples: List<Sample> }
 
 // The stretch of a track that one drip is to paint, between two distances from the spindle.
 // `tip_phase` is that of the track through its outermost point, until that has been tried.
-data Piece { color: Color, track: Track, inner: F64, outer: F64, tip_phase: F64? = none }
-data Attempt { spin: Spin, pieces: List<Piece>, cost: F64 }
+data Piece {
+  color: Color,
+  track: Track,
+  inner: F64,
+  outer: F64,
+  tip_phase: F64? = none,
+  cost: F64 = 0.0,
+}
+
+// How badly a spin suits some strokes. `extra_runs` is how many more they're cut into than when
+// each is sketched alone, and counts for more than any cost.
+pub data Misfit { extra_runs: Int = 0, cost: F64 = 0.0 }
+pub Misfit is Ordered
+
+data Attempt { pieces: List<Piece>, misfit: Misfit }
+
+// A stroke with its copies, and its attempt in each gear. Strokes are numbered as they were drawn.
+pub type Fit { pub readonly number: Size, attempts: List<Attempt> }
+
+// Strokes that share a pass, in the order that they were drawn.
+pub type Group = List<Frozen<Fit>>
 
 // The drop is forecast to end at most 6.5 times as far out as it begins.
-spec fn Drip.is_aimed(self) -> Bool { @end <= 6.5 * @start }
+pub spec fn Drip.is_aimed(self) -> Bool { @end <= 6.5 * @start }
 
-pub fn pass_for(sketch: Sketch) -> Pass {
-  claim every drip in result.drips { drip.is_aimed() }
-
-  rays = sketch.rays.map(sampled)
-  var best = attempt(rays, slowest)
-  for speed in slowest + 5..=top_speed by 5 {
-    for spin in [speed, -speed] {
-      other = attempt(rays, spin)
-      if other.cost < best.cost { best = other }
+pub fn fit_strokes(sketch: Sketch) -> Group {
+  strokes = sketch.rays_by_stroke()
+  List.filled_by(strokes.size, number => {
+    rays = strokes[number].map(sampled)
+    var attempts = spins.map(spin => attempt(rays, spin))
+    runs_alone = attempts[best_gear(gear => attempts[gear].misfit)].pieces.size
+    for edit tried in attempts {
+      tried.misfit.extra_runs = max(tried.pieces.size - runs_alone, 0)
     }
+
+    Frozen.of(Fit { number, attempts })
+  })
+}
+
+pub fn Fit.misfit(self, gear: Gear) -> Misfit { @attempts[gear].misfit }
+
+pub fn misfit_of(strokes: Group, gear: Gear) -> Misfit {
+  var total = Misfit {}
+  for stroke in strokes {
+    total.extra_runs += stroke.misfit(gear).extra_runs
+    for piece in stroke.attempts[gear].pieces { total.cost += piece.cost }
   }
 
-  Pass { spin: best.spin, drips: spaced_drips(best.pieces, best.spin) }
+  total
+}
+
+// In a tie, the slower gear wins.
+pub fn best_gear<T: Ordered>(badness: fn(Gear) -> T) -> Gear {
+  gears.min_by(badness) else panic("there are gears")
+}
+
+pub fn pass_for(strokes: [Frozen<Fit>], gear: Gear) -> Pass {
+  claim every drip in result.drips { drip.is_aimed() }
+
+  pieces = strokes.flat_map(stroke => stroke.attempts[gear].pieces)
+  Pass { spin: spins[gear], drips: spaced_drips(pieces, spins[gear]) }
+}
+
+fn spins_to_try() -> List<Spin> {
+  var all: List<Spin> = [slowest]
+  for speed in slowest + 5..=top_speed by 5 { all.extend([speed, -speed]) }
+  all
 }
 
 // Each angle is within half a turn of the one before, so that they don't jump at nine o'clock.
@@ -105,13 +159,14 @@ fn attempt(rays: [SampledRay], spin: Spin) -> Attempt {
       samples = ray.samples[first..first + count]
       var piece = piece_of(samples, ray.color, track)
       drip = piece.aim(spin)
-      cost += cost_of_drip + total_miss(samples, drip)
+      piece.cost = cost_of_drip + total_miss(samples, drip)
+      cost += piece.cost
       pieces.push(piece)
       first += count
     }
   }
 
-  Attempt { spin, pieces, cost }
+  Attempt { pieces, misfit: Misfit { cost } }
 }
 
 fn phase_of(sample: Sample, twist: F64) -> F64 { sample.angle - twist * sample.log_distance }
@@ -195,7 +250,9 @@ fn spaced_drips(take pieces: List<Piece>, spin: Spin) -> List<Drip> {
 
     edit piece = pieces[index]
     drip = piece.aim(spin)
-    if not placed.any(other => other.crowds(drip)) {
+
+    // A drip that's in the way is most likely among the last that were placed.
+    if placed.find_last_where(other => other.crowds(drip)) is none {
       placed.push(drip)
       drips[index] = drip
     } else if piece.inner + nudge <= min(piece.outer, card_radius - tolerance) {

@@ -2,7 +2,9 @@ import random
 import ../physics/card { Card }
 import ../physics/geometry { polar }
 import ../physics/machine { Machine }
+import ./passes { plan_for }
 import ./sketch { line }
+import ./sunbursts { only_pass }
 
 fn sketch_of(stroke: Stroke, times: Size = 1) -> Sketch {
   var sketch = Sketch()
@@ -42,12 +44,12 @@ fn tip_of(ray: Stroke) -> Point {
   ray.points.max_by(point => point.length()) else panic("a ray has points")
 }
 
-test "an empty sketch needs no drips" { expect pass_for(Sketch()).drips.is_empty() }
+test "an empty sketch needs no drips" { expect plan_for(Sketch()).is_empty() }
 
 test "a straight ray gets one drip at its inner end, whichever way it was drawn" {
   (inner, outer) = (Point { x: -80.0 }, Point { x: -280.0 })
   for stroke in [line(inner, outer, color: :green), line(outer, inner, color: :green)] {
-    plan = pass_for(sketch_of(stroke))
+    plan = only_pass(sketch_of(stroke))
     [drip] = plan.drips else panic("there should be one drip")
     expect plan.spin == 100 and drip.color == :green
     expect drip.position().distance_to(inner) < 1.0 and drip.end.is_near(280.0, 1.0)
@@ -57,15 +59,15 @@ test "a straight ray gets one drip at its inner end, whichever way it was drawn"
 }
 
 test "a curl to one side chooses a fast spin to the other" {
-  expect pass_for(sketch_of(curl(0.7))).spin <= -160
-  expect pass_for(sketch_of(curl(-0.7))).spin >= 160
-  expect 110 < pass_for(sketch_of(curl(-0.2))).spin < 160
+  expect only_pass(sketch_of(curl(0.7))).spin <= -160
+  expect only_pass(sketch_of(curl(-0.7))).spin >= 160
+  expect 110 < only_pass(sketch_of(curl(-0.2))).spin < 160
 }
 
 test "carrying out a plan paints the rays, and nothing far from them" {
   for stroke in [line(polar(50.0, 1.0), polar(360.0, 1.0)), curl(0.7), curl(-0.3)] {
     sketch = sketch_of(stroke, times: 8)
-    card = carried_out(pass_for(sketch))
+    card = carried_out(only_pass(sketch))
     expect sketch.percent_painted([card.film]) >= 95 and card.flung == 0
     for step in 0..3000 {
       point = polar(F64(step) * 0.13, F64(step))
@@ -77,7 +79,7 @@ test "carrying out a plan paints the rays, and nothing far from them" {
 
 test "a line that no drop could follow is made from many short runs" {
   sketch = sketch_of(line(Point { x: -250.0, y: 200.0 }, Point { x: 250.0, y: 200.0 }))
-  plan = pass_for(sketch)
+  plan = only_pass(sketch)
   expect plan.drips.size >= 10 and sketch.percent_painted([carried_out(plan).film]) >= 70
 }
 
@@ -85,22 +87,22 @@ test "lines that are made from short runs are still painted where they cross" {
   chord = line(Point { x: -250.0, y: 200.0 }, Point { x: 250.0, y: 200.0 })
   alone = sketch_of(chord)
   crossing = sketch_of(chord, times: 12)
-  expect crossing.percent_painted([carried_out(pass_for(crossing)).film])
-    >= alone.percent_painted([carried_out(pass_for(alone)).film])
+  expect crossing.percent_painted([carried_out(only_pass(crossing)).film])
+    >= alone.percent_painted([carried_out(only_pass(alone)).film])
 }
 
 test "a stroke that goes out and back along one line gets one drip" {
   var stroke = line(Point {}, Point { x: 395.0 })
   stroke.extend_to(Point {})
   sketch = sketch_of(stroke)
-  expect sketch.rays.size == 2 and pass_for(sketch).drips.size == 1
+  expect sketch.rays.size == 2 and only_pass(sketch).drips.size == 1
 }
 
 // The second ray's tip is 25 cells from the first one's path, so it has to get a drip.
 fn expect_kept(first: Stroke, second: Stroke) {
   var sketch = sketch_of(first)
   sketch.add(second, 1) catch _ { panic("the stroke was refused") }
-  drips = pass_for(sketch).drips
+  drips = only_pass(sketch).drips
   expect gap_to_path(tip_of(second), drips[0]) >= 25.0
   expect drips.map(drip => drip.color) == [first.color, second.color]
 }
@@ -125,7 +127,7 @@ test "nor is a curl that runs beside another, and only has room at the rim" {
 
 test "a long ray from the center is dripped about as far in as the limit of 6.5 times allows" {
   for end in [200.0, 260.0, 325.0, 390.0] {
-    [drip] = pass_for(sketch_of(line(Point {}, Point { x: end }))).drips else panic("one drip")
+    [drip] = only_pass(sketch_of(line(Point {}, Point { x: end }))).drips else panic("one drip")
 
     // A drip moves out 2 cells at a time. Near the center it's larger, and runs a little too far.
     expect end - 1.0 < drip.end < end + 5.0
@@ -142,7 +144,7 @@ fn has_room(first: (F64, F64), second: (F64, F64), aside: F64) -> Bool {
     panic("the stroke was refused")
   }
 
-  pass_for(sketch).drips.any(drip => drip.color == :blue and drip.start.is_near(second.0, 0.01))
+  only_pass(sketch).drips.any(drip => drip.color == :blue and drip.start.is_near(second.0, 0.01))
 }
 
 test "room is 14 cells from another drip for the shortest runs, and 21 for the longest" {
@@ -208,7 +210,7 @@ fn could_crowd(drip: Drip, place: Point) -> Bool {
 }
 
 fn expect_planned(sketch: Sketch) {
-  plan = pass_for(sketch)
+  plan = only_pass(sketch)
   for ray in sketch.rays {
     // Whether it's the ray's own drop or one that crowded it out, a drop passes each ray's tip.
     expect plan.drips.any(drip => gap_to_path(tip_of(ray), drip) < 25.0)

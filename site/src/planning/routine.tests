@@ -1,6 +1,6 @@
 import ../physics/geometry { Point }
-import ./planner { pass_for }
 import ./sketch { Sketch, line }
+import ./sunbursts { only_pass }
 
 // Returns how many ticks it took.
 pub fn play(edit routine: Routine, edit machine: Machine) -> Int {
@@ -16,7 +16,7 @@ test "a plan's routine pours just what the plan says, paints the sketch and park
   for copies in [1, 7, 45] {
     var sketch = Sketch(), machine = Machine { spin: 40 }
     sketch.add(line(Point { x: 200.0 }, Point { x: 330.0 }), copies)
-    plan = pass_for(sketch)
+    plan = only_pass(sketch)
     var routine = routine_for([plan], 2.0)
     expect play(edit routine, edit machine) < 10 * 60
     expect machine.card.poured == plan.drips.sum(drip => Int(drip.units)) and machine.spin == 0
@@ -34,7 +34,7 @@ test "parking ends even if the strobe hides the turning" {
 test "drips wait for the card to stop, and all lie where they're planned before it spins" {
   var sketch = Sketch(), machine = Machine { spin: -180, angle: 1.0 }
   sketch.add(line(Point { x: 200.0 }, Point { x: 330.0 }, color: :green), 45)
-  plan = pass_for(sketch)
+  plan = only_pass(sketch)
   var routine = routine_for([plan], 1.0)
   while machine.spin < 0 {
     expect machine.card.poured == 0
@@ -78,7 +78,7 @@ test "one gesture isn't joined to the next by a line" {
 fn pass_of(color: Color, from: Point, to: Point, copies: Size) -> Pass {
   var sketch = Sketch()
   sketch.add(line(from, to, color), copies) catch _ { panic("the stroke was refused") }
-  pass_for(sketch)
+  only_pass(sketch)
 }
 
 // What a pass leaves on a blank card, by plain ticks of the machine.

@@ -1,9 +1,8 @@
 // Sketches of any shape, whose paint has to end up where the preview shows it.
 import ../physics/footprint { disc }
 import ../physics/geometry { Point, cell_count, polar }
-import ./planner { pass_for }
 import ./sketch { Sketch, Stroke }
-import ./sunbursts { painted, previewed, ray, sketch_of }
+import ./sunbursts { only_pass, painted, previewed, ray, sketch_of }
 
 fn stroke_through(points: [Point]) -> Stroke {
   var stroke = Stroke { color: :red, points: [points[0]] }
@@ -18,7 +17,7 @@ fn circle(center: Point, radius: F64) -> Stroke {
 // How many cells get paint, though they're 20 cells or more from every line of the preview.
 fn stray_cells(sketch: Sketch) -> Int {
   var wet = copy painted(sketch).film.wet
-  for drip in pass_for(sketch).drips {
+  for drip in only_pass(sketch).drips {
     for point in previewed(drip).points + drip.path() {
       for spot in disc(point, 20.0, 1.0) { wet[spot.cell] = 0 }
     }

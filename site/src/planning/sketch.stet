@@ -52,7 +52,12 @@ fn Stroke.paintable_parts(self) -> List<Stroke> {
 
 pub type Refusal = too_short | full
 
-pub type Sketch { pub readonly rays: List<Stroke> = [] }
+pub type Sketch {
+  pub readonly rays: List<Stroke> = [],
+
+  // Where each stroke's rays begin and end among them.
+  spans: List<(Size, Size)> = [],
+}
 
 pub fn Sketch.new() -> Sketch { Sketch {} }
 
@@ -62,7 +67,13 @@ pub fn Sketch.add(edit self, stroke: Stroke, times: Size) {
   added = stroke.paintable_parts().flat_map(part => part.repeated(times))
   if added.is_empty() { fail Refusal.too_short }
   if point_count(@rays) + point_count(added) > most_points { fail Refusal.full }
+  @spans.push((@rays.size, @rays.size + added.size))
   @rays.extend(added)
+}
+
+// The rays of each stroke, with all its parts and copies, in the order that they were drawn.
+pub fn Sketch.rays_by_stroke(self) -> List<[Stroke]> {
+  @spans.map(((first, end)) => @rays[first..end])
 }
 
 fn point_count(rays: [Stroke]) -> Int { rays.sum(ray => ray.points.size) }

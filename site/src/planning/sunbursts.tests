@@ -6,7 +6,8 @@ import ../physics/color { Color, rgb_of }
 import ../physics/footprint { disc }
 import ../physics/geometry { Cell, cell_count, polar }
 import ../physics/machine { Machine }
-import ./planner { Drip, pass_for }
+import ./passes { plan_for }
+import ./planner { Drip, Pass }
 import ./routine { play, routine_for }
 import ./sketch { Sketch, Stroke }
 
@@ -36,8 +37,13 @@ pub fn sketch_of(copies: Size, strokes: [Stroke]) -> Sketch {
   sketch
 }
 
+// The plan at Passes 1.
+pub fn only_pass(sketch: Sketch) -> Pass {
+  plan_for(sketch).first() else Pass { spin: 100, drips: [] }
+}
+
 pub fn painted(sketch: Sketch) -> Card {
-  var machine = Machine {}, routine = routine_for([pass_for(sketch)], 0.0)
+  var machine = Machine {}, routine = routine_for(plan_for(sketch), 0.0)
   _ = play(edit routine, edit machine)
   machine.card
 }
@@ -122,7 +128,7 @@ test "curls from the center come out red and blue by turns" {
 
 test "sixteen rays that begin 90 cells out are dripped where they begin" {
   sketch = sketch_of(8, [ray(:red, 0.0, from: 90.0), ray(:blue, 22.5, from: 90.0)])
-  drips = pass_for(sketch).drips
+  drips = only_pass(sketch).drips
   expect drips.size == 16
   for index, drip in drips {
     expect drip.position().distance_to(sketch.rays[index].points[0]) < 0.01
@@ -133,7 +139,7 @@ test "sixteen rays that begin 90 cells out are dripped where they begin" {
 
 test "72 rays from the center each get a trail of their own color" {
   sketch = sketch_of(12, List.filled_by(6, index => ray(Color.all[index], 5.0 * F64(index))))
-  plan = pass_for(sketch)
+  plan = only_pass(sketch)
   card = painted(sketch)
   expect plan.drips.size == 72
   expect trails_round(card, 250.0, -2.5) == List.filled_by(72, index => some(Color.all[index % 6]))
@@ -143,7 +149,7 @@ test "72 rays from the center each get a trail of their own color" {
 
 test "a ray that's drawn over another is left out, or begins where the other ends" {
   hidden = sketch_of(8, [ray(:blue, 0.0), ray(:red, 0.0)])
-  expect pass_for(hidden).drips.map(drip => drip.color) == List.filled(8, Color.blue)
+  expect only_pass(hidden).drips.map(drip => drip.color) == List.filled(8, Color.blue)
 
   longer = sketch_of(1, [ray(:red, 0.0, from: 100.0), ray(:blue, 0.0, from: 90.0, to: 250.0)])
   card = painted(longer)
@@ -154,14 +160,14 @@ test "a ray that's drawn over another is left out, or begins where the other end
 test "rays to near the rim all get drips at 2 degrees apart, but not at 1" {
   for (gap, has_room) in [(2.0, true), (1.0, false)] {
     sketch = sketch_of(1, List.filled_by(40, index => ray(:red, gap * F64(index))))
-    expect (pass_for(sketch).drips.size == 40) == has_room
+    expect (only_pass(sketch).drips.size == 40) == has_room
   }
 }
 
 test "short rays in the middle keep their colors, by themselves or beside long ones" {
   for end in [60.0, 370.0] {
     sketch = sketch_of(12, [ray(:red, 0.0, to: end), ray(:blue, 15.0, to: 60.0)])
-    expect pass_for(sketch).drips.size == 24 and percent_mixed(painted(sketch)) == 0
+    expect only_pass(sketch).drips.size == 24 and percent_mixed(painted(sketch)) == 0
   }
 }
 
@@ -247,7 +253,7 @@ pub fn previewed(drip: Drip) -> Stroke {
 
 fn expect_as_previewed(sketch: Sketch) {
   card = painted(sketch)
-  drips = pass_for(sketch).drips
+  drips = only_pass(sketch).drips
   for drip in drips { expect percent_in_color(previewed(drip), card) >= 90 }
 
   // Whether its own or one that crowded it out, a drop passes within 25 cells of each ray's tip.
