@@ -17,7 +17,7 @@ pub var copies: Size = 8
 pub var is_comparing = false
 
 live sketch = @pad.sketch
-pub live plan = plan_for(@sketch)
+pub live plan = plan_for(@sketch, 1)
 pub live is_empty = @sketch.rays.is_empty()
 pub live is_painted = @pad.score is not none
 

@@ -125,6 +125,9 @@ pub fn best_gear<T: Ordered>(badness: fn(Gear) -> T) -> Gear {
   gears.min_by(badness) else panic("there are gears")
 }
 
+pub fn gear_for(strokes: Group) -> Gear { best_gear(gear => misfit_of(strokes, gear)) }
+pub fn spin_in(gear: Gear) -> Spin { spins[gear] }
+
 pub fn pass_for(strokes: [Frozen<Fit>], gear: Gear) -> Pass {
   claim every drip in result.drips { drip.is_aimed() }
 

@@ -44,7 +44,15 @@ fn tip_of(ray: Stroke) -> Point {
   ray.points.max_by(point => point.length()) else panic("a ray has points")
 }
 
-test "an empty sketch needs no drips" { expect plan_for(Sketch()).is_empty() }
+// README.md's rule for a stroke that's served. No other stroke in the pass may have its color.
+pub fn serves(pass: Pass, alone: Sketch) -> Bool {
+  rays = alone.rays.map(sampled)
+  pieces = attempt(rays, pass.spin).pieces
+  pieces.size <= attempt(rays, only_pass(alone).spin).pieces.size
+    and pass.drips.filter(drip => drip.color == rays[0].color) == spaced_drips(pieces, pass.spin)
+}
+
+test "an empty sketch needs no drips" { expect plan_for(Sketch(), 3).is_empty() }
 
 test "a straight ray gets one drip at its inner end, whichever way it was drawn" {
   (inner, outer) = (Point { x: -80.0 }, Point { x: -280.0 })

@@ -39,11 +39,11 @@ pub fn sketch_of(copies: Size, strokes: [Stroke]) -> Sketch {
 
 // The plan at Passes 1.
 pub fn only_pass(sketch: Sketch) -> Pass {
-  plan_for(sketch).first() else Pass { spin: 100, drips: [] }
+  plan_for(sketch, 1).first() else Pass { spin: 100, drips: [] }
 }
 
 pub fn painted(sketch: Sketch) -> Card {
-  var machine = Machine {}, routine = routine_for(plan_for(sketch), 0.0)
+  var machine = Machine {}, routine = routine_for(plan_for(sketch, 1), 0.0)
   _ = play(edit routine, edit machine)
   machine.card
 }
