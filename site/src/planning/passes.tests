@@ -1,22 +1,10 @@
 import random
-import ../physics/card { Card }
 import ../physics/color { Color }
-import ../physics/machine { Machine }
 import ./planner { serves }
-import ./routine { play, routine_for }
-import ./sketch { Stroke }
-import ./sunbursts { only_pass, ray, sketch_of }
+import ./sunbursts { layers_left_by, only_pass, ray, sketch_of }
 
-pub data Outcome { card: Card, percent_painted: Int, percent_astray: Int }
-
-pub fn outcome_of(sketch: Sketch, most_passes: PassCount) -> Outcome {
-  var machine = Machine {}, routine = routine_for(plan_for(sketch, most_passes), 0.0)
-  _ = play(edit routine, edit machine)
-  Outcome {
-    card: machine.card,
-    percent_painted: sketch.percent_painted(routine.layers),
-    percent_astray: sketch.percent_astray(routine.layers),
-  }
+pub fn score_at(most_passes: PassCount, sketch: Sketch) -> Int {
+  sketch.percent_painted(layers_left_by(plan_for(sketch, most_passes)))
 }
 
 // Each pass's colors, with how many drips there are of each.
@@ -36,9 +24,7 @@ test "curls and the rays that cross them get a pass each, in the order that they
   expect -170 <= plan[0].spin <= -150 and plan[1].spin == 100
   expect plan_for(sketch_of(8, [straight, curl]), 2) == plan.reversed()
 
-  outcome = outcome_of(sketch, 3)
-  expect outcome.percent_painted >= 95 and outcome.percent_astray == 0
-  expect outcome_of(sketch, 1).percent_painted < 85
+  expect score_at(3, sketch) >= 95 and score_at(1, sketch) < 85
 }
 
 test "rays that one pass serves have the same plan at every setting" {
@@ -84,32 +70,39 @@ pub fn together(strokes: [Sketch]) -> Sketch {
   sketch
 }
 
-fn strokes_in(pass: Pass, strokes: [Sketch]) -> List<Sketch> {
-  strokes.filter(stroke => pass.drips.any(drip => drip.color == stroke.rays[0].color))
-}
-
 fn one_pass_serves(strokes: [Sketch]) -> Bool {
   pass = only_pass(together(strokes))
   strokes.all(stroke => serves(pass, stroke))
 }
 
-test "any strokes are shared out by README.md's rules" (most_passes: PassCount, seed: u32) {
+pub type StrokeCount = Int where 1 <= it <= 10
+
+test "any strokes are shared out by README.md's rules" (
+  count: StrokeCount,
+  most_passes: PassCount,
+  seed: u32,
+) {
   set_time_limit(120s)
-  strokes = tangle(1 + Size(seed) % most_passes, seed)
+  strokes = tangle(count, seed)
   plan = plan_for(together(strokes), most_passes)
   expect 1 <= plan.size <= most_passes and plan.all(pass => not pass.drips.is_empty())
   if one_pass_serves(strokes) { expect plan == plan_for(together(strokes), 1) }
-  for stroke in strokes {
-    expect plan.count(pass => not strokes_in(pass, [stroke]).is_empty()) == 1
-    expect plan.any(pass => serves(pass, stroke))
+  if count <= most_passes or plan.size < most_passes {
+    for stroke in strokes { expect plan.any(pass => serves(pass, stroke)) }
   }
 
-  earliest = plan.map(pass => Int(strokes_in(pass, strokes)[0].rays[0].color))
-  expect earliest == earliest.sorted()
-  for second in 0..plan.size {
-    for first in 0..second {
-      both = Pass { spin: 0, drips: plan[first].drips + plan[second].drips }
-      expect not one_pass_serves(strokes_in(both, strokes))
+  if most_passes == 1 { return }
+
+  // A stroke that's left out has no drips to show which pass it's in.
+  groups = shared_out(fit_strokes(together(strokes)), most_passes)
+    .map(group => { group.map(stroke => stroke.number) })
+
+  expect groups.flat_map(group => group).sorted() == List.filled_by(count, number => Size(number))
+  expect groups == groups.map(group => group.sorted()).sorted()
+  for index, group in groups {
+    expect plan[index].drips.all(drip => group.has(Size(Int(drip.color))))
+    for other in groups[..index] {
+      expect not one_pass_serves((group + other).sorted().map(number => strokes[number]))
     }
   }
 }

@@ -32,6 +32,9 @@ const overrun = 5.0
 // No drip needs this much room, so most pairs of drips can be passed over quickly.
 const ample_room = 25.0
 
+// A drip needs about this much room beside another drop's path.
+const usual_room = 15.0
+
 // A drop sets off up to a cell beside its track, and that error grows with its distance from the
 // spindle. So a drop may end at most this many times as far out as it began.
 const longest_throw = 6.5
@@ -108,7 +111,9 @@ pub fn fit_strokes(sketch: Sketch) -> Group {
   })
 }
 
-pub fn Fit.misfit(self, gear: Gear) -> Misfit { @attempts[gear].misfit }
+pub fn Fit.misfit(self, gear: Gear) -> read Misfit { @attempts[gear].misfit }
+
+pub fn Fit.is_choosy(self) -> Bool { @attempts.any(tried => tried.misfit.extra_runs > 0) }
 
 pub fn misfit_of(strokes: Group, gear: Gear) -> Misfit {
   var total = Misfit {}
@@ -126,7 +131,6 @@ pub fn best_gear<T: Ordered>(badness: fn(Gear) -> T) -> Gear {
 }
 
 pub fn gear_for(strokes: Group) -> Gear { best_gear(gear => misfit_of(strokes, gear)) }
-pub fn spin_in(gear: Gear) -> Spin { spins[gear] }
 
 pub fn pass_for(strokes: [Frozen<Fit>], gear: Gear) -> Pass {
   claim every drip in result.drips { drip.is_aimed() }
@@ -270,6 +274,18 @@ fn spaced_drips(take pieces: List<Piece>, spin: Spin) -> List<Drip> {
   }
 
   drips.filter_map(drip => drip)
+}
+
+// About how far one of the two drips would have to move outward to make room for the other. It's
+// only 0 if neither would move.
+pub fn Drip.length_lost_to(self, other: Drip) -> F64 {
+  // Drips take their places by rounded distances, so within a cell either may be the first.
+  is_crowded = (@start <= other.start + 1.0 and @crowds(other))
+    or (other.start <= @start + 1.0 and other.crowds(self))
+  if not is_crowded { return 0.0 }
+  turn = turn_between(@track.phase, other.track.phase).abs()
+  clear_from = usual_room * stretch_of(@track.twist) / turn
+  max(min(clear_from, min(@end, other.end)) - max(@start, other.start), nudge)
 }
 
 // Whether either drop would take paint from the other's puddle, as it forms or as it runs by.

@@ -1,8 +1,11 @@
 // Sketches of any shape, whose paint has to end up where the preview shows it.
+import ../physics/film { Film }
 import ../physics/footprint { disc }
 import ../physics/geometry { Point, cell_count, polar }
+import ./passes { PassCount, StrokeCount, plan_for, tangle, together }
+import ./planner { Pass }
 import ./sketch { Sketch, Stroke }
-import ./sunbursts { only_pass, painted, previewed, ray, sketch_of }
+import ./sunbursts { layers_left_by, only_pass, painted, previewed, ray, sketch_of }
 
 fn stroke_through(points: [Point]) -> Stroke {
   var stroke = Stroke { color: :red, points: [points[0]] }
@@ -15,9 +18,11 @@ fn circle(center: Point, radius: F64) -> Stroke {
 }
 
 // How many cells get paint, though they're 20 cells or more from every line of the preview.
-fn stray_cells(sketch: Sketch) -> Int {
-  var wet = copy painted(sketch).film.wet
-  for drip in only_pass(sketch).drips {
+fn stray_cells(sketch: Sketch) -> Int { strays_from(only_pass(sketch), painted(sketch).film) }
+
+fn strays_from(pass: Pass, film: Film) -> Int {
+  var wet = copy film.wet
+  for drip in pass.drips {
     for point in previewed(drip).points + drip.path() {
       for spot in disc(point, 20.0, 1.0) { wet[spot.cell] = 0 }
     }
@@ -69,4 +74,19 @@ test "that goes for circles too, wherever they are" (
   var sketch = Sketch()
   sketch.add(circle(Point { x: F64(off_center) }, F64(radius)), copies) catch _ { return }
   expect stray_cells(sketch) == 0
+}
+
+test "and for each of several passes, which leaves none of its paint in another's layer" (
+  count: StrokeCount,
+  most_passes: PassCount,
+  seed: u32,
+) {
+  set_time_limit(120s)
+  plan = plan_for(together(tangle(count, seed)), most_passes)
+  layers = layers_left_by(plan)
+  expect layers.size == plan.size
+  for index, pass in plan {
+    expect strays_from(pass, layers[index]) == 0
+    expect 0 < layers[index].wet_total <= pass.drips.sum(drip => Int(drip.units))
+  }
 }

@@ -2,7 +2,8 @@
 import math { tau }
 import random
 import ../physics/card { Card }
-import ../physics/color { Color, rgb_of }
+import ../physics/color { Color, Tint, rgb_of }
+import ../physics/film { Film }
 import ../physics/footprint { disc }
 import ../physics/geometry { Cell, cell_count, polar }
 import ../physics/machine { Machine }
@@ -48,10 +49,23 @@ pub fn painted(sketch: Sketch) -> Card {
   machine.card
 }
 
+pub fn layers_left_by(plan: [Pass]) -> List<Film> {
+  var machine = Machine {}, routine = routine_for(plan, 0.0)
+  _ = play(edit routine, edit machine)
+  routine.layers
+}
+
+fn tint_on_top(layers: [Film], cell: Cell) -> Tint? {
+  for layer in reverse layers {
+    if layer.wet[cell] >= 5 { return layer.wet_tint[cell] }
+  }
+
+  none
+}
+
 // This is none for bare paper, and for a mixture.
-fn color_in(card: Card, cell: Cell) -> Color? {
-  if card.film.wet[cell] < 5 { return none }
-  seen = rgb_of(card.film.wet_tint[cell])
+fn color_in(layers: [Film], cell: Cell) -> Color? {
+  seen = rgb_of(try tint_on_top(layers, cell))
   Color.all.first_where(color => {
     pure = rgb_of(color.tint)
     (Int(seen.red) - pure.red).abs()
@@ -62,38 +76,48 @@ fn color_in(card: Card, cell: Cell) -> Color? {
 }
 
 // How much of the ray, from 150 cells outward, has paint of its own color near it.
-fn percent_in_color(ray: Stroke, card: Card, within: F64 = 8.0) -> Int {
+fn percent_in_color(ray: Stroke, layers: [Film], within: F64 = 8.0) -> Int {
   outer = ray.points.filter(point => point.length() >= 150.0)
   followed = outer.count(point => {
-    disc(point, within, 1.0).any(spot => color_in(card, spot.cell) == ray.color)
+    disc(point, within, 1.0).any(spot => color_in(layers, spot.cell) == ray.color)
   })
 
   followed * 100 / outer.size
 }
 
-// How much of the sketch has wet paint within 8 cells, whatever its color.
-fn percent_covered(sketch: Sketch, card: Card) -> Int {
+// How much of the sketch has paint within 8 cells, whatever its color.
+fn percent_covered(sketch: Sketch, layers: [Film]) -> Int {
   points = sketch.rays.flat_map(ray => ray.points)
-  covered = points.count(point => disc(point, 8.0, 1.0).any(spot => card.film.wet[spot.cell] >= 5))
+  covered = points.count(
+    point => disc(point, 8.0, 1.0).any(spot => tint_on_top(layers, spot.cell) is not none)
+  )
   covered * 100 / points.size
 }
 
+// This goes for every setting of Passes.
 fn expect_followed(sketch: Sketch, least_score: Int, least_covered: Int) {
-  card = painted(sketch)
-  expect sketch.rays.count(ray => percent_in_color(ray, card) >= 90) == sketch.rays.size
-  expect sketch.percent_painted([card.film]) >= least_score
-  expect percent_covered(sketch, card) >= least_covered
+  var last_plan = List<Pass>()
+  for most_passes in 1..=4 {
+    plan = plan_for(sketch, most_passes)
+    if plan == last_plan { continue }
+    layers = layers_left_by(plan)
+    expect sketch.rays.count(ray => percent_in_color(ray, layers) >= 90) == sketch.rays.size
+    expect sketch.percent_painted(layers) >= least_score
+    expect percent_covered(sketch, layers) >= least_covered
+    last_plan = plan
+  }
 }
 
 // The color of each trail that a circle crosses, going clockwise from an angle.
 fn trails_round(card: Card, distance: F64, degrees: F64) -> List<Color?> {
+  layers = [card.film]
   var trails = List<Color?>(), last_step = -100
   for step in 0..3000 {
     cell = polar(distance, degrees.to_radians() + tau * F64(step) / 3000.0).cell()
     if card.film.wet[cell] < 5 { continue }
 
     // A trail's edge is ragged.
-    if step - last_step > 5 { trails.push(color_in(card, cell)) }
+    if step - last_step > 5 { trails.push(color_in(layers, cell)) }
     last_step = step
   }
 
@@ -152,9 +176,9 @@ test "a ray that's drawn over another is left out, or begins where the other end
   expect only_pass(hidden).drips.map(drip => drip.color) == List.filled(8, Color.blue)
 
   longer = sketch_of(1, [ray(:red, 0.0, from: 100.0), ray(:blue, 0.0, from: 90.0, to: 250.0)])
-  card = painted(longer)
-  expect percent_in_color(ray(:blue, 0.0, to: 250.0), card) == 100
-  expect percent_in_color(ray(:red, 0.0, from: 260.0), card) == 100
+  layers = [painted(longer).film]
+  expect percent_in_color(ray(:blue, 0.0, to: 250.0), layers) == 100
+  expect percent_in_color(ray(:red, 0.0, from: 260.0), layers) == 100
 }
 
 test "rays to near the rim all get drips at 2 degrees apart, but not at 1" {
@@ -214,11 +238,12 @@ test "up to 16 of them score 90%, if they're 20 degrees apart" (
 }
 
 fn percent_mixed(card: Card) -> Int {
+  layers = [card.film]
   var covered = 0, mixed = 0
   for cell in 0..cell_count {
     if card.film.wet[cell] < 5 { continue }
     covered += 1
-    if color_in(card, cell) is none { mixed += 1 }
+    if color_in(layers, cell) is none { mixed += 1 }
   }
 
   mixed * 100 / covered
@@ -240,9 +265,12 @@ test "any curls from the center keep their own colors" (
 
   card = painted(sketch)
   expect percent_mixed(card) == 0
+  layers = [card.film]
 
   // A curl may be 10 cells from its track, and on a fast card a drop may drift as far again.
-  for sketched in sketch.rays { expect percent_in_color(sketched, card, within: 20.0) >= 90 }
+  for sketched in sketch.rays {
+    expect percent_in_color(sketched, layers, within: 20.0) >= 90
+  }
 }
 
 pub fn previewed(drip: Drip) -> Stroke {
@@ -252,9 +280,9 @@ pub fn previewed(drip: Drip) -> Stroke {
 }
 
 fn expect_as_previewed(sketch: Sketch) {
-  card = painted(sketch)
+  layers = [painted(sketch).film]
   drips = only_pass(sketch).drips
-  for drip in drips { expect percent_in_color(previewed(drip), card) >= 90 }
+  for drip in drips { expect percent_in_color(previewed(drip), layers) >= 90 }
 
   // Whether its own or one that crowded it out, a drop passes within 25 cells of each ray's tip.
   paths = drips.flat_map(drip => previewed(drip).points + drip.path())
