@@ -93,6 +93,8 @@ h1 em { color: var(--gold) }
 .field, .plan { min-height: 2rem }
 .plan { display: grid; place-items: center; margin: 0; font-weight: 600; text-align: center; text-wrap: balance }
 .plan .waiting { color: var(--dusk); font-weight: 400 }
+.pass { font-size: 0.85rem; line-height: 1.5rem; white-space: nowrap }
+.pass.painting { color: var(--gold) }
 .rpm { flex: 0 0 3.8rem; text-align: end }
 
 .buttons { display: flex; gap: 0.5rem }

@@ -139,7 +139,7 @@ pub fn percents(tab: BrowserTab) -> List<Int> {
 pub fn paint(tab: BrowserTab) {
   tab.click("Drip and spin")
   tab.set_frame_rate(20)
-  expect becomes_true(10s, () => tab.is_visible("Compare"))
+  expect becomes_true(10s * max(tab.count(css(".pass")), 1), () => tab.is_visible("Compare"))
   tab.set_frame_rate(60)
   look(tab)
 }

@@ -22,7 +22,9 @@ fn pouring_hint() -> Text {
 }
 
 fn sketching_hint() -> Text {
-  if studio.is_painting_sketch {
+  if studio.is_painting_sketch and sketchpad.plan.size > 1 {
+    "Pass {studio.pass_number} of {sketchpad.plan.size}"
+  } else if studio.is_painting_sketch {
     "The machine is following the plan."
   } else if sketchpad.is_painted {
     "Sketch again to add another layer, or take a new card."

@@ -1,10 +1,12 @@
 // The controls for sketching, and what the planner has to say.
 import icons { Icon }
+import ./planning/passes { PassCount }
 import ./planning/planner { Pass }
 import ./sketchpad { Score }
 import ./studio
 
 const copy_choices: List<Size> = [1, 3, 5, 8, 12]
+const pass_choices: List<PassCount> = [1, 2, 3, 4]
 
 pub view SketchControls() {
   <div class="field">
@@ -17,15 +19,35 @@ pub view SketchControls() {
       }
     </div>
   </div>
-  <p class="plan" role="status">
+  <div class="field">
+    <span id="passes-label">"Passes"</span>
+    <div class="segmented" role="group" aria-labelledby="passes-label">
+      for passes in pass_choices {
+        <button
+          aria-pressed={passes == sketchpad.most_passes}
+          disabled={studio.is_painting_sketch}
+          on.click={sketchpad.set_most_passes(passes)}
+        >
+          "{passes}"
+        </button>
+      }
+    </div>
+  </div>
+  <div class="plan" role="status">
     if sketchpad.pad.score is some(score) {
       {verdict(score)}
     } else if sketchpad.is_empty {
       <span class="waiting">"Sketch a ray to get its drips."</span>
+    } else if sketchpad.plan is [only] {
+      {summary(only)}
     } else {
-      {summary(sketchpad.plan[0])}
+      for index, pass in sketchpad.plan key index {
+        <div class="pass" class.painting={index + 1 == studio.pass_number}>
+          "Pass {index + 1}: {summary(pass)}"
+        </div>
+      }
     }
-  </p>
+  </div>
   <div class="buttons">
     <button
       disabled={sketchpad.is_empty or studio.is_painting_sketch}

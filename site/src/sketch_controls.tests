@@ -68,8 +68,9 @@ test "copies multiply the drips, and a curl chooses the spin" {
   expect plan_text(tab) == "5 drips, then 165 rpm counterclockwise."
 }
 
-test "a stroke can have 12 copies, and one that's drawn over it adds no drips to the plan" {
+test "a stroke can have 12 copies, and one that's drawn over it adds no drips to the pass" {
   tab = open_sketching("×12")
+  tab.click("1")
   for color in ["Red", "Blue"] {
     tab.click(color)
     drag(tab, [(100.0, 0.0), (300.0, 0.0)])
@@ -159,6 +160,7 @@ test "rays that are left out under another color don't score" {
   set_time_limit(120s)
   for (colors, percent) in [("Red Blue", 50), ("Red", 100)] {
     tab = open_sketching("×8")
+    tab.click("1")
     for color in colors.words() {
       tab.click(color)
       drag(tab, [(60.0, 0.0), (340.0, 0.0)])
@@ -192,6 +194,7 @@ test "a ring's fringe is astray, and Undo and Redo bring both figures back" {
 test "36 close rays in three colors get the same plan, and a lower score" {
   set_time_limit(120s)
   tab = open_sketching("×12")
+  tab.click("1")
   for (color, degrees) in [("Red", 0.0), ("Yellow", 10.0), ("Blue", 20.0)] {
     tab.click(color)
     tip = polar(370.0, degrees.to_radians())

@@ -52,6 +52,7 @@ pub live is_blank = @machine.card.poured == 0
 pub live is_wet = @machine.card.wet_units() > 0
 pub live is_stopped = motor.is_stopped and @routine is none
 pub live is_painting_sketch = @mode == :sketch and @routine is not none
+pub live pass_number = @routine?.pass_number() else 0
 pub live is_showing = @mode == :pour and @routine?.is_resting() == false
 
 // This is what the slider shows. During a show, it moves by itself.
