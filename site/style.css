@@ -93,9 +93,23 @@ h1 em { color: var(--gold) }
 .field, .plan { min-height: 2rem }
 .plan { display: grid; place-items: center; margin: 0; font-weight: 600; text-align: center; text-wrap: balance }
 .plan .waiting { color: var(--dusk); font-weight: 400 }
-.pass { font-size: 0.85rem; line-height: 1.5rem; white-space: nowrap }
-.pass.painting { color: var(--gold) }
 .rpm { flex: 0 0 3.8rem; text-align: end }
+
+.pass {
+  justify-self: stretch;
+  min-height: 1.5rem;
+  padding: 0 0.6rem;
+  border-radius: 0.4rem;
+  background: #2d2552;
+  font-size: 0.8rem;
+  font-weight: 600;
+  text-align: start;
+}
+
+.pass + .pass { margin-top: 1px }
+.pass:hover { background: #3b3169 }
+.pass.painting { color: var(--gold) }
+.pass[aria-pressed="true"] { color: var(--night); background: var(--cream) }
 
 .buttons { display: flex; gap: 0.5rem }
 .buttons > button { flex: 1 }
@@ -150,8 +164,8 @@ h1 em { color: var(--gold) }
 .help { max-width: 30rem; border: 1px solid var(--edge); color: var(--cream); background: var(--booth) }
 .help p { margin: 0 0 0.8rem; color: var(--dusk) }
 
-/* On a phone that's on its side, the card stays in view while the controls scroll. */
-@media (height < 36rem) {
+/* In a low window, the card keeps its place while the controls grow or scroll. */
+@media (height < 48rem) {
   .stage { position: sticky; top: 0.5rem; align-self: start }
 }
 
@@ -167,4 +181,13 @@ h1 em { color: var(--gold) }
   .stage { position: static; justify-self: center; width: min(100%, 100dvh - 8rem) }
   .hint { height: 2.6em }
   .controls { align-content: start }
+}
+
+/* On a phone, this leaves room under the card for four passes' lines and Drip and spin. */
+@media (width < 40rem) {
+  .controls [role="tabpanel"]:has(.plan) { gap: 0.3rem }
+
+  @media (pointer: coarse) {
+    .controls [role="tab"], .segmented button { min-height: 2rem; height: 2rem }
+  }
 }

@@ -1,5 +1,5 @@
 // Sketches that are painted in several passes.
-import test_tabs { BrowserTab, becomes_true, css, wait }
+import test_tabs { BoundingBox, BrowserTab, becomes_true, css, open_blank_tab, wait }
 import ./helpers { account, drag, look, open_sketching, paint, percents, plan_text, seen_at }
 import ./physics/geometry { polar }
 
@@ -190,6 +190,85 @@ test "whatever ends the first pass ends the second too, with no score" {
     expect account(tab).poured == (if control is "New card" | "Undo" { 0 } else { blue })
     tab.click("Sketch rays")
     expect lines(tab) == crossed_lines and tab.is_enabled("Drip and spin")
+    tab.close()
+  }
+}
+
+// A drip's dot is wider than its stroke, which is drawn whichever line is pressed.
+fn dots_shown(tab: BrowserTab) -> List<Text> {
+  look(tab)
+  [polar(90.0, 0.0) + polar(6.0, -1.9), polar(60.0, 0.175) + polar(6.0, 1.9)]
+    .map(place => seen_at(tab, place.x, place.y))
+    .filter(name => name != "paper")
+}
+
+// Whether a dotted line darkens the middle of the orange stroke.
+fn has_dotted_ray(tab: BrowserTab) -> Bool {
+  List
+    .filled_by(20, step => polar(120.0 + 2.0 * F64(step), (10.0).to_radians()))
+    .any(place => { seen_at(tab, place.x, place.y) != "orange" })
+}
+
+test "pressing a line shows just that pass, until it's pressed again, but all are painted" {
+  set_time_limit(120s)
+  tab = open_crossed()
+  expect dots_shown(tab) == ["blue", "orange"] and has_dotted_ray(tab)
+  tab.click(crossed_lines[0])
+  expect dots_shown(tab) == ["blue"] and not has_dotted_ray(tab)
+  tab.click(crossed_lines[0])
+  expect dots_shown(tab) == ["blue", "orange"]
+  for line in crossed_lines { tab.click(line) }
+  expect dots_shown(tab) == ["orange"] and has_dotted_ray(tab)
+  expect crossed_lines.map(line => tab.attribute(line, "aria-pressed") == "true") == [false, true]
+  paint(tab)
+  expect percents(tab)[0] >= 95 and account(tab).dry > 0
+}
+
+test "a line stays pressed only as long as the plan is the same" {
+  set_time_limit(120s)
+  tab = open_crossed()
+  tab.click(crossed_lines[1])
+  for control in ["4", "×1", "Pour paint", "Sketch rays"] { tab.click(control) }
+  expect tab.texts(css(".pass[aria-pressed=true]")) == [crossed_lines[1]]
+  for (away, back) in [("1", "3"), ("Undo", "Redo"), ("Clear sketch", "Undo")] {
+    tab.click(away)
+    look(tab)
+    tab.click(back)
+    expect lines(tab) == crossed_lines and tab.count(css(".pass[aria-pressed=true]")) == 0
+    tab.click(crossed_lines[1])
+  }
+
+  sketch_ray(tab, "Red", 30.0, 250.0, 340.0)
+  expect lines(tab).size == 2 and tab.count(css(".pass[aria-pressed=true]")) == 0
+}
+
+test "with four lines, the card and Drip and spin fit in the window, and the card hasn't moved" {
+  set_time_limit(120s)
+  for has_touch in [false, true] {
+    tab = open_blank_tab()
+    if has_touch { tab.add_touch_screen() }
+    tab.visit("/")
+    for control in ["Sketch rays", "×12", "4"] { tab.click(control) }
+    windows = [(1280, 800), (390, 800)]
+    var empty = List<BoundingBox>()
+    for (width, height) in windows {
+      tab.resize(width, height)
+      empty.push(tab.bounding_box(css("canvas")))
+    }
+
+    tab.resize(960, 640)
+    low = tab.bounding_box(css("canvas"))
+    for _ in 0..4 { sketch_ray(tab, "Red", 0.0, 90.0, 350.0, curl: 60.0) }
+    expect tab.bounding_box(css("canvas")) == low
+    for index, (width, height) in windows {
+      tab.resize(width, height)
+      look(tab)
+      (card, button) = (tab.bounding_box(css("canvas")), tab.bounding_box("Drip and spin"))
+      expect lines(tab).size == 4 and not tab.overflows_horizontally(css("html"))
+      expect card == empty[index] and card.y >= 0.0
+      expect max(card.y + card.height, button.y + button.height) <= F64(height)
+    }
+
     tab.close()
   }
 }

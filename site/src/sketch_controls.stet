@@ -42,9 +42,14 @@ pub view SketchControls() {
       {summary(only)}
     } else {
       for index, pass in sketchpad.plan key index {
-        <div class="pass" class.painting={index + 1 == studio.pass_number}>
+        <button
+          class="plain pass"
+          class.painting={index + 1 == studio.pass_number}
+          aria-pressed={index == sketchpad.shown_pass}
+          on.click={sketchpad.toggle_pass(index)}
+        >
           "Pass {index + 1}: {summary(pass)}"
-        </div>
+        </button>
       }
     }
   </div>

@@ -17,17 +17,32 @@ pub var most_passes: PassCount = 3
 // Whether the sketch is laid over the finished painting.
 pub var is_comparing = false
 
+// The pass whose line has been pressed, so that its drips are shown by themselves.
+pub var shown_pass: Size? = none
+
 live sketch = @pad.sketch
 pub live plan = plan_for(@sketch, @most_passes)
+pub live shown_drips =
+  if @shown_pass is some(index) { @plan[index].drips } else { @plan.flat_map(pass => pass.drips) }
+
 pub live is_empty = @sketch.rays.is_empty()
 pub live is_painted = @pad.score is not none
 
 pub fn set_copies(chosen: Size) { @copies = chosen }
-pub fn set_most_passes(chosen: PassCount) { @most_passes = chosen }
+pub fn set_most_passes(chosen: PassCount) { replan(() => { @most_passes = chosen }) }
 pub fn set_comparing(is_on: Bool) { @is_comparing = is_on }
 
+pub fn toggle_pass(index: Size) { @shown_pass = if @shown_pass == index { none } else { index } }
+
+// If the change makes another plan, all of that is shown.
+fn replan(change: fn()) {
+  before = @shown_pass.map(_ => @plan)
+  change()
+  if before is some(earlier) and earlier != @plan { @shown_pass = none }
+}
+
 pub fn replace_pad(take other: Pad) {
-  @pad = other
+  replan(() => { @pad = other })
   @stroke = none
 }
 

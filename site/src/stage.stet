@@ -48,7 +48,7 @@ fn draw_sketch(pen: Pen) {
   tracing.draw_tracing_paper(pen)
   if not sketchpad.is_painted {
     tracing.draw_strokes(pen, sketchpad.pad.sketch.rays)
-    tracing.draw_drips(pen, sketchpad.plan.flat_map(pass => pass.drips))
+    tracing.draw_drips(pen, sketchpad.shown_drips)
   }
 
   if sketchpad.stroke is some(stroke) {
