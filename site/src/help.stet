@@ -16,12 +16,19 @@ pub view Help() {
       <p>
         "A drop runs only when its thickness, its distance from the center and the spin overcome "
         "its grip. It picks up the wet colors that it crosses, and curls above 100 rpm. Paint dries "
-        "in about half a minute, and then never moves."
+        "in about half a minute, and then never moves. If the motor would throw wet paint when you "
+        "come back to Pour paint, it's stopped."
       </p>
       <p>
         "To get just the rays that you want, sketch them. The machine chooses the drips and the "
-        "spin. A line that no drop could follow is made from many short runs. Where rays are "
-        "crowded, some start further out, and one that has no room at all is left out."
+        "spins. Strokes that want different spins, or crowd each other, are painted in separate "
+        "passes, up to the number that you allow. The card is blow-dried between passes, so a later "
+        "one lies on top. Press a pass's line to see just its drips."
+      </p>
+      <p>
+        "A line that no drop could follow is made from many short runs. Where a pass's rays are "
+        "crowded, some start further out, and one that has no room at all is left out. The score "
+        "is for the paint that's on top after the last pass."
       </p>
       <h3>"Keys"</h3>
       <shortcuts.Sheet commands={keys.commands}/>

@@ -22,17 +22,27 @@ pub var shown_pass: Size? = none
 
 live sketch = @pad.sketch
 pub live plan = plan_for(@sketch, @most_passes)
-pub live shown_drips =
-  if @shown_pass is some(index) { @plan[index].drips } else { @plan.flat_map(pass => pass.drips) }
+
+pub live shown_drips = if @shown_pass is some(index) {
+  @plan[index].drips
+} else {
+  @plan.flat_map(pass => pass.drips)
+}
 
 pub live is_empty = @sketch.rays.is_empty()
 pub live is_painted = @pad.score is not none
 
 pub fn set_copies(chosen: Size) { @copies = chosen }
-pub fn set_most_passes(chosen: PassCount) { replan(() => { @most_passes = chosen }) }
+
+pub fn set_most_passes(chosen: PassCount) {
+  replan(() => { @most_passes = chosen })
+}
+
 pub fn set_comparing(is_on: Bool) { @is_comparing = is_on }
 
-pub fn toggle_pass(index: Size) { @shown_pass = if @shown_pass == index { none } else { index } }
+pub fn toggle_pass(index: Size) {
+  @shown_pass = if @shown_pass == index { none } else { index }
+}
 
 // If the change makes another plan, all of that is shown.
 fn replan(change: fn()) {
