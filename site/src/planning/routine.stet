@@ -76,7 +76,7 @@ pub fn routine_for(plan: [Pass], angle: F64) -> Routine {
     plan.flat_map(acts_for) + [Act.other(:park(angle))],
   )
   claim result.units_to_drip() == plan.sum(pass => units_of(pass.drips))
-  claim result.index == 0 and result.layers.is_empty()
+  claim result.index == 0 and result.ticks_in_move == 0 and result.layers.is_empty()
 
   // A gesture would add paint that isn't in the plan.
   claim every move in result.moves { move is not :pour(_, _) }
@@ -97,6 +97,11 @@ fn moves_for(pass: Pass) -> List<Move> {
   proof sum_by_pieces(pass.drips, pass.drips.chunks(at_a_time).remaining(), drip => Int(drip.units))
   for drips in pass.drips.chunks(at_a_time) {
     invariant moves.sum(units_dripped_by) + _rest.remaining().sum(units_of) == units_of(pass.drips)
+    invariant identical(
+      moves.flat_map(acts_in)
+        + _rest.remaining().flat_map(rest => rest).map(drip => Act.drip(drip)),
+      [Act.other(:begin_pass)] + pass.drips.map(drip => Act.drip(drip)),
+    )
 
     moves.push(:drip(drips))
   }
@@ -127,6 +132,9 @@ pub fn Routine.tick(edit self, edit machine: Machine) -> List<Drop> {
   claim machine.card.poured + @units_to_drip()
     == old machine.card.poured + (old self).units_to_drip() + flow
   claim if not adds_paint { machine.card.poured == old machine.card.poured }
+  claim before set_down(drips, _) {
+    current is some(:drip(planned)) and identical(planned[..], drips)
+  }
 
   // Paint obeys the same rules as it does for a person.
   claim every drop in result { not drop.position.is_on_card() }
