@@ -19,7 +19,7 @@ data Tray {
   losses: List<F64>,
 }
 
-// Such strokes always come back as two groups or more.
+// Strokes that one pass doesn't serve always come back as two groups or more, if two are allowed.
 pub fn deal(strokes: Group, most_groups: Size) -> List<Group> {
   proved require most_groups >= 1
   claim result.size <= most_groups
@@ -43,7 +43,7 @@ pub fn deal(strokes: Group, most_groups: Size) -> List<Group> {
 
   trays
     .filter(tray => not tray.dealt.is_empty())
-    .map(tray => { tray.dealt.sorted().map(index => strokes[index]) })
+    .map(tray => tray.dealt.sorted().map(index => strokes[index]))
 }
 
 // Adds gears until every stroke has one that doesn't cut it into extra runs. After each, it swaps
