@@ -17,6 +17,9 @@ const ticks_an_airing = 32
 // More drops than this would slow the page, so the rest wait their turn to form or to split.
 const most_drops = 700
 
+// The sponge soaks up the wet paint that's at most this far from its middle.
+pub const sponge_reach = 30.0
+
 pub type Card {
   pub readonly film: Film = Film(),
   pub readonly drops: List<Drop> = [],
@@ -74,6 +77,31 @@ pub fn Card.drip(edit self, drop: Drop) {
 
   if drop.position.is_on_card() { drop.settle(edit @film) } else { @flung += drop.units }
   @poured += drop.units
+}
+
+// README.md gives this figure.
+spec fn is_reached(point: Point, places: [Point]) -> Bool {
+  any place in places { point.distance_to(place) <= 30.0 }
+}
+
+// Presses the sponge on each of the places. What it soaks up counts as flung off.
+pub fn Card.soak_up(edit self, places: [Point]) {
+  claim @poured == old @poured and @flung >= old @flung
+  claim same_dry_paint(old @film, @film)
+
+  // A cell is left just as it was, unless the sponge reaches it and takes all its wet paint.
+  claim every cell in 0..cell_count {
+    @film.wet_tint[cell] == old @film.wet_tint[cell]
+      and (@film.wet[cell] == old @film.wet[cell]
+        or (@film.wet[cell] == 0 and is_reached(middle_of(cell), places)))
+  }
+
+  claim identical(@drops, (old @drops).filter(drop => not is_reached(drop.position, places)))
+
+  wet_before = @wet_units()
+  for place in places { @film.lift_around(place, sponge_reach) }
+  @drops.retain(drop => not places.any(place => drop.position.is_within(sponge_reach, place)))
+  @flung += wet_before - @film.wet_total - @drops.sum(drop => Int(drop.units))
 }
 
 // No cell's paint overcomes its grip.

@@ -122,3 +122,43 @@ test "a drip that misses the card counts as flung, as a pour does" {
     expect (card.poured, card.wet_units(), card.flung) == (20_000, 0, 20_000)
   }
 }
+
+// Every cell inside the rim is wet.
+fn flooded_card() -> Card {
+  var card = Card()
+  card.pour(Point {}, 400.0, 50.0, 24_000_000, Color.red.tint)
+  card
+}
+
+// The places are in half cells, so that some cells' middles are exactly 30 from them.
+test "the sponge leaves bare just the cells whose middles are within 30 of it" {
+  flooded = flooded_card()
+  for (x, y) in [(0, 0), (201, -399), (1, 1), (-790, 3), (556, 557), (1, 843), (5000, -5000)] {
+    var card = copy flooded, soaked = 0
+    card.soak_up([Point { x: F64(x), y: F64(y) } / 2.0])
+    for cell, before in flooded.film.wet {
+      (off_x, off_y) = (cell % 800 * 2 - 799 - x, cell / 800 * 2 - 799 - y)
+      is_in_reach = off_x * off_x + off_y * off_y <= 60 * 60
+      if is_in_reach { soaked += before }
+      expect card.film.wet[cell] == (if is_in_reach { 0 } else { before })
+    }
+
+    expect (card.flung, card.poured) == (soaked, 24_000_000) and (soaked > 0) == (x < 5000)
+  }
+}
+
+test "the sponge takes a running drop whole or not at all, going by its middle" {
+  drops = [170.0, 169.9, 230.0, 230.1].map(x => Drop(Point { x }, 20_000, Color.red.tint))
+  var card = Card { drops, poured: 80_000 }
+  card.soak_up([Point { x: 200.0 }])
+  expect card.drops.map(drop => drop.position.x) == [169.9, 230.1] and card.flung == 40_000
+}
+
+test "the sponge takes wet paint from on top of dry, and leaves the dry as it was" {
+  var card = card_with_puddle(100.0)
+  card.blow_dry()
+  card.pour(Point { x: 100.0 }, 10.0, 200.0, 50_000, Color.blue.tint)
+  card.soak_up([Point { x: 100.0 }])
+  expect (card.wet_units(), card.film.dry_total, card.flung) == (0, 450_000, 50_000)
+  expect card.film.tint_at(Point { x: 100.0 }.cell()) == Color.red.tint
+}

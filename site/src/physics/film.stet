@@ -1,7 +1,7 @@
 // The paint that lies on the card, cell by cell. Every change to a cell is made in this file.
 import ./color { Tint, mix, paper }
 import ./footprint { Spot }
-import ./geometry { Cell, Point, cell_count, grid_size, is_inside_rim }
+import ./geometry { Cell, Point, cell_count, grid_line, grid_size, is_inside_rim, middle_of }
 
 // Paint that's this thick hides what's under it.
 pub const opaque = 10.0
@@ -105,6 +105,23 @@ pub fn Film.lift(edit self, cell: Cell, wanted: u32) -> u32 {
   @wet_total -= units
   note_change(edit @tile_versions, cell)
   units
+}
+
+// Takes all the wet paint from the cells whose middles are at most `reach` from `center`.
+pub fn Film.lift_around(edit self, center: Point, reach: F64) {
+  claim @wet_total <= old @wet_total and same_dry_paint(old self, self)
+  claim every cell in 0..cell_count {
+    @wet_tint[cell] == old @wet_tint[cell]
+      and (@wet[cell] == old @wet[cell]
+        or (@wet[cell] == 0 and middle_of(cell).is_within(reach, center)))
+  }
+
+  for row in grid_line(center.y - reach)..=grid_line(center.y + reach) {
+    for column in grid_line(center.x - reach)..=grid_line(center.x + reach) {
+      cell = row * grid_size + column
+      if @wet[cell] > 0 and middle_of(cell).is_within(reach, center) { _ = @lift(cell, @wet[cell]) }
+    }
+  }
 }
 
 // Shares out exactly `units` among the spots around `center`. Most goes where the paint is still
