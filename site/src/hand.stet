@@ -1,27 +1,64 @@
-// The person's hand above the card, and the bottle that it holds.
+// The person's hand above the card, and the bottle or the sponge that it holds.
 import ./physics/bottle { Bottle, Nozzle }
+import ./physics/card { Card }
 import ./physics/color { Color }
 import ./physics/geometry { Point }
+import ./physics/machine { Machine }
+import ./physics/sponge { Sponge }
 
 // A press that ends before the next tick is `tapped`, so that it still pours where it was.
-type Press = up | just_down | down | tapped(Bottle)
+type Press = up | just_down | down | tapped(Bottle) | wiping(Sponge)
 
 pub var color = Color.pink
 pub var nozzle = Nozzle.medium
+
+// The color and the nozzle are kept for when the sponge is put down.
+pub var has_sponge = false
 
 // Where the hand is in the room, unless it has left.
 pub var position: Point? = none
 var press = Press.up
 
 pub live bottle = @position.map(position => Bottle { position, color: @color, nozzle: @nozzle })
-pub live is_squeezing = @press is :just_down | :down
+pub live is_pressing = @press is :just_down | :down | :wiping(_)
+pub live is_wiping = @press is :wiping(_)
 pub live has_tap_waiting = @press is :tapped(_)
 
-pub fn choose_color(chosen: Color) { @color = chosen }
-pub fn choose_nozzle(chosen: Nozzle) { @nozzle = chosen }
+pub fn choose_color(chosen: Color) {
+  @color = chosen
+  @has_sponge = false
+}
 
-pub fn move_to(place: Point) { @position = place }
+pub fn choose_nozzle(chosen: Nozzle) {
+  @nozzle = chosen
+  @has_sponge = false
+}
+
+// This lets go of a bottle that's being squeezed.
+pub fn choose_sponge() {
+  release()
+  @has_sponge = true
+}
+
+pub fn move_to(place: Point) {
+  @position = place
+  if edit @press is :wiping(sponge) { sponge.move_to(place) }
+}
+
 pub fn squeeze() { @press = :just_down }
+pub fn press_sponge(edit machine: Machine, at: Point) { @press = :wiping(Sponge.press(edit machine, at)) }
+
+// This follows each of the machine's ticks.
+pub fn wipe(edit machine: Machine) {
+  if edit @press is :wiping(sponge) { sponge.keep_up(edit machine) }
+}
+
+pub fn lift_sponge(edit card: Card) {
+  if edit @press is :wiping(sponge) {
+    sponge.lift(edit card)
+    @press = :up
+  }
+}
 
 pub fn interrupt() { @press = :up }
 
@@ -43,6 +80,7 @@ pub fn tick() -> Bottle? {
     :up => (:up, none)
     :just_down | :down => (:down, @bottle)
     :tapped(bottle) => (:up, bottle)
+    :wiping(_) => return none
   }
 
   @press = next

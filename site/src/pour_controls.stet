@@ -11,10 +11,14 @@ pub view PourControls() {
     <span id="nozzle-label">"Nozzle"</span>
     <div class="segmented" role="group" aria-labelledby="nozzle-label">
       for nozzle in Nozzle.all {
-        <button aria-pressed={nozzle == hand.nozzle} on.click={hand.choose_nozzle(nozzle)}>
+        <button
+          aria-pressed={nozzle == hand.nozzle and not hand.has_sponge}
+          on.click={studio.choose_nozzle(nozzle)}
+        >
           {nozzle.label}
         </button>
       }
+      <button aria-pressed={hand.has_sponge} on.click={hand.choose_sponge()}>"Sponge"</button>
     </div>
   </div>
   <div class="field">

@@ -4,7 +4,9 @@ import widgets/toasts
 import ./hand
 import ./history { History, Step }
 import ./motor
+import ./physics/bottle { Nozzle }
 import ./physics/card { Card }
+import ./physics/color { Color }
 import ./physics/drop { Drop }
 import ./physics/film { Film }
 import ./physics/geometry { Point }
@@ -34,7 +36,7 @@ pub var routine: Routine? = show_for(0)
 // The page opens with a show, whose card is put aside when the person starts to paint.
 pub var has_sample_card = true
 
-// A show's card is the machine's until the person pours on it, changes the sketch or has it
+// A show's card is the machine's until the person presses on it, changes the sketch or has it
 // painted.
 var is_machines_card = true
 var next_show: Size = 1 + Random.below(1_000_000)
@@ -81,6 +83,7 @@ pub fn tick() -> List<Drop> {
   }
 
   flown = @machine.tick(if @mode == :pour { motor.wanted_spin } else { 0 }, hand.tick())
+  hand.wipe(edit @machine)
   if not flown.is_empty() or not @machine.card.drops.is_empty() { @history.confirm_raise() }
   flown
 }
@@ -113,9 +116,23 @@ pub fn choose_mode(chosen: Mode) {
   if chosen == :pour and @machine.card.would_run_at(motor.speed) { motor.stop() }
 }
 
+// Putting the sponge down ends its press, which would otherwise go on as a pour.
+pub fn choose_color(chosen: Color) {
+  lift_sponge()
+  hand.choose_color(chosen)
+}
+
+pub fn choose_nozzle(chosen: Nozzle) {
+  lift_sponge()
+  hand.choose_nozzle(chosen)
+}
+
+fn lift_sponge() { hand.lift_sponge(edit @machine.card) }
+
 // Ends whatever the hand or the machine was in the middle of.
 fn interrupt() {
   @routine = none
+  lift_sponge()
   hand.interrupt()
   motor.end_whirl()
   sketchpad.drop_stroke()
@@ -124,7 +141,7 @@ fn interrupt() {
 pub fn press_at(position: Point) {
   hand.move_to(position)
   match @mode {
-    :pour => start_pouring()
+    :pour => start_pouring_or_wiping(position)
     :sketch => if @routine is none { start_stroke(position) }
   }
 }
@@ -135,11 +152,12 @@ pub fn move_to(position: Point) {
 }
 
 pub fn release() {
+  lift_sponge()
   hand.release()
   finish_stroke()
 }
 
-fn start_pouring() {
+fn start_pouring_or_wiping(position: Point) {
   finish_tap()
   remember()
   if @has_sample_card { put_on_blank_card() }
@@ -147,7 +165,7 @@ fn start_pouring() {
   @machine.stream = none
   @has_own_work = true
   @is_machines_card = false
-  hand.squeeze()
+  if hand.has_sponge { hand.press_sponge(edit @machine, position) } else { hand.squeeze() }
 }
 
 // A touch stops a card that's still slowing down.
@@ -216,13 +234,13 @@ pub fn stop_or_start() {
   if @is_stopped { work_motor(() => motor.start()) } else { work_motor(() => motor.stop()) }
 }
 
-// A higher speed begins a step, unless it's part of a pour or of an earlier raise.
+// A higher speed begins a step, unless it's part of a press or of an earlier raise.
 fn work_motor(control: fn()) {
   finish_tap()
   speed_before = @slider_speed
   @routine = none
   control()
-  if motor.speed > speed_before and @is_wet and not hand.is_squeezing and not @history.has_raise() {
+  if motor.speed > speed_before and @is_wet and not hand.is_pressing and not @history.has_raise() {
     @history.begin_raise(Work { ..current_work(), speed: speed_before })
   }
 }

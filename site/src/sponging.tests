@@ -1,0 +1,162 @@
+// The sponge on the page. A dot here is 0.2 seconds from Medium, which is 180,000 units.
+import test_tabs { BrowserTab, css, wait }
+import ./helpers {
+  Account, account, drag, look, open_page, open_stopped, painted_around, plan_text, point, pour,
+  seen_at,
+}
+
+with test_tabs
+
+fn chosen(tab: BrowserTab) -> List<Text> {
+  tab.texts(css(`[aria-labelledby="nozzle-label"] [aria-pressed="true"]`))
+}
+
+fn hold_sponge(tab: BrowserTab, x: F64, y: F64, time: Duration) {
+  tab.click("Sponge")
+  pour(tab, x, y, time)
+}
+
+fn open_with_dots(places: [(F64, F64)]) -> BrowserTab {
+  tab = open_stopped()
+  for (x, y) in places { pour(tab, x, y, 200ms) }
+  tab.click("Sponge")
+  tab
+}
+
+fn dots(left: Int, soaked: Int) -> Account {
+  Account {
+    wet: left * 180_000,
+    dry: 0,
+    flung: soaked * 180_000,
+    poured: (left + soaked) * 180_000,
+  }
+}
+
+fn undo(tab: BrowserTab) -> Account {
+  tab.click("Undo")
+  account(tab)
+}
+
+test "a tap of the sponge takes the red dot and leaves the blue, and Undo and Redo follow it" {
+  set_time_limit(120s)
+  tab = open_stopped()
+  for (color, x) in [("Red", 100.0), ("Blue", -250.0)] {
+    tab.click(color)
+    pour(tab, x, 0.0, 200ms)
+  }
+
+  hold_sponge(tab, 100.0, 0.0, 0s)
+  expect [100.0, -250.0].map(x => seen_at(tab, x, 0.0)) == ["paper", "blue"]
+  expect account(tab) == dots(1, 1)
+  expect undo(tab) == dots(2, 0)
+  look(tab)
+  expect [100.0, -250.0].map(x => seen_at(tab, x, 0.0)) == ["red", "blue"]
+  tab.click("Redo")
+  look(tab)
+  expect seen_at(tab, 100.0, 0.0) == "paper" and account(tab) == dots(1, 1)
+}
+
+// A pixel is two cells wide here. physics/card.tests checks the edge cell by cell.
+test "a tap leaves a clean hole in a puddle, which doesn't close up" {
+  set_time_limit(120s)
+  tab = open_stopped()
+  for button in ["Red", "Thick"] { tab.click(button) }
+  pour(tab, 0.0, 0.0, 2s)
+  hold_sponge(tab, 0.0, 0.0, 0s)
+  wiped = account(tab)
+  for pause in [0s, 5s] {
+    wait(pause)
+    expect [0.0, 15.0, 26.0].all(distance => painted_around(tab, distance) == 0)
+    expect [33.0, 45.0, 55.0].all(distance => painted_around(tab, distance) == 60)
+    expect account(tab) == wiped
+  }
+}
+
+test "one jump of the hand wipes all that's on its way, at any frame rate, and is one step" {
+  set_time_limit(120s)
+  places = [(-200.0, 0.0), (0.0, 0.0), (200.0, 0.0), (0.0, 60.0)]
+  for (frames_a_second, pause) in [(60, 0s), (60, 50ms), (2, 0s)] {
+    tab = open_with_dots(places)
+    tab.set_frame_rate(frames_a_second)
+    point(tab, -300.0, 0.0)
+    tab.pointer_down()
+    wait(pause)
+    point(tab, 300.0, 0.0)
+    wait(pause)
+    tab.pointer_up()
+    tab.hover(css("h1"))
+    wait(600ms)
+    expect places.map(((x, y)) => seen_at(tab, x, y)) == ["paper", "paper", "paper", "pink"]
+    expect account(tab) == dots(1, 3)
+    expect undo(tab) == dots(4, 0)
+    tab.close()
+  }
+}
+
+test "held still at 40 rpm, the sponge wipes the outer ring and leaves the inner" {
+  set_time_limit(120s)
+  tab = open_page()
+  tab.click("Fine")
+  for x in [100.0, 200.0] { pour(tab, x, 0.0, 2s) }
+  hold_sponge(tab, 200.0, 0.0, 2s)
+  expect painted_around(tab, 200.0) == 0 and painted_around(tab, 100.0) == 60
+  expect account(tab) == Account { wet: 720_000, dry: 0, flung: 720_000, poured: 1_440_000 }
+}
+
+test "at 180 rpm the sponge misses nothing, with the strobe on or off" {
+  set_time_limit(120s)
+  for is_strobing in [false, true] {
+    tab = open_page()
+    if is_strobing { tab.click("Strobe makes the card seem to stand still") }
+    tab.click("Fine")
+    tab.type("Speed", "180")
+    wait(500ms)
+    pour(tab, 300.0, 0.0, 400ms)
+    wait(2s)
+    expect account(tab).wet > 100_000
+    hold_sponge(tab, 300.0, 0.0, 1s)
+    expect painted_around(tab, 300.0) == 0
+    expect account(tab) == Account { wet: 0, dry: 0, flung: 144_000, poured: 144_000 }
+    tab.close()
+  }
+}
+
+test "the sponge does nothing until it's pressed, and a color brings back the last nozzle" {
+  set_time_limit(120s)
+  tab = open_with_dots([(0.0, 0.0)])
+  for button in ["Thick", "Sponge"] { tab.click(button) }
+  for x in [-100.0, 0.0, 100.0] {
+    point(tab, x, 0.0)
+    wait(50ms)
+  }
+
+  expect chosen(tab) == ["Sponge"] and account(tab) == dots(1, 0)
+  tab.click("Blue")
+  expect chosen(tab) == ["Thick"]
+  pour(tab, 200.0, 0.0, 100ms)
+  expect seen_at(tab, 200.0, 0.0) == "blue" and account(tab).wet == 180_000 + 6 * 36_000
+  tab.click("Sponge")
+  tab.press("c")
+  expect chosen(tab) == ["Thick"] and tab.attribute("Violet", "aria-pressed") == "true"
+  for button in ["Sponge", "Fine"] { tab.click(button) }
+  expect chosen(tab) == ["Fine"]
+}
+
+test "Sketch rays is the same with the sponge in hand, which is still there afterward" {
+  set_time_limit(120s)
+  tab = open_with_dots([(200.0, 0.0)])
+  tab.click("Sketch rays")
+  drag(tab, [(60.0, 0.0), (340.0, 0.0)])
+  expect plan_text(tab).starts_with("8 drips, ") and account(tab) == dots(1, 0)
+  tab.click("Pour paint")
+  expect chosen(tab) == ["Sponge"]
+}
+
+test "the sponge leaves dry paint" {
+  set_time_limit(120s)
+  tab = open_with_dots([(100.0, 0.0)])
+  tab.click("Blow dry")
+  hold_sponge(tab, 100.0, 0.0, 100ms)
+  expect seen_at(tab, 100.0, 0.0) == "pink"
+  expect account(tab) == Account { wet: 0, dry: 180_000, flung: 0, poured: 180_000 }
+}
