@@ -1,8 +1,8 @@
 // The sponge on the page. A dot here is 0.2 seconds from Medium, which is 180,000 units.
-import test_tabs { BrowserTab, css, wait }
+import test_tabs { BrowserTab, css, open_blank_tab, wait }
 import ./helpers {
-  Account, account, drag, look, open_page, open_stopped, painted_around, plan_text, point, pour,
-  seen_at,
+  Account, account, drag, look, open_page, open_show, open_stopped, pixel_of, painted_around,
+  plan_text, point, pour, seen_at, shown_speed,
 }
 
 with test_tabs
@@ -159,4 +159,119 @@ test "the sponge leaves dry paint" {
   hold_sponge(tab, 100.0, 0.0, 100ms)
   expect seen_at(tab, 100.0, 0.0) == "pink"
   expect account(tab) == Account { wet: 0, dry: 180_000, flung: 0, poured: 180_000 }
+}
+
+type Aside = faster | slider | whirl | blow_dry
+
+test "whatever is done to the card while the sponge is down, one Undo gives back all that it took" {
+  set_time_limit(240s)
+  for aside in Aside.all {
+    tab = open_with_dots([(100.0, 0.0), (-350.0, 0.0), (0.0, 200.0)])
+    point(tab, 100.0, 0.0)
+    tab.pointer_down()
+    wait(50ms)
+    expect account(tab) == dots(2, 1)
+    match aside {
+      :faster => for _ in 0..12 { tab.press("d") }
+      :slider => tab.type("Speed", "180")
+      :whirl => tab.press("w")
+      :blow_dry => tab.press_in("Blow dry", "enter")
+    }
+
+    point(tab, 0.0, 200.0)
+    wait(600ms)
+    tab.pointer_up()
+
+    // By then the outer dot has begun to fly off, unless it was dried.
+    wait(900ms)
+    expect (aside, account(tab).wet < 180_000) == (aside, true)
+    expect (aside, undo(tab)) == (aside, dots(3, 0))
+    wait(300ms)
+    expect account(tab) == dots(3, 0) and shown_speed(tab) == "0 rpm"
+    expect undo(tab) == dots(2, 0)
+    tab.close()
+  }
+}
+
+test "putting the sponge down or leaving the mode ends its press, with its path wiped so far" {
+  set_time_limit(120s)
+  for control in ["Blue", "Fine", "Sketch rays"] {
+    tab = open_with_dots([(0.0, 0.0), (200.0, 0.0)])
+    point(tab, -100.0, 0.0)
+    tab.pointer_down()
+    point(tab, 100.0, 0.0)
+    tab.press_in(control, "enter")
+    point(tab, 200.0, 0.0)
+    wait(100ms)
+    tab.pointer_up()
+    expect (control, account(tab)) == (control, dots(1, 1))
+    expect undo(tab) == dots(2, 0)
+    tab.close()
+  }
+}
+
+test "picking the sponge up ends a pour, and Undo ends a wipe" {
+  set_time_limit(120s)
+  tab = open_stopped()
+  point(tab, 100.0, 0.0)
+  tab.pointer_down()
+  wait(200ms)
+  tab.press_in("Sponge", "enter")
+  wait(100ms)
+  tab.pointer_up()
+  expect account(tab) == dots(1, 0)
+  tab.pointer_down()
+  expect account(tab) == dots(0, 1)
+  tab.press("ctrl+z")
+  wait(100ms)
+  tab.pointer_up()
+  expect account(tab) == dots(1, 0)
+}
+
+test "the sponge works by Space and the arrow keys" {
+  set_time_limit(120s)
+  tab = open_with_dots([(120.0, 0.0), (120.0, 100.0), (120.0, 200.0)])
+  tab.focus("The card")
+  tab.key_down("space")
+  for _ in 0..10 { tab.press("down") }
+  tab.key_up("space")
+  for _ in 0..10 { tab.press("down") }
+  wait(50ms)
+  expect account(tab) == dots(1, 2)
+  expect undo(tab) == dots(3, 0)
+}
+
+test "the sponge works by touch, and a second finger doesn't drag it about" {
+  set_time_limit(120s)
+  tab = open_blank_tab()
+  tab.add_touch_screen()
+  tab.resize(960, 640)
+  tab.visit("/")
+  for button in ["Sketch rays", "Pour paint", "Stop"] { tab.click(button) }
+  wait(500ms)
+  for x in [-200.0, 0.0, 200.0] { pour(tab, x, 0.0, 200ms) }
+  tab.tap("Sponge")
+  tab.finger_down(css("canvas"), pixel_of(-200.0), pixel_of(0.0))
+  tab.finger_down(css("canvas"), pixel_of(200.0), pixel_of(0.0), finger: 2)
+  tab.finger_move(css("canvas"), pixel_of(210.0), pixel_of(0.0), finger: 2)
+  tab.finger_move(css("canvas"), pixel_of(0.0), pixel_of(0.0))
+  wait(50ms)
+  tab.finger_up(finger: 2)
+  tab.finger_up()
+  expect account(tab) == dots(1, 2)
+  expect undo(tab) == dots(3, 0)
+}
+
+test "the sponge takes over from a show, and the opening show's card is put aside" {
+  set_time_limit(120s)
+  tab = open_show()
+  wait(500ms)
+  hold_sponge(tab, 0.0, 0.0, 100ms)
+  expect account(tab) == dots(0, 0)
+  expect undo(tab).poured > 0
+  tab.click("Surprise me")
+  wait(500ms)
+  poured = account(tab).poured
+  hold_sponge(tab, 0.0, 0.0, 300ms)
+  expect account(tab).poured == poured > 0
 }

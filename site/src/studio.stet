@@ -252,7 +252,7 @@ pub fn turn_other_way() {
 
 pub fn whirl() {
   finish_tap()
-  if @is_wet and not motor.whirl.running { remember() }
+  if @is_wet and not motor.whirl.running { remember_unless_wiping() }
   @routine = none
   motor.whirl()
 }
@@ -260,7 +260,7 @@ pub fn whirl() {
 pub fn set_strobe(is_on: Bool) { @machine.is_strobing = is_on }
 
 pub fn blow_dry() {
-  remember()
+  remember_unless_wiping()
   @routine = none
   @machine.card.blow_dry()
 }
@@ -301,6 +301,11 @@ fn speed_to_come_back_at() -> Int {
 }
 
 fn remember() { @history.record(current_work()) }
+
+// A step in the middle of a wipe would keep one Undo from giving back all that the sponge took.
+fn remember_unless_wiping() {
+  if not hand.is_wiping { remember() }
+}
 
 // The machine halts for this, and then turns a wet card no faster than before. Otherwise a whirl or
 // a higher speed would throw its paint, and there'd be no step to bring that back.

@@ -47,6 +47,7 @@ test "a show that I've poured on is kept, and so is that show without my paint" 
 
 table Touch     | makes_it_mine: Bool {
   pour          | true
+  sponge        | true
   sketch        | true
   clear_sketch  | true
   drip_and_spin | true
@@ -61,6 +62,10 @@ fn apply(tab: BrowserTab, touch: Touch) {
   if touch is :sketch | :clear_sketch | :drip_and_spin | :change_mode { tab.click("Sketch rays") }
   match touch {
     :pour => dot(tab, 100.0, 0.0)
+    :sponge => {
+      tab.click("Sponge")
+      dot(tab, 100.0, 0.0)
+    }
     :sketch => drag(tab, [(0.0, 100.0), (0.0, 200.0)])
     :clear_sketch => tab.click("Clear sketch")
     :drip_and_spin => tab.click("Drip and spin")
@@ -75,7 +80,7 @@ fn apply(tab: BrowserTab, touch: Touch) {
   }
 }
 
-test "a show's card is the machine's until I pour, change the sketch or press Drip and spin" {
+test "a show's card is the machine's until I pour, sponge, change the sketch or press Drip and spin" {
   set_time_limit(240s)
   for touch in Touch.all {
     tab = open_with_two_puddles()
