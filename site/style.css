@@ -80,6 +80,9 @@ h1 em { color: var(--gold) }
 .buttons > button:not(.primary, :disabled):hover { background: #3b3169 }
 .segmented, .segmented button { flex: 1 }
 
+/* With the usual padding, the nozzles and the sponge would overflow a small phone. */
+.segmented button { padding-inline: 0.25rem }
+
 .segmented button[aria-pressed="true"],
 .buttons > button[aria-pressed="true"]:enabled,
 .buttons > button[aria-pressed="true"]:enabled:hover {

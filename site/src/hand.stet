@@ -22,6 +22,7 @@ var press = Press.up
 pub live bottle = @position.map(position => Bottle { position, color: @color, nozzle: @nozzle })
 pub live is_pressing = @press is :just_down | :down | :wiping(_)
 pub live is_wiping = @press is :wiping(_)
+pub live sponge_landing: Point? = if @press is :wiping(sponge) { sponge.landing() } else { none }
 pub live has_tap_waiting = @press is :tapped(_)
 
 pub fn choose_color(chosen: Color) {

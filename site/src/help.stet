@@ -20,6 +20,10 @@ pub view Help() {
         "come back to Pour paint, it's stopped."
       </p>
       <p>
+        "The sponge soaks up the wet paint that it passes over, and is wrung out into the drum, so "
+        "that paint counts as flung off."
+      </p>
+      <p>
         "To get just the rays that you want, sketch them. The machine chooses the drips and the "
         "spins. Strokes that want different spins, or crowd each other, are painted in separate "
         "passes, up to the number that you allow. The card is blow-dried between passes, so a later "

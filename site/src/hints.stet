@@ -1,8 +1,10 @@
 // One line under the machine, which says what to try next.
+import ./hand
 import ./sketchpad
 import ./studio
 
 pub live hint: Text = match studio.mode {
+  :pour if hand.has_sponge => sponging_hint()
   :pour => pouring_hint()
   :sketch => sketching_hint()
 }
@@ -12,12 +14,20 @@ fn pouring_hint() -> Text {
     "This one is the machine's. Press on the card to start your own."
   } else if studio.is_showing {
     "Watch the bottle: it only rocks in and out, and the turning card does the rest."
-  } else if studio.is_blank {
+  } else if studio.is_bare {
     "Press on the card to pour. Hold still for a ring, or rock in and out for petals."
   } else if studio.is_wet {
     "Add more colors, and press Whirl or raise the speed to make thick paint run."
   } else {
     "Dry paint never moves, so you can pour another layer on top."
+  }
+}
+
+fn sponging_hint() -> Text {
+  if studio.has_sample_card {
+    "This one is the machine's. Pour your own, and the sponge can mop up its slips."
+  } else {
+    "Press the sponge on wet paint to mop it up. Dry paint stays where it is."
   }
 }
 

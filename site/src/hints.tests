@@ -1,5 +1,5 @@
 import test_tabs { BrowserTab, css }
-import ./helpers { dot, drag, open_stopped }
+import ./helpers { dot, drag, open_show, open_stopped }
 
 with test_tabs
 
@@ -22,4 +22,20 @@ test "the hint follows what's on the card" {
   expect hint_starts(tab, "The machine is following the plan.")
   tab.click("Surprise me")
   expect hint_starts(tab, "Watch the bottle")
+}
+
+test "the sponge has its own hints, and a card that it has wiped bare is ready to pour on" {
+  set_time_limit(120s)
+  tab = open_show()
+  tab.click("Sponge")
+  expect hint_starts(tab, "This one is the machine's. Pour your own, and the sponge")
+  for button in ["Sketch rays", "Pour paint", "Stop", "Medium"] { tab.click(button) }
+  dot(tab, 0.0, 0.0)
+  tab.click("Sponge")
+  expect hint_starts(tab, "Press the sponge on wet paint")
+  dot(tab, 0.0, 0.0)
+  tab.click("Medium")
+  expect hint_starts(tab, "Press on the card to pour.")
+  tab.click("How it works")
+  expect tab.has_text(css(".help"), "The sponge soaks up the wet paint")
 }

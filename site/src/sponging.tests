@@ -275,3 +275,38 @@ test "the sponge takes over from a show, and the opening show's card is put asid
   hold_sponge(tab, 0.0, 0.0, 300ms)
   expect account(tab).poured == poured > 0
 }
+
+test "the pointer shows a sponge as wide as its reach, in place of the bottle" {
+  set_time_limit(120s)
+  tab = open_stopped()
+  for (button, bottle) in [("Medium", "pink"), ("Sponge", "paper")] {
+    tab.click(button)
+    point(tab, 0.0, 0.0)
+    wait(50ms)
+    expect seen_at(tab, 60.0, -58.0) == bottle
+    expect (seen_at(tab, -20.0, 15.0) == "paper") == (button == "Medium")
+  }
+
+  expect painted_around(tab, 27.0) == 60 and painted_around(tab, 33.0) == 0
+  tab.click("Sketch rays")
+  point(tab, 0.0, 0.0)
+  wait(50ms)
+  expect seen_at(tab, 0.0, 0.0) == "pink" and painted_around(tab, 15.0) == 0
+}
+
+test "the four choices fit on one line in a window 390 wide" {
+  set_time_limit(120s)
+  for has_touch in [false, true] {
+    tab = open_blank_tab()
+    if has_touch { tab.add_touch_screen() }
+    tab.resize(390, 800)
+    tab.visit("/")
+    boxes = ["Fine", "Medium", "Thick", "Sponge"].map(label => tab.bounding_box(label))
+    expect boxes.all(box => box.y == boxes[0].y and 0.0 < box.x and box.x + box.width < 390.0)
+    for part in ["html", ".segmented", ".segmented :nth-child(2)", ".segmented :nth-child(4)"] {
+      expect not tab.overflows_horizontally(css(part))
+    }
+
+    tab.close()
+  }
+}

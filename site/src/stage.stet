@@ -34,7 +34,13 @@ fn animate(canvas: HTMLCanvasElement) {
     fit_to_screen(canvas)
     scene.draw_machine(studio.machine, owed_ms / tick_ms, draw_sketch)
     if bottle_in_view() is some(bottle) { scene.draw_bottle(bottle, studio.machine) }
-    if studio.mode == :sketch and hand.position is some(at) { scene.draw_pen_tip(at, hand.color) }
+    if hand.position is some(at) {
+      if studio.mode == :sketch {
+        scene.draw_pen_tip(at, hand.color)
+      } else if hand.has_sponge {
+        scene.draw_sponge(at, hand.sponge_landing, studio.machine)
+      }
+    }
   }
 }
 
@@ -58,7 +64,7 @@ fn draw_sketch(pen: Pen) {
 
 fn bottle_in_view() -> Bottle? {
   if studio.routine?.bottle is some(bottle) { return bottle }
-  if studio.mode == :pour { hand.bottle } else { none }
+  if studio.mode == :pour and not hand.has_sponge { hand.bottle } else { none }
 }
 
 fn fit_to_screen(canvas: HTMLCanvasElement) {

@@ -51,6 +51,7 @@ var has_own_work = false
 pub live can_undo = @history.can_undo()
 pub live can_redo = @history.can_redo()
 pub live is_blank = @machine.card.poured == 0
+pub live is_bare = @machine.card.flung == @machine.card.poured
 pub live is_wet = @machine.card.wet_units() > 0
 pub live is_stopped = motor.is_stopped and @routine is none
 pub live is_painting_sketch = @mode == :sketch and @routine is not none

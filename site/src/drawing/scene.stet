@@ -1,7 +1,7 @@
-// Puts the drum, the card and the bottle together on the page's canvas.
+// Puts the drum, the card and the bottle or sponge together on the page's canvas.
 import browser
 import ../physics/bottle { Bottle }
-import ../physics/card { Card }
+import ../physics/card { Card, sponge_reach }
 import ../physics/color { Color, css_of }
 import ../physics/drop { Drop }
 import ../physics/geometry { Point }
@@ -10,6 +10,7 @@ import ./bottle_picture { draw_bottle, draw_ring_guide }
 import ./drum { Drum, draw_clips, room_size }
 import ./painting { Painting }
 import ./pen { Pen, fill_circle, ink, stroke_circle }
+import ./sponge_picture { draw_sponge }
 
 pub type Scene { pen: Pen, drum: Drum, painting: Painting, card_number: Int = 0 }
 
@@ -63,4 +64,18 @@ pub fn Scene.draw_bottle(self, bottle: Bottle, machine: Machine) {
   }
 
   draw_bottle(@pen, bottle, is_squeezed)
+}
+
+// `landing` is where the sponge is on the card, if it's pressed down.
+pub fn Scene.draw_sponge(self, position: Point, landing: Point?, machine: Machine) {
+  if landing is none and machine.spin != 0 and position.is_on_card() {
+    draw_ring_guide(@pen, position)
+  }
+
+  // Under the strobe, the patch that's being wiped seems to circle the card.
+  if machine.is_strobing and landing is some(place) {
+    stroke_circle(@pen, place.turned(machine.angle), sponge_reach - 1.5, ink, 3.0)
+  }
+
+  draw_sponge(@pen, position, landing is not none)
 }
