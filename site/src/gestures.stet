@@ -1,4 +1,5 @@
 // Turns the pointer, the wheel and the keys on the canvas into movements of the hand.
+import browser
 import ./drawing/drum { room_size }
 import ./hand
 import ./physics/geometry { Point }
@@ -35,7 +36,22 @@ pub fn press(event: PointerEvent) {
 
 pub fn follow(event: PointerEvent) {
   if @presser is some(:pointer(id)) and id != event.id { return }
+  if hand.is_wiping {
+    for position in positions_merged_into(event) { studio.move_to(position) }
+  }
+
   studio.move_to(position_of(event))
+}
+
+// A browser reports one move to a frame, which would cut the corners of a quick wipe. Some can't
+// give the rest.
+fn positions_merged_into(event: PointerEvent) -> List<Point> {
+  native = browser.event_of(event.handle)?.as<browser.PointerEvent>() else return []
+  merged = native.get_coalesced_events() catch _ { return [] }
+  merged.map(move => {
+    (x, y) = (event.x + move.client_x - event.client_x, event.y + move.client_y - event.client_y)
+    position_of(PointerEvent { ..event, x, y })
+  })
 }
 
 pub fn lift(event: PointerEvent) { end_press(:pointer(event.id)) }

@@ -47,7 +47,10 @@ pub fn move_to(place: Point) {
 }
 
 pub fn squeeze() { @press = :just_down }
-pub fn press_sponge(edit machine: Machine, at: Point) { @press = :wiping(Sponge.press(edit machine, at)) }
+
+pub fn press_sponge(edit machine: Machine, at: Point) {
+  @press = :wiping(Sponge.press(edit machine, at))
+}
 
 // This follows each of the machine's ticks.
 pub fn wipe(edit machine: Machine) {
