@@ -20,6 +20,9 @@ const most_drops = 700
 // The sponge soaks up the wet paint that's at most this far from its middle.
 pub const sponge_reach = 30.0
 
+// Neighboring places on the sponge's path cover nearly the same cells, so this many share a search.
+const places_a_search = 16
+
 pub type Card {
   pub readonly film: Film = Film(),
   pub readonly drops: List<Drop> = [],
@@ -99,8 +102,8 @@ pub fn Card.soak_up(edit self, places: [Point]) {
   claim identical(@drops, (old @drops).filter(drop => not is_reached(drop.position, places)))
 
   wet_before = @wet_units()
-  for place in places { @film.lift_around(place, sponge_reach) }
-  @drops.retain(drop => not places.any(place => drop.position.is_within(sponge_reach, place)))
+  for stretch in places.chunks(places_a_search) { @film.lift_around(stretch, sponge_reach) }
+  @drops.retain(drop => not drop.position.is_within(sponge_reach, places))
   @flung += wet_before - @film.wet_total - @drops.sum(drop => Int(drop.units))
 }
 

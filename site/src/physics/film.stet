@@ -107,21 +107,36 @@ pub fn Film.lift(edit self, cell: Cell, wanted: u32) -> u32 {
   units
 }
 
-// Takes all the wet paint from the cells whose middles are at most `reach` from `center`.
-pub fn Film.lift_around(edit self, center: Point, reach: F64) {
+// Takes all the wet paint from the cells whose middles are at most `reach` from one of the places.
+// It searches the whole box around them, so it's quickest if they're close together.
+pub fn Film.lift_around(edit self, places: [Point], reach: F64) {
   claim @wet_total <= old @wet_total and same_dry_paint(old self, self)
   claim every cell in 0..cell_count {
     @wet_tint[cell] == old @wet_tint[cell]
       and (@wet[cell] == old @wet[cell]
-        or (@wet[cell] == 0 and middle_of(cell).is_within(reach, center)))
+        or (@wet[cell] == 0 and middle_of(cell).is_within(reach, places)))
   }
 
-  for row in grid_line(center.y - reach)..=grid_line(center.y + reach) {
-    for column in grid_line(center.x - reach)..=grid_line(center.x + reach) {
-      cell = row * grid_size + column
-      if @wet[cell] > 0 and middle_of(cell).is_within(reach, center) { _ = @lift(cell, @wet[cell]) }
+  (top, bottom) = lines_within(reach, places.map(place => place.y))
+  (left, right) = lines_within(reach, places.map(place => place.x))
+  for row in top..=bottom {
+    for cell in row * grid_size + left..=row * grid_size + right {
+      if @wet[cell] > 0 and middle_of(cell).is_within(reach, places) { _ = @lift(cell, @wet[cell]) }
     }
   }
+}
+
+// The first and last rows, or columns, that are within `reach` of any of the coordinates.
+fn lines_within(reach: F64, coordinates: [F64]) -> (Int, Int) {
+  claim 0 <= result.0 and result.1 < grid_size
+
+  var first = grid_size, last = 0
+  for coordinate in coordinates {
+    first = min(first, grid_line(coordinate - reach))
+    last = max(last, grid_line(coordinate + reach))
+  }
+
+  (first, last)
 }
 
 // Shares out exactly `units` among the spots around `center`. Most goes where the paint is still

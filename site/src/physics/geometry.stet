@@ -27,7 +27,9 @@ pub fn Point.distance_to(self, other: Point) -> F64 { (other - self).length() }
 pub fn Point.toward(self, other: Point, share: F64) -> Point { self + (other - self) * share }
 pub fn Point.is_on_card(self) -> Bool { @length() <= card_radius }
 
-pub fn Point.is_within(self, reach: F64, other: Point) -> Bool { @distance_to(other) <= reach }
+pub fn Point.is_within(self, reach: F64, places: [Point]) -> Bool {
+  places.any(place => @distance_to(place) <= reach)
+}
 
 pub fn Point.turned(self, angle: F64) -> Point {
   (cos, sin) = (angle.cos(), angle.sin())
