@@ -33,6 +33,7 @@ pub fn Sponge.press(edit machine: Machine, position: Point) -> Sponge {
 spec fn is_only_wiped(before: Card, after: Card) -> Bool {
   after.poured == before.poured
     and same_dry_paint(before.film, after.film)
+    and after.flung >= before.flung
     and after.drops.size <= before.drops.size
     and every cell, units in after.film.wet { units == 0 or units == before.film.wet[cell] }
 }
