@@ -42,3 +42,46 @@ Four bugs, worst first, each seen in Chromium. Places are in cells right of and 
 - A minute of Thick in one place and then 180 rpm, which stayed above 30 frames a second.
 - 3,000 generated scribbles at Passes 4, which were all planned with no empty pass. Another 400 were painted, as were 24 dense sketches with up to 912 drips in a pass, and none left paint away from its preview. Of 615 long curls, one left 6 cells between 20 and 25 from its dotted lines, where README.md says 20.
 - Straight rays from the very center, and short ones at the rim, which all met README.md's least scores.
+
+## 2027-01-09, a second review, at b7d11e3
+
+The code is the same, so bugs 1 to 4 still stand. Here are four more, worst first, each seen in the released page in Chromium.
+
+### 5. Thick paint on a turning card never dries
+
+- **Input.** On a blank card at the usual 40 rpm, hold Thick at (100, 0) for 6 seconds. Let go, and touch nothing that changes the paint or the speed.
+- **Right answer.** The paint runs as far as it can, and then Wet falls to 0. README.md and How it works both say that paint "dries in about half a minute".
+- **What it did.** Of 12,924,000 units, 4,454,000 were wet after 2 minutes, and 4,083,000 after 5. None was flung off in those last 3 minutes. It all dried within 36 seconds of Stop.
+- **Also.** On the stopped card, pour Thick at (100, 0) for 2 seconds, and press Start. After 5 minutes, 737,000 units were wet, with beads still on the puddle. In a test of the machine, 24 of 300 random cards were still wet after 5 minutes, at speeds from 26 to 151 rpm. There, drops were still running on most ticks after 100 seconds, in each of 22 puddles that stayed wet.
+
+### 6. Under the strobe, the sponge and the bottle can miss the pointer on a stopped card
+
+- **Input.** Turn the strobe on, as it is from the start for anyone who asks for less motion. At 40 rpm, hold Fine at (200, 0) for 2 seconds, which draws a ring. Press the sponge at the center, and keep it down. Press S, wait until the page shows 0 rpm, and drag to (200, 0).
+- **Right answer.** A gap in the ring at (200, 0). The card is still, so the strobe has no turning to hide. The ticket says that the sponge soaks up "the paint within 30 cells of the pointer", and "takes none from beyond its reach".
+- **What it did.** The paint under the sponge stayed, and a gap was wiped 280 to 400 cells away. In three tries it was at the top, the left and the bottom. A thin circle marks the place, but only once the sponge is there. One Undo gave the paint back.
+- **Also.** It needs no keys. With the strobe on at 180 rpm, click Stop, and half a second later press the bottle at the center. Wait for 0 rpm, and drag to the right. The line went nearly straight up.
+
+### 7. In a high-contrast theme, the colors can't be told apart
+
+- **Input.** Open the page with `forced-colors: active`, which Windows' contrast themes set. I used Chromium's emulation of it, dark and light.
+- **Right answer.** Each swatch shows its paint, since it has no words on it.
+- **What it did.** Nine of the ten were the same empty circle. Only the chosen one had its color, though the card kept all of its own.
+
+### 8. If the browser resets its graphics, the card vanishes
+
+- **Input.** With Chromium drawing canvases on the GPU, pour a ring, press Whirl, and then Blow dry. Restart the GPU process, as a fault in a graphics driver does. I used DevTools' `Browser.crashGpuProcess`, with SwiftShader as the GPU.
+- **Right answer.** The painting is shown again, since the page still has it.
+- **What it did.** The drum and the clips came back, with no card and no paint between them, while Dry still said 2,773,177. It looks lost, and a reload would lose it. The next pour brought it back, but the drum's new stains were then in the wrong places.
+
+### For the owner to decide
+
+- **Should a short ray near the center get its own pass, rather than come out several times too long?** With eight copies at Passes 3, drag red from (0, 0) to (370, 0), and blue from (0, 0) to (55, 23). The plan is one pass at 105 rpm. The blue rays end about 205 cells out, where they were sketched to 60, and 19% of the paint goes astray. Sketched alone, they get 175 rpm, and none does. README.md's rule counts them as served, so two passes go unused.
+- **Should a second finger be able to press the buttons?** With one finger pouring, in Chromium's emulation of touch, a tap on Stop or Whirl did nothing, though the slider worked. So by touch there's no whirl in the middle of a press.
+
+### Also tried, with no bug found
+
+- 60 Undos and Redos over pours, wipes and Blow dry. Each gave the same pixels as before, on the screen and in the picture that Save draws. After 450 more steps, the page's data was under 140 MB.
+- The tests of the physics, the history, the routines and the score, run as JavaScript by `stet test --js`.
+- 150 shows, and 1,200 plans for strokes from near the center, which all finished.
+- 250 fans of straight rays, most of them short and far out. All that I painted, which included each that got a curling spin or several passes, met README.md's least scores. In 900 sets of close curls, the long runs kept their colors. Rings from 26 to 390 cells in radius scored 86% or more, with any number of copies.
+- The shortcuts with nothing focused, the warning before a reload, the right button and How it works in the middle of a pour, and five windows from 320 to 768 wide, of which none scrolled sideways.
