@@ -1,4 +1,5 @@
 // How long paint stays wet on a card that's left alone.
+import random
 import ./bottle { Bottle, Nozzle }
 import ./geometry { Point }
 import ./grip { Spin }
@@ -16,7 +17,7 @@ fn leave_alone(edit machine: Machine, spin: Spin, seconds: Int) {
 }
 
 fn expect_dry_after_a_minute(edit machine: Machine, spin: Spin) {
-  leave_alone(edit machine, spin, 60)
+  machine.leave_for_a_minute(spin)
   card = machine.card
   expect card.wet_units() == 0 and card.drops.is_empty()
   expect card.film.dry_total + card.flung == card.poured
@@ -55,4 +56,17 @@ test "a dot is all wet after 25 seconds, and the rays that a whirl makes of it g
   expect beyond_dot.all(cell => machine.card.film.dry[cell] == 0)
   leave_alone(edit machine, 0, 33)
   expect machine.card.wet_units() == 0
+}
+
+// A minute of running paint takes a while, so 24 cards are drawn. Most are slow, since there thick
+// paint creeps and isn't soon flung off.
+test "whatever was poured, and at whatever speed it's left, a card is dry a minute later" {
+  set_time_limit(240s)
+  var rng = random.new(1)
+  for _ in 0..24 {
+    nozzle = Nozzle.all[rng.below(Nozzle.all.size)]
+    var machine = poured_at(rng.below(121) - 60, nozzle, rng.float() * 250.0, rng.below(360))
+    fastest = if rng.below(4) == 0 { 180 } else { 70 }
+    expect_dry_after_a_minute(edit machine, rng.below(2 * fastest + 1) - fastest)
+  }
 }

@@ -67,6 +67,14 @@ pub fn Machine.tick(edit self, wanted_spin: Spin, bottle: Bottle?) -> List<Drop>
   flown
 }
 
+// The page ticks as its frames come, and doesn't call this. It's here to state a rule about ticks:
+// whatever is on the card, it's dry a minute after the last pour and the last choice of a speed.
+pub fn Machine.leave_for_a_minute(edit self, wanted_spin: Spin) {
+  claim @card.wet_units() == 0
+
+  for _ in 0..60 * ticks_a_second { _ = @tick(wanted_spin, none) }
+}
+
 fn next_spin(spin: Spin, wanted: Spin) -> Spin {
   claim min(spin, wanted) <= result <= max(spin, wanted)
   claim spin == wanted or result != spin
