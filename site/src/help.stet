@@ -16,8 +16,9 @@ pub view Help() {
       <p>
         "A drop runs only when its thickness, its distance from the center and the spin overcome "
         "its grip. It picks up the wet colors that it crosses, and curls above 100 rpm. Paint dries "
-        "in about half a minute, and then never moves. If the motor would throw wet paint when you "
-        "come back to Pour paint, it's stopped."
+        "in about half a minute, and then never moves. Even paint that keeps running is dry within "
+        "a minute if you leave it alone. If the motor would throw wet paint when you come back to "
+        "Pour paint, it's stopped."
       </p>
       <p>
         "The sponge soaks up the wet paint that it passes over, and is wrung out into the drum, so "

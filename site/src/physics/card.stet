@@ -14,6 +14,10 @@ const probe_stride = 395_543
 // The air passes over the whole card in this many ticks.
 const ticks_an_airing = 32
 
+// Running paint wets the cells that it crosses afresh, so a thick puddle could creep for ever. A
+// card that's left alone for this many ticks, which is just under a minute, dries all the same.
+pub const ticks_to_dry_out = 58 * 60
+
 // More drops than this would slow the page, so the rest wait their turn to form or to split.
 const most_drops = 700
 
@@ -30,6 +34,10 @@ pub type Card {
   pub readonly flung: Int = 0,
   next_probe: Cell = 0,
   next_airing: Int where 0 <= it < ticks_an_airing = 0,
+
+  // The speed that was last asked for, and the ticks since that changed or any paint was poured.
+  pub readonly steady_spin: Spin = 0,
+  pub readonly ticks_left_alone: Size = 0,
 }
   // Paint on the card plus paint flung off always equals the units poured.
   claim @film.wet_total + @film.dry_total + units_in(@drops) + @flung == @poured
@@ -70,6 +78,7 @@ pub fn Card.pour(edit self, at: Point, radius: F64, level: F64, units: u32, tint
   }
 
   @poured += units
+  @ticks_left_alone = 0
 }
 
 // Sets one drop down, and lets it slump. One that misses the card counts as flung off.
@@ -80,6 +89,7 @@ pub fn Card.drip(edit self, drop: Drop) {
 
   if drop.position.is_on_card() { drop.settle(edit @film) } else { @flung += drop.units }
   @poured += drop.units
+  @ticks_left_alone = 0
 }
 
 // README.md gives this figure.
@@ -233,6 +243,15 @@ pub fn Card.air(edit self) {
   band = cell_count / ticks_an_airing
   @film.air(@next_airing * band, (@next_airing + 1) * band)
   @next_airing = (@next_airing + 1) % ticks_an_airing
+}
+
+// Counts one tick, and dries what's still wet once the card has been left alone for long enough.
+pub fn Card.age(edit self, wanted_spin: Spin) {
+  claim if @ticks_left_alone >= ticks_to_dry_out { @wet_units() == 0 }
+
+  @ticks_left_alone = if wanted_spin == @steady_spin { @ticks_left_alone + 1 } else { 0 }
+  @steady_spin = wanted_spin
+  if @ticks_left_alone >= ticks_to_dry_out and @wet_units() > 0 { @blow_dry() }
 }
 
 // Stops every drop where it is, and dries all the paint at once.

@@ -1,6 +1,8 @@
 // How long paint stays wet on a card that's left alone.
 import random
 import ./bottle { Bottle, Nozzle }
+import ./color { Color }
+import ./drop { Drop }
 import ./geometry { Point }
 import ./grip { Spin }
 import ./machine { Machine }
@@ -56,6 +58,24 @@ test "a dot is all wet after 25 seconds, and the rays that a whirl makes of it g
   expect beyond_dot.all(cell => machine.card.film.dry[cell] == 0)
   leave_alone(edit machine, 0, 33)
   expect machine.card.wet_units() == 0
+}
+
+test "a pour, a drip or another speed gives paint that has been running its half minute again" {
+  set_time_limit(120s)
+  var running = poured_at(40, :medium, 100.0, 4 * 60)
+  leave_alone(edit running, 40, 55)
+  expect running.card.wet_units() > 0
+  for (touch, spin) in [("pour", 40), ("drip", 40), ("stop", 0)] {
+    var machine = copy running
+    place = Point { x: 10.0 }
+    if touch == "pour" {
+      machine.card.pour(place, 10.0, 200.0, 50_000, Color.red.tint)
+    }
+
+    if touch == "drip" { machine.card.drip(Drop(place, 20_000, Color.red.tint)) }
+    leave_alone(edit machine, spin, 30)
+    expect (touch, machine.card.wet_units() > 0) == (touch, true)
+  }
 }
 
 // A minute of running paint takes a while, so 24 cards are drawn. Most are slow, since there thick

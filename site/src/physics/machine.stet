@@ -1,7 +1,7 @@
 // The spinner: a motor that turns the card under a bottle, a tick at a time.
 import math { tau }
 import ./bottle { Bottle, Stream }
-import ./card { Card, runners_among, stayed_put, units_in }
+import ./card { Card, runners_among, stayed_put, ticks_to_dry_out, units_in }
 import ./drop { Drop }
 import ./film { keeps_dry_paint, none_taken }
 import ./grip { Spin }
@@ -47,6 +47,14 @@ pub fn Machine.tick(edit self, wanted_spin: Spin, bottle: Bottle?) -> List<Drop>
     @card.drops.is_empty() and result.is_empty() and none_taken(old @card.film, @card.film)
   }
 
+  // A card that's left alone gets a tick nearer to drying out, and is dry once it's there.
+  claim @card.steady_spin == wanted_spin
+  claim if bottle is none and wanted_spin == old @card.steady_spin {
+    @card.ticks_left_alone == old @card.ticks_left_alone + 1
+  }
+
+  claim if @card.ticks_left_alone >= ticks_to_dry_out { @card.wet_units() == 0 }
+
   @spin = next_spin(@spin, wanted_spin)
   turn = turn_at(@spin)
   if bottle is some(squeezed) {
@@ -64,6 +72,7 @@ pub fn Machine.tick(edit self, wanted_spin: Spin, bottle: Bottle?) -> List<Drop>
 
   flown = @card.flow(@spin)
   @card.air()
+  @card.age(wanted_spin)
   flown
 }
 
@@ -72,7 +81,11 @@ pub fn Machine.tick(edit self, wanted_spin: Spin, bottle: Bottle?) -> List<Drop>
 pub fn Machine.leave_for_a_minute(edit self, wanted_spin: Spin) {
   claim @card.wet_units() == 0
 
-  for _ in 0..60 * ticks_a_second { _ = @tick(wanted_spin, none) }
+  for done in 0..60 * ticks_a_second {
+    invariant done == 0 or (@card.steady_spin == wanted_spin and @card.ticks_left_alone >= done - 1)
+
+    _ = @tick(wanted_spin, none)
+  }
 }
 
 fn next_spin(spin: Spin, wanted: Spin) -> Spin {
