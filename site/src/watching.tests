@@ -1,6 +1,9 @@
 // What Undo has left after the machine's shows.
 import test_tabs { BrowserTab, wait }
-import ./helpers { Account, account, dot, drag, open_with_two_puddles, red_puddle, two_puddles }
+import ./helpers {
+  Account, account, dot, drag, open_sketching, open_with_two_puddles, plan_text, red_puddle,
+  two_puddles,
+}
 
 with test_tabs
 
@@ -43,6 +46,24 @@ test "a show that I've poured on is kept, and so is that show without my paint" 
   expect undo(tab).poured == with_dot.poured
   expect undo(tab).poured == without_dot.poured
   expect undo(tab) == two_puddles
+}
+
+test "after shows, Undo gives my blank card back with both its strokes" {
+  set_time_limit(120s)
+  for shows in [1, 3] {
+    tab = open_sketching("×8")
+    drag(tab, [(60.0, 0.0), (340.0, 0.0)])
+    drag(tab, [(60.0, 25.0), (300.0, 125.0)])
+    expect plan_text(tab).starts_with("16 drips, ")
+
+    // Each is watched for a different time, so that its figures are its own.
+    watched = List.filled_by(shows, index => watch_show(tab, 1s + 100ms * index))
+    if shows == 3 { expect undo(tab) == watched[1] }
+    expect undo(tab).poured == 0 and tab.attribute("Sketch rays", "aria-selected") == "true"
+    expect plan_text(tab).starts_with("16 drips, ")
+    expect undo(tab).poured == 0 and plan_text(tab).starts_with("8 drips, ")
+    tab.close()
+  }
 }
 
 table Touch     | makes_it_mine: Bool {
