@@ -1,7 +1,8 @@
 // What Undo has left after the machine's shows.
+import random
 import test_tabs { BrowserTab, wait }
 import ./helpers {
-  Account, account, dot, drag, open_sketching, open_with_two_puddles, plan_text, red_puddle,
+  Account, account, dot, drag, open_sketching, open_with_two_puddles, paint, plan_text, red_puddle,
   two_puddles,
 }
 
@@ -114,6 +115,59 @@ test "a show's card is the machine's until I pour, sponge, change the sketch or 
     // A card of mine is a step, and so is the show that it was made from.
     for _ in 0..(if touch.makes_it_mine { 3 } else { 1 }) { expect undo(tab) != two_puddles }
     expect (touch, undo(tab)) == (touch, two_puddles)
+    tab.close()
+  }
+}
+
+// Each of these leaves a card that's mine, with or without paint.
+type Change =
+  | stroke
+  | dot
+  | sponge
+  | paint_sketch
+  | new_card
+  | undo_and_redo
+  | stroke_on_show
+  | new_card_after_show
+
+fn make(tab: BrowserTab, change: Change, angle: F64) {
+  if change is :stroke_on_show | :new_card_after_show { _ = watch_show(tab, 200ms) }
+  tab.click(if change is :dot | :sponge { "Pour paint" } else { "Sketch rays" })
+  match change {
+    :stroke | :stroke_on_show =>
+      drag(tab, [100.0, 300.0].map(distance => (distance * angle.cos(), distance * angle.sin())))
+    :dot | :sponge => {
+      tab.click(if change == :dot { "Medium" } else { "Sponge" })
+      dot(tab, 100.0, 0.0)
+    }
+    :paint_sketch => if tab.is_visible("Drip and spin") { paint(tab) }
+    :new_card | :new_card_after_show => if tab.is_enabled("New card") { tab.click("New card") }
+    :undo_and_redo => for button in ["Undo", "Redo"] { tab.click(button) }
+  }
+}
+
+// The mode, the paint, and the sketch's plan or its score. This ends in the mode that it began in.
+fn all_of_card(tab: BrowserTab) -> (Bool, Int, Text) {
+  is_pouring = tab.attribute("Pour paint", "aria-selected") == "true"
+  tab.click("Sketch rays")
+  plan = plan_text(tab)
+  if is_pouring { tab.click("Pour paint") }
+  (is_pouring, account(tab).poured, plan)
+}
+
+// A session takes several seconds, so two are drawn to end with each change.
+test "however I made my card, and however many shows follow, Undo gives back all of it" {
+  set_time_limit(480s)
+  var rng = random.new(1)
+  for last in Change.all[..] + Change.all {
+    changes = [Change.stroke, Change.all[rng.below(Change.all.size)], last]
+    shows = 1 + rng.below(3)
+    tab = open_sketching("×1")
+    for index, change in changes { make(tab, change, F64(index)) }
+    mine = all_of_card(tab)
+    for _ in 0..shows { _ = watch_show(tab, 200ms) }
+    for _ in 0..min(shows, 2) { tab.click("Undo") }
+    expect (changes, shows, all_of_card(tab)) == (changes, shows, mine)
     tab.close()
   }
 }
