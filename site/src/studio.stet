@@ -267,7 +267,8 @@ pub fn blow_dry() {
 }
 
 pub fn start_new_card() {
-  if not @is_blank { remember() }
+  has_own_sketch = not @is_machines_card and not sketchpad.is_empty
+  if not @is_blank or has_own_sketch { remember() }
   put_on_blank_card()
 }
 
