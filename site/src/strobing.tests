@@ -1,0 +1,54 @@
+// Where the hand works when the card stops under the strobe.
+import test_tabs { BrowserTab, becomes_true, wait }
+import ./helpers { account, look, open_page, painted_around, point, pour, seen_at, shown_speed }
+
+with test_tabs
+
+fn open_strobing() -> BrowserTab {
+  tab = open_page()
+  tab.click("Strobe makes the card seem to stand still")
+  tab
+}
+
+fn drag_once_stopped(tab: BrowserTab, x: F64) {
+  expect becomes_true(2s, () => shown_speed(tab) == "0 rpm")
+  point(tab, x, 0.0)
+  wait(50ms)
+  tab.pointer_up()
+  look(tab)
+}
+
+test "a sponge that was down as the card stopped wipes one gap in a ring, under the pointer" {
+  set_time_limit(120s)
+  tab = open_strobing()
+  tab.click("Fine")
+  pour(tab, 200.0, 0.0, 2s)
+  tab.click("Sponge")
+  point(tab, 0.0, 0.0)
+  tab.pointer_down()
+  wait(1s)
+  tab.press("s")
+  drag_once_stopped(tab, 200.0)
+  expect [-36.0, -26.0, 0.0, 26.0, 36.0].map(y => seen_at(tab, 198.0, y))
+    == ["pink", "paper", "paper", "paper", "pink"]
+
+  // The places are 21 cells apart, so the gap holds three.
+  expect painted_around(tab, 200.0) == 57
+  tab.click("Undo")
+  look(tab)
+  expect painted_around(tab, 200.0) == 60 and account(tab).flung == 0
+}
+
+test "a bottle that was pressed as the card slowed draws a line straight to the pointer" {
+  set_time_limit(120s)
+  tab = open_strobing()
+  tab.type("Speed", "180")
+  wait(500ms)
+  tab.click("Stop")
+  wait(500ms)
+  point(tab, 0.0, 0.0)
+  tab.pointer_down()
+  drag_once_stopped(tab, 300.0)
+  for x in 0..=300 by 20 { expect seen_at(tab, F64(x), 0.0) == "pink" }
+  for distance in [65.0, 100.0, 200.0, 300.0] { expect painted_around(tab, distance) == 1 }
+}
