@@ -28,7 +28,7 @@ fn expect_wiped(machine: Machine, distance: fn(Point) -> F64) {
   }
 }
 
-fn distance_to_line(point: Point, from: Point, to: Point) -> F64 {
+pub fn distance_to_line(point: Point, from: Point, to: Point) -> F64 {
   (along, off) = (to - from, point - from)
   share = (off.x * along.x + off.y * along.y) / max(along.squared_length(), 1e-12)
   point.distance_to(from.toward(to, share.clamp(0.0, 1.0)))
