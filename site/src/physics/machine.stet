@@ -25,6 +25,9 @@ pub data Machine {
 // The angle that the card turns through in one tick.
 pub fn turn_at(spin: Spin) -> F64 { tau * F64(spin) / 60.0 / F64(ticks_a_second) }
 
+// A stopped card has no turning for the strobe to hide.
+pub fn Machine.hides_turning(self) -> Bool { @is_strobing and @spin != 0 }
+
 // `bottle` is none unless one is being squeezed. Returns the drops that flew off.
 pub fn Machine.tick(edit self, wanted_spin: Spin, bottle: Bottle?) -> List<Drop> {
   claim @card.poured == old @card.poured + (bottle?.nozzle.flow else 0)
@@ -65,8 +68,9 @@ pub fn Machine.tick(edit self, wanted_spin: Spin, bottle: Bottle?) -> List<Drop>
     @stream = none
   }
 
-  // If the strobe goes off during a pour, the card is seen where the stream knows it to be.
-  if not @is_strobing {
+  // If the strobe goes off or the card stops during a pour, the card is seen where the stream knows
+  // it to be.
+  if not @hides_turning() {
     @angle = (@stream?.card_angle else (@angle + turn)).floor_mod(tau)
   }
 
@@ -92,7 +96,11 @@ fn next_spin(spin: Spin, wanted: Spin) -> Spin {
   claim min(spin, wanted) <= result <= max(spin, wanted)
   claim spin == wanted or result != spin
 
+  // A card that's reversing never counts as stopped, or the strobe's picture would jump.
+  claim result != 0 or wanted == 0
+
   is_slowing = (wanted - spin) * spin < 0
   step = if is_slowing { braking } else { acceleration }
-  spin + (wanted - spin).clamp(-step, step)
+  next = spin + (wanted - spin).clamp(-step, step)
+  if next == 0 { wanted.sign() } else { next }
 }

@@ -50,8 +50,9 @@ pub fn Sponge.keep_up(edit self, edit machine: Machine) {
 
   machine.card.soak_up(@travel(turn_at(machine.spin)))
 
-  // If the strobe goes off during a wipe, the card is seen where the sponge knows it to be.
-  if not machine.is_strobing { machine.angle = @card_angle.floor_mod(tau) }
+  // If the strobe goes off or the card stops during a wipe, the card is seen where the sponge knows
+  // it to be.
+  if not machine.hides_turning() { machine.angle = @card_angle.floor_mod(tau) }
 }
 
 // Wipes what's left of the route, since there won't be another tick for it.
