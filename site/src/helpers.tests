@@ -123,6 +123,23 @@ pub fn open_with_two_puddles() -> BrowserTab {
 pub const two_puddles = Account { wet: 360_000, dry: 0, flung: 0, poured: 360_000 }
 pub const red_puddle = Account { wet: 180_000, dry: 0, flung: 0, poured: 180_000 }
 
+// A dot here is 0.2 seconds from Medium, which is 180,000 units. The sponge is left in hand.
+pub fn open_with_dots(places: [(F64, F64)]) -> BrowserTab {
+  tab = open_stopped()
+  for (x, y) in places { pour(tab, x, y, 200ms) }
+  tab.click("Sponge")
+  tab
+}
+
+pub fn dots(left: Int, soaked: Int) -> Account {
+  Account {
+    wet: left * 180_000,
+    dry: 0,
+    flung: soaked * 180_000,
+    poured: (left + soaked) * 180_000,
+  }
+}
+
 pub fn open_sketching(copies: Str) -> BrowserTab {
   tab = open_page()
   tab.click("Sketch rays")

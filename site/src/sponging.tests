@@ -1,8 +1,8 @@
 // The sponge on the page. A dot here is 0.2 seconds from Medium, which is 180,000 units.
 import test_tabs { BrowserTab, css, open_blank_tab, wait }
 import ./helpers {
-  Account, account, drag, look, open_page, open_show, open_stopped, pixel_of, painted_around,
-  plan_text, point, pour, seen_at, shown_speed,
+  Account, account, dots, drag, look, open_page, open_show, open_stopped, open_with_dots, pixel_of,
+  painted_around, plan_text, point, pour, seen_at, shown_speed,
 }
 
 with test_tabs
@@ -14,22 +14,6 @@ fn chosen(tab: BrowserTab) -> List<Text> {
 fn hold_sponge(tab: BrowserTab, x: F64, y: F64, time: Duration) {
   tab.click("Sponge")
   pour(tab, x, y, time)
-}
-
-fn open_with_dots(places: [(F64, F64)]) -> BrowserTab {
-  tab = open_stopped()
-  for (x, y) in places { pour(tab, x, y, 200ms) }
-  tab.click("Sponge")
-  tab
-}
-
-fn dots(left: Int, soaked: Int) -> Account {
-  Account {
-    wet: left * 180_000,
-    dry: 0,
-    flung: soaked * 180_000,
-    poured: (left + soaked) * 180_000,
-  }
 }
 
 fn undo(tab: BrowserTab) -> Account {
