@@ -14,6 +14,9 @@ const key_step = 10.0
 // Only what pressed first is followed, so that a second finger doesn't drag the stream about.
 var presser: Presser? = none
 
+// The pointer that the hand is under, unless the keys have moved the hand or it has left.
+var leading_pointer: Int? = none
+
 fn position_of(event: PointerEvent) -> Point {
   Point { x: event.x / event.width - 0.5, y: event.y / event.height - 0.5 } * F64(room_size)
 }
@@ -21,6 +24,7 @@ fn position_of(event: PointerEvent) -> Point {
 fn start_press(by: Presser, position: Point) {
   if @presser is not none { return }
   @presser = by
+  if by is :pointer(id) { @leading_pointer = id }
   studio.press_at(position)
 }
 
@@ -30,12 +34,20 @@ fn end_press(by: Presser) {
   studio.release()
 }
 
+fn end_any_press() {
+  if @presser is some(by) { end_press(by) }
+}
+
 pub fn press(event: PointerEvent) {
   if event.button == 0 { start_press(:pointer(event.id), position_of(event)) }
 }
 
 pub fn follow(event: PointerEvent) {
   if @presser is some(:pointer(id)) and id != event.id { return }
+
+  // The hand is about to jump to this pointer, and would wipe, pour or sketch all the way.
+  if @leading_pointer != event.id { end_any_press() }
+  @leading_pointer = event.id
   if hand.is_wiping {
     for position in positions_merged_into(event) { studio.move_to(position) }
   }
@@ -62,6 +74,23 @@ pub fn cancel(event: PointerEvent) {
   lift(event)
 }
 
+// Off the drum, only a pointer with its button down can be followed.
+pub fn leave(event: PointerEvent) {
+  if @presser == Presser.space_bar and @leading_pointer == event.id {
+    hand.finish_line()
+    end_press(:space_bar)
+  }
+
+  withdraw_hand()
+}
+
+// A hand that's pressed down keeps its place, for the next move to go on from.
+fn withdraw_hand() {
+  if @presser is not none { return }
+  @leading_pointer = none
+  hand.leave()
+}
+
 pub fn turn_wheel(event: PointerEvent) {
   // With Ctrl, the wheel zooms the page.
   if event.ctrl or event.dy == 0.0 or studio.mode != :pour { return }
@@ -86,7 +115,10 @@ pub fn press_key(event: KeyEvent) {
 }
 
 // The keys can't take the hand past the rim, where it could be lost.
-fn step_to(position: Point) { studio.move_to(position.kept_on_card()) }
+fn step_to(position: Point) {
+  @leading_pointer = none
+  studio.move_to(position.kept_on_card())
+}
 
 pub fn lift_key(event: KeyEvent) {
   if event.key == " " { end_press(:space_bar) }
@@ -95,13 +127,13 @@ pub fn lift_key(event: KeyEvent) {
 // A finger may go on pouring while another works the controls, but Space can't.
 pub fn lose_focus() {
   end_press(:space_bar)
-  hand.leave()
+  withdraw_hand()
 }
 
 // A button that's let go in another window is never reported.
 task let_go_on_blur {
   loop {
     await Window.wait_for(["blur"])
-    if @presser is some(by) { end_press(by) }
+    end_any_press()
   }
 }

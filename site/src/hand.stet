@@ -74,9 +74,12 @@ pub fn release() {
   }
 }
 
-pub fn leave() {
-  if @press is :up | :tapped(_) { @position = none }
+// The bottle pours for one more tick, so that its line gets as far as the hand did.
+pub fn finish_line() {
+  if @press == :down and @bottle is some(bottle) { @press = :tapped(bottle) }
 }
+
+pub fn leave() { @position = none }
 
 // Returns the bottle if it pours on this tick.
 pub fn tick() -> Bottle? {

@@ -84,7 +84,7 @@ pub view Stage() {
     on.pointermove={gestures.follow(event)}
     on.pointerup={gestures.lift(event)}
     on.pointercancel={gestures.cancel(event)}
-    on.pointerleave={hand.leave()}
+    on.pointerleave={gestures.leave(event)}
     on.wheel={gestures.turn_wheel(event)}
     on.keydown={gestures.press_key(event)}
     on.keyup={gestures.lift_key(event)}
