@@ -12,7 +12,8 @@ pub view Help() {
   </button>
   if @is_open {
     <dialog.Dialog class="help" aria-label="How it works" on.close={@is_open = false}>
-      <h2>"How it works"</h2>
+      // Otherwise the focus would start at Close, and scroll the dialog to its end.
+      <h2 tabindex="-1" autofocus>"How it works"</h2>
       <p>
         "A drop runs only when its thickness, its distance from the center and the spin overcome "
         "its grip. It picks up the wet colors that it crosses, and curls above 100 rpm. Paint dries "
