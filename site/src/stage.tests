@@ -1,6 +1,7 @@
 import test_tabs { css, wait }
 import ./helpers {
-  look, open_page, open_stopped, painted_around, pixel_of, point, pour, seen_at, shown_speed,
+  account, look, open_page, open_stopped, painted_around, pixel_of, point, pour, seen_at,
+  shown_speed,
 }
 
 with test_tabs
@@ -14,6 +15,18 @@ test "a still hand draws a ring, and a whirl throws it into rays" {
   tab.click("Whirl")
   wait(2500ms)
   expect 10 < painted_around(tab, 220.0) < 50 and painted_around(tab, 80.0) == 0
+}
+
+test "a minute after six seconds of Thick on the turning card, the page shows it all dry" {
+  set_time_limit(480s)
+  tab = open_page()
+  tab.click("Thick")
+  tab.set_frame_rate(20)
+  pour(tab, 100.0, 0.0, 6s)
+  wait(1m)
+  now = account(tab)
+  expect now.wet == 0 and now.dry + now.flung == now.poured == 12_960_000
+  expect shown_speed(tab) == "40 rpm" and tab.is_disabled("Blow dry")
 }
 
 test "on a stopped card, the chosen color lands under the pointer" {
