@@ -1,5 +1,5 @@
 import test_tabs { css, wait }
-import ./helpers { account, dot, drag, open_page, open_show, painted_around, shown_speed }
+import ./helpers { account, drag, open_page, open_show, painted_around, shown_speed, tap, undo }
 
 with test_tabs
 
@@ -10,11 +10,10 @@ test "the page opens with a show, and the first press starts a card of one's own
   expect painted_around(tab, 215.0) > 5 and account(tab).poured > 1_000_000
   expect tab.texts(css(".hint"))
     == ["This one is the machine's. Press on the card to start your own."]
-  dot(tab, 100.0, 0.0)
+  tap(tab, 100.0, 0.0)
   wait(500ms)
   expect account(tab).poured == 15_000 and shown_speed(tab) == "40 rpm"
-  tab.click("Undo")
-  expect account(tab).poured > 1_000_000
+  expect undo(tab).poured > 1_000_000
 }
 
 test "sketching starts on a clean card, and not on the show's" {
@@ -40,15 +39,14 @@ test "any control of the motor takes over from a show" {
 
 test "Surprise me takes a new card, and what it paints can be added to" {
   tab = open_page()
-  dot(tab, 100.0, 0.0)
+  tap(tab, 100.0, 0.0)
   tab.click("Surprise me")
   expect account(tab).poured == 0
   wait(500ms)
-  dot(tab, 100.0, 0.0)
+  tap(tab, 100.0, 0.0)
   expect account(tab).poured > 15_000
   tab.click("Undo")
-  tab.click("Undo")
-  expect account(tab).poured == 15_000
+  expect undo(tab).poured == 15_000
 }
 
 test "the page fits a phone, upright or on its side" {
@@ -74,9 +72,9 @@ test "the ledger still adds up after any clicking about" {
 
 test "the browser asks before a reload, once the person has poured or sketched" {
   set_time_limit(120s)
-  for (made, messages) in [("nothing", 0), ("a dot", 1), ("a ray", 1)] {
+  for (made, messages) in [("nothing", 0), ("a tap", 1), ("a ray", 1)] {
     tab = open_page()
-    if made == "a dot" { dot(tab, 100.0, 0.0) }
+    if made == "a tap" { tap(tab, 100.0, 0.0) }
     if made == "a ray" {
       tab.click("Sketch rays")
       drag(tab, [(100.0, 0.0), (200.0, 0.0)])

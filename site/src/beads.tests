@@ -1,7 +1,7 @@
 // The beads that are drawn for running drops. A second machine does just what the page's does, and
 // so knows where each drop is.
-import test_tabs { BrowserTab, open_blank_tab, wait }
-import ./helpers { account, pour, seen_at }
+import test_tabs { BrowserTab, wait }
+import ./helpers { Device, account, open_stopped, pour_dot, seen_at }
 import ./physics/bottle { Bottle }
 import ./physics/color { Color }
 import ./physics/drop { Drop }
@@ -12,19 +12,15 @@ with test_tabs
 
 // The strobe is on from the start, so the card isn't turned at all. There's a pixel to a cell.
 fn open_whirling(color: Color) -> BrowserTab {
-  tab = open_blank_tab()
-  tab.set_reduced_motion(true)
-  tab.resize(960, 640, pixel_ratio: 2.0)
-  tab.visit("/")
-  for button in ["Sketch rays", "Pour paint", "Stop", color.label] { tab.click(button) }
-  wait(500ms)
-  pour(tab, 150.0, 0.0, 200ms)
+  tab = open_stopped(Device { asks_for_less_motion: true, pixel_ratio: 2.0 })
+  tab.click(color.label)
+  pour_dot(tab, 150.0, 0.0)
   expect account(tab).poured == 180_000
   tab.click("Whirl")
   tab
 }
 
-fn twin_with_puddle(color: Color) -> Machine {
+fn twin_with_dot(color: Color) -> Machine {
   var machine = Machine { is_strobing: true }
   bottle = Bottle { position: Point { x: 150.0 }, color, nozzle: :medium }
   for _ in 0..12 { _ = machine.tick(0, bottle) }
@@ -42,7 +38,7 @@ test "each running drop has a bead of its color at its place, and the card's lef
   set_time_limit(120s)
   for color in [Color.blue, :red] {
     tab = open_whirling(color)
-    var twin = twin_with_puddle(color)
+    var twin = twin_with_dot(color)
     for _ in 0..3 {
       wait(500ms)
       for _ in 0..30 { _ = twin.tick(140, none) }

@@ -1,21 +1,12 @@
-import test_tabs { BrowserTab, css, open_blank_tab, wait }
-import ./helpers { account, open_page, open_stopped, pixel_of, point, seen_at }
+import test_tabs { css, wait }
+import ./helpers {
+  account, open_page, open_sketching, open_stopped, pixel_of, point, seen_at, touch_screen,
+}
 
 with test_tabs
 
-fn open_with_touch() -> BrowserTab {
-  tab = open_blank_tab()
-  tab.add_touch_screen()
-  tab.resize(960, 640)
-  tab.visit("/")
-  tab.click("Sketch rays")
-  tab
-}
-
 test "a second finger neither pours nor ends the first one's stream" {
-  tab = open_with_touch()
-  tab.click("Pour paint")
-  tab.click("Stop")
+  tab = open_stopped(touch_screen)
   tab.finger_down(css("canvas"), pixel_of(100.0), pixel_of(0.0))
   tab.finger_down(css("canvas"), pixel_of(-200.0), pixel_of(0.0), finger: 2)
   tab.finger_move(css("canvas"), pixel_of(-200.0), pixel_of(50.0), finger: 2)
@@ -33,7 +24,7 @@ test "a second finger neither pours nor ends the first one's stream" {
 }
 
 test "a touch that the browser takes over leaves no ray, and the next one works" {
-  tab = open_with_touch()
+  tab = open_sketching("×8", touch_screen)
   for is_canceled in [true, false] {
     tab.finger_down(css("canvas"), pixel_of(100.0), pixel_of(0.0))
     tab.finger_move(css("canvas"), pixel_of(300.0), pixel_of(0.0))
@@ -73,7 +64,7 @@ test "a double click that comes between two frames pours twice" {
   expect account(tab).poured == 30_000
 }
 
-test "at any frame rate, each tap leaves its own dot, and Undo takes them back one by one" {
+test "at any frame rate, each tap leaves its own spot, and Undo takes them back one by one" {
   set_time_limit(120s)
   for frames_a_second in [2, 20, 60, 144] {
     tab = open_stopped()
@@ -88,8 +79,8 @@ test "at any frame rate, each tap leaves its own dot, and Undo takes them back o
     wait(600ms)
     expect [-100.0, -50.0, 0.0, 50.0, 100.0].map(x => seen_at(tab, x, 0.0))
       == ["pink", "paper", "pink", "paper", "pink"]
-    for dots in [3, 2, 1] {
-      expect account(tab).poured == dots * 15_000
+    for taps in [3, 2, 1] {
+      expect account(tab).poured == taps * 15_000
       tab.click("Undo")
     }
 

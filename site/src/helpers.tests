@@ -1,29 +1,74 @@
 // Steps and questions that the page's tests share. Places are in cells from the spindle.
-import test_tabs { BrowserTab, TestColor, becomes_true, css, open_tab, wait }
+import test_tabs { BrowserTab, TestColor, becomes_true, css, open_blank_tab, wait }
 import ./physics/color { Color, Tint, paper, rgb_of }
 
 const canvas = "canvas"
+pub const strobe_switch = "Strobe makes the card seem to stand still"
+
+// On a device that asks for less motion, the strobe is on from the start.
+pub data Device {
+  has_touch: Bool = false,
+  asks_for_less_motion: Bool = false,
+  pixel_ratio: F64 = 1.0,
+}
+
+pub const touch_screen = Device { has_touch: true }
 
 // A small window keeps the frames cheap.
-pub fn open_show() -> BrowserTab {
-  tab = open_tab("/")
-  tab.resize(960, 640)
+pub fn open_show(device: Device = Device {}) -> BrowserTab {
+  tab = open_blank_tab()
+  if device.has_touch { tab.add_touch_screen() }
+  tab.set_reduced_motion(device.asks_for_less_motion)
+  tab.resize(960, 640, pixel_ratio: device.pixel_ratio)
+  tab.visit("/")
   tab
 }
 
 // Going to the other mode and back ends the opening show before it has poured anything.
-pub fn open_page() -> BrowserTab {
-  tab = open_show()
+pub fn open_page(device: Device = Device {}) -> BrowserTab {
+  tab = open_show(device)
   tab.click("Sketch rays")
   tab.click("Pour paint")
   wait(150ms)
   tab
 }
 
-pub fn open_stopped() -> BrowserTab {
-  tab = open_page()
+pub fn open_stopped(device: Device = Device {}) -> BrowserTab {
+  tab = open_page(device)
   tab.click("Stop")
   wait(500ms)
+  tab
+}
+
+pub fn open_strobing() -> BrowserTab {
+  tab = open_page()
+  tab.click(strobe_switch)
+  tab
+}
+
+pub fn open_sketching(copies: Str, device: Device = Device {}) -> BrowserTab {
+  tab = open_page(device)
+  tab.click("Sketch rays")
+  tab.click(copies)
+  tab
+}
+
+// The card is stopped, with a dot at each of the places, and the sponge is in hand.
+pub fn open_sponging(places: [(F64, F64)]) -> BrowserTab {
+  tab = open_stopped()
+  for (x, y) in places { pour_dot(tab, x, y) }
+  tab.click("Sponge")
+  tab
+}
+
+pub fn open_with_two_dots() -> BrowserTab {
+  tab = open_stopped()
+  for (color, x) in [("Red", 100.0), ("Blue", 350.0)] {
+    tab.click(color)
+    pour_dot(tab, x, 0.0)
+  }
+
+  expect account(tab) == dots(2)
   tab
 }
 
@@ -34,14 +79,25 @@ pub fn point(tab: BrowserTab, x: F64, y: F64) {
   tab.point_at(css(canvas), pixel_of(x), pixel_of(y))
 }
 
-// Pours for a while, and then moves the bottle out of the way.
-pub fn pour(tab: BrowserTab, x: F64, y: F64, time: Duration) {
+// Presses whatever is in hand for a while, and then moves it out of the way.
+pub fn hold(tab: BrowserTab, x: F64, y: F64, time: Duration) {
   point(tab, x, y)
   tab.pointer_down()
   wait(time)
   tab.pointer_up()
   look(tab)
 }
+
+// A tap is a press that ends before the next tick. From Medium, it pours 15,000 units.
+pub fn tap(tab: BrowserTab, x: F64, y: F64) {
+  point(tab, x, y)
+  tab.pointer_down()
+  tab.pointer_up()
+  look(tab)
+}
+
+// A dot is 0.2 seconds from Medium on the stopped card, which is 180,000 units.
+pub fn pour_dot(tab: BrowserTab, x: F64, y: F64) { hold(tab, x, y, 200ms) }
 
 pub fn drag(tab: BrowserTab, points: [(F64, F64)]) {
   for index, (x, y) in points {
@@ -99,39 +155,8 @@ pub fn account(tab: BrowserTab) -> Account {
   Account { wet, dry, flung, poured }
 }
 
-// A click between two ticks pours for exactly one, which is 15,000 units from the medium nozzle.
-pub fn dot(tab: BrowserTab, x: F64, y: F64) {
-  point(tab, x, y)
-  tab.pointer_down()
-  tab.pointer_up()
-  look(tab)
-}
-
-pub fn shown_speed(tab: BrowserTab) -> Text { tab.texts(css(".rpm")).join("") }
-
-pub fn open_with_two_puddles() -> BrowserTab {
-  tab = open_stopped()
-  for (color, x) in [("Red", 100.0), ("Blue", 350.0)] {
-    tab.click(color)
-    pour(tab, x, 0.0, 200ms)
-  }
-
-  expect account(tab) == two_puddles
-  tab
-}
-
-pub const two_puddles = Account { wet: 360_000, dry: 0, flung: 0, poured: 360_000 }
-pub const red_puddle = Account { wet: 180_000, dry: 0, flung: 0, poured: 180_000 }
-
-// A dot here is 0.2 seconds from Medium, which is 180,000 units. The sponge is left in hand.
-pub fn open_with_dots(places: [(F64, F64)]) -> BrowserTab {
-  tab = open_stopped()
-  for (x, y) in places { pour(tab, x, y, 200ms) }
-  tab.click("Sponge")
-  tab
-}
-
-pub fn dots(left: Int, soaked: Int) -> Account {
+// The account of a card that has only had dots, of which the sponge may have taken some.
+pub fn dots(left: Int, soaked: Int = 0) -> Account {
   Account {
     wet: left * 180_000,
     dry: 0,
@@ -140,12 +165,13 @@ pub fn dots(left: Int, soaked: Int) -> Account {
   }
 }
 
-pub fn open_sketching(copies: Str) -> BrowserTab {
-  tab = open_page()
-  tab.click("Sketch rays")
-  tab.click(copies)
-  tab
+// Returns the account of the card that comes back.
+pub fn undo(tab: BrowserTab) -> Account {
+  tab.click("Undo")
+  account(tab)
 }
+
+pub fn shown_speed(tab: BrowserTab) -> Text { tab.texts(css(".rpm")).join("") }
 
 pub fn plan_text(tab: BrowserTab) -> Text { tab.texts(css(".plan")).join("") }
 

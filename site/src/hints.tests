@@ -1,5 +1,5 @@
 import test_tabs { BrowserTab, css }
-import ./helpers { dot, drag, open_show, open_stopped }
+import ./helpers { drag, open_show, open_stopped, tap }
 
 with test_tabs
 
@@ -10,7 +10,7 @@ fn hint_starts(tab: BrowserTab, words: Str) -> Bool {
 test "the hint follows what's on the card" {
   tab = open_stopped()
   expect hint_starts(tab, "Press on the card to pour.")
-  dot(tab, 100.0, 0.0)
+  tap(tab, 100.0, 0.0)
   expect hint_starts(tab, "Add more colors")
   tab.click("Blow dry")
   expect hint_starts(tab, "Dry paint never moves")
@@ -30,10 +30,10 @@ test "the sponge has its own hints, and a card that it has wiped bare is ready t
   tab.click("Sponge")
   expect hint_starts(tab, "This one is the machine's. Pour your own, and the sponge")
   for button in ["Sketch rays", "Pour paint", "Stop", "Medium"] { tab.click(button) }
-  dot(tab, 0.0, 0.0)
+  tap(tab, 0.0, 0.0)
   tab.click("Sponge")
   expect hint_starts(tab, "Press the sponge on wet paint")
-  dot(tab, 0.0, 0.0)
+  tap(tab, 0.0, 0.0)
   tab.click("Medium")
   expect hint_starts(tab, "Press on the card to pour.")
   tab.click("How it works")

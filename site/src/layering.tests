@@ -1,6 +1,8 @@
 // Sketches that are painted in several passes.
-import test_tabs { BoundingBox, BrowserTab, becomes_true, css, open_blank_tab, wait }
-import ./helpers { account, drag, look, open_sketching, paint, percents, plan_text, seen_at }
+import test_tabs { BoundingBox, BrowserTab, becomes_true, css, wait }
+import ./helpers {
+  Device, account, drag, look, open_show, open_sketching, paint, percents, plan_text, seen_at, undo,
+}
 import ./physics/geometry { polar }
 
 with test_tabs
@@ -170,8 +172,7 @@ test "all the passes are one step" {
   tab = open_crossed()
   paint(tab)
   (said, painted) = (plan_text(tab), account(tab))
-  tab.click("Undo")
-  expect account(tab).poured == 0 and lines(tab) == crossed_lines
+  expect undo(tab).poured == 0 and lines(tab) == crossed_lines
   tab.click("Redo")
   expect account(tab) == painted and plan_text(tab) == said
 }
@@ -245,9 +246,7 @@ test "a line stays pressed only as long as the plan is the same" {
 test "with four lines, the card and Drip and spin fit in the window, and the card hasn't moved" {
   set_time_limit(120s)
   for has_touch in [false, true] {
-    tab = open_blank_tab()
-    if has_touch { tab.add_touch_screen() }
-    tab.visit("/")
+    tab = open_show(Device { has_touch })
     for control in ["Sketch rays", "×12", "4"] { tab.click(control) }
     windows = [(1280, 800), (390, 800)]
     var empty = List<BoundingBox>()

@@ -1,17 +1,17 @@
 import test_tabs { css, wait }
-import ./helpers { Account, account, dot, open_page, open_stopped, pour }
+import ./helpers { Account, account, hold, open_page, open_stopped, tap }
 
 with test_tabs
 
 test "the ledger counts wet, dry and spilled paint" {
   tab = open_stopped()
   expect account(tab) == Account { wet: 0, dry: 0, flung: 0, poured: 0 }
-  dot(tab, 100.0, 0.0)
+  tap(tab, 100.0, 0.0)
   tab.click("Blow dry")
   tab.click("Thick")
-  dot(tab, 0.0, 100.0)
+  tap(tab, 0.0, 100.0)
   tab.click("Fine")
-  dot(tab, 420.0, 0.0)
+  tap(tab, 420.0, 0.0)
   expect tab.texts(css(".ledger dt")) == ["Wet", "Dry", "Flung off", "Poured"]
   expect tab.texts(css(".ledger dd")) == ["36,000", "15,000", "6,000", "57,000"]
   bar = tab.bounding_box(css(".bar")).width
@@ -23,7 +23,7 @@ test "the ledger counts wet, dry and spilled paint" {
 test "the ledger adds up while drops are running and flying off" {
   set_time_limit(120s)
   tab = open_page()
-  pour(tab, 300.0, 0.0, 1s)
+  hold(tab, 300.0, 0.0, 1s)
   poured = account(tab).poured
   expect 59 * 15_000 <= poured <= 64 * 15_000
   tab.click("Whirl")

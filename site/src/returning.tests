@@ -1,15 +1,14 @@
 // What the motor does on going back to Pour paint.
 import test_tabs { BrowserTab, wait }
 import ./helpers {
-  account, drag, look, open_page, open_with_two_puddles, painted_around, red_puddle, seen_at,
-  shown_speed, two_puddles,
+  account, dots, drag, look, open_strobing, open_with_two_dots, painted_around, seen_at,
+  shown_speed, undo,
 }
 
 with test_tabs
 
 fn start_plan_with_motor_at(speed: Str) -> BrowserTab {
-  tab = open_page()
-  tab.click("Strobe makes the card seem to stand still")
+  tab = open_strobing()
   tab.type("Speed", speed)
   tab.click("Sketch rays")
   tab.click("Red")
@@ -28,7 +27,7 @@ test "a plan's drips stay as dots, until Start throws them as a step of its own"
   wait(500ms)
   tab.click("Pour paint")
   wait(1s)
-  dots = account(tab)
+  dripped = account(tab)
   expect tab.value("Speed") == "0" and shown_speed(tab) == "0 rpm" and has_only_dots(tab)
 
   tab.click("Start")
@@ -36,11 +35,10 @@ test "a plan's drips stay as dots, until Start throws them as a step of its own"
   expect shown_speed(tab) == "180 rpm" and not has_only_dots(tab)
   tab.click("Undo")
   look(tab)
-  expect account(tab) == dots and shown_speed(tab) == "0 rpm" and has_only_dots(tab)
+  expect account(tab) == dripped and shown_speed(tab) == "0 rpm" and has_only_dots(tab)
 
   // Going back was no step, so the next one is Drip and spin.
-  tab.click("Undo")
-  expect account(tab).poured == 0 and tab.is_enabled("Drip and spin")
+  expect undo(tab).poured == 0 and tab.is_enabled("Drip and spin")
 }
 
 test "the motor is stopped if drops are still running, however slow it is" {
@@ -55,11 +53,10 @@ test "the motor is stopped if drops are still running, however slow it is" {
 
 test "a speed that the wet paint can stand is kept" {
   set_time_limit(120s)
-  tab = open_with_two_puddles()
+  tab = open_with_two_dots()
   tab.type("Speed", "20")
   for mode in ["Sketch rays", "Pour paint"] { tab.click(mode) }
   wait(500ms)
-  expect shown_speed(tab) == "20 rpm" and account(tab) == two_puddles
-  tab.click("Undo")
-  expect account(tab) == red_puddle
+  expect shown_speed(tab) == "20 rpm" and account(tab) == dots(2)
+  expect undo(tab) == dots(1)
 }

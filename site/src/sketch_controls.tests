@@ -1,7 +1,7 @@
 import test_tabs { BrowserTab, wait }
 import ./helpers {
-  account, dot, drag, look, open_page, open_sketching, open_stopped, paint, percents, plan_text,
-  point, seen_at,
+  account, drag, look, open_page, open_sketching, open_stopped, paint, percents, plan_text, point,
+  seen_at, tap,
 }
 import ./physics/geometry { polar }
 
@@ -58,7 +58,7 @@ test "a sunburst that's dragged from the middle comes out red and blue by turns"
 
   paint(tab)
   expect sixteen_rays(tab, 200.0).join(" ") == "red blue ".repeat(8).trim()
-  score = plan_text(tab).words().list().filter_map(word => word.strip_suffix("%")?.to_int())
+  score = percents(tab)
   expect score.size == 1 and score[0] >= 90
 }
 
@@ -83,7 +83,7 @@ test "a stroke can have 12 copies, and one that's drawn over it adds no drips to
 
 test "a click with no drag adds nothing, and says why" {
   tab = open_sketching("×1")
-  dot(tab, 100.0, 0.0)
+  tap(tab, 100.0, 0.0)
   expect tab.is_visible("Drag across the card to sketch a ray.")
   expect tab.is_disabled("Drip and spin") and tab.is_disabled("Undo") and account(tab).poured == 0
 }
@@ -118,7 +118,7 @@ test "the card can't be sketched on while the plan is carried out" {
 test "a sketch is painted over earlier paint, which is dried first" {
   set_time_limit(120s)
   tab = open_stopped()
-  dot(tab, -300.0, 0.0)
+  tap(tab, -300.0, 0.0)
   tab.click("Sketch rays")
   tab.click("×1")
   drag(tab, [(100.0, 0.0), (200.0, 0.0)])

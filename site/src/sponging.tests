@@ -1,8 +1,9 @@
-// The sponge on the page. A dot here is 0.2 seconds from Medium, which is 180,000 units.
-import test_tabs { BrowserTab, css, open_blank_tab, wait }
+// The sponge on the page.
+import test_tabs { BrowserTab, css, wait }
 import ./helpers {
-  Account, account, dots, drag, look, open_page, open_show, open_stopped, open_with_dots, pixel_of,
-  painted_around, plan_text, point, pour, seen_at, shown_speed,
+  Account, Device, account, dots, drag, hold, look, open_page, open_show, open_sponging,
+  open_stopped, open_strobing, painted_around, pixel_of, plan_text, point, pour_dot, seen_at,
+  shown_speed, touch_screen, undo,
 }
 
 with test_tabs
@@ -13,12 +14,7 @@ fn chosen(tab: BrowserTab) -> List<Text> {
 
 fn hold_sponge(tab: BrowserTab, x: F64, y: F64, time: Duration) {
   tab.click("Sponge")
-  pour(tab, x, y, time)
-}
-
-fn undo(tab: BrowserTab) -> Account {
-  tab.click("Undo")
-  account(tab)
+  hold(tab, x, y, time)
 }
 
 test "a tap of the sponge takes the red dot and leaves the blue, and Undo and Redo follow it" {
@@ -26,18 +22,18 @@ test "a tap of the sponge takes the red dot and leaves the blue, and Undo and Re
   tab = open_stopped()
   for (color, x) in [("Red", 100.0), ("Blue", -250.0)] {
     tab.click(color)
-    pour(tab, x, 0.0, 200ms)
+    pour_dot(tab, x, 0.0)
   }
 
   hold_sponge(tab, 100.0, 0.0, 0s)
   expect [100.0, -250.0].map(x => seen_at(tab, x, 0.0)) == ["paper", "blue"]
-  expect account(tab) == dots(1, 1)
-  expect undo(tab) == dots(2, 0)
+  expect account(tab) == dots(1, soaked: 1)
+  expect undo(tab) == dots(2)
   look(tab)
   expect [100.0, -250.0].map(x => seen_at(tab, x, 0.0)) == ["red", "blue"]
   tab.click("Redo")
   look(tab)
-  expect seen_at(tab, 100.0, 0.0) == "paper" and account(tab) == dots(1, 1)
+  expect seen_at(tab, 100.0, 0.0) == "paper" and account(tab) == dots(1, soaked: 1)
 }
 
 // A pixel is two cells wide here. physics/card.tests checks the edge cell by cell.
@@ -45,7 +41,7 @@ test "a tap leaves a clean hole in a puddle, which doesn't close up" {
   set_time_limit(120s)
   tab = open_stopped()
   for button in ["Red", "Thick"] { tab.click(button) }
-  pour(tab, 0.0, 0.0, 2s)
+  hold(tab, 0.0, 0.0, 2s)
   hold_sponge(tab, 0.0, 0.0, 0s)
   wiped = account(tab)
   for pause in [0s, 5s] {
@@ -60,7 +56,7 @@ test "one jump of the hand wipes all that's on its way, at any frame rate, and i
   set_time_limit(120s)
   places = [(-200.0, 0.0), (0.0, 0.0), (200.0, 0.0), (0.0, 60.0)]
   for (frames_a_second, pause) in [(60, 0s), (60, 50ms), (2, 0s)] {
-    tab = open_with_dots(places)
+    tab = open_sponging(places)
     tab.set_frame_rate(frames_a_second)
     point(tab, -300.0, 0.0)
     tab.pointer_down()
@@ -71,8 +67,8 @@ test "one jump of the hand wipes all that's on its way, at any frame rate, and i
     tab.hover(css("h1"))
     wait(600ms)
     expect places.map(((x, y)) => seen_at(tab, x, y)) == ["paper", "paper", "paper", "pink"]
-    expect account(tab) == dots(1, 3)
-    expect undo(tab) == dots(4, 0)
+    expect account(tab) == dots(1, soaked: 3)
+    expect undo(tab) == dots(4)
     tab.close()
   }
 }
@@ -81,7 +77,7 @@ test "held still at 40 rpm, the sponge wipes the outer ring and leaves the inner
   set_time_limit(120s)
   tab = open_page()
   tab.click("Fine")
-  for x in [100.0, 200.0] { pour(tab, x, 0.0, 2s) }
+  for x in [100.0, 200.0] { hold(tab, x, 0.0, 2s) }
   hold_sponge(tab, 200.0, 0.0, 2s)
   expect painted_around(tab, 200.0) == 0 and painted_around(tab, 100.0) == 60
   expect account(tab) == Account { wet: 720_000, dry: 0, flung: 720_000, poured: 1_440_000 }
@@ -90,12 +86,11 @@ test "held still at 40 rpm, the sponge wipes the outer ring and leaves the inner
 test "at 180 rpm the sponge misses nothing, with the strobe on or off" {
   set_time_limit(120s)
   for is_strobing in [false, true] {
-    tab = open_page()
-    if is_strobing { tab.click("Strobe makes the card seem to stand still") }
+    tab = if is_strobing { open_strobing() } else { open_page() }
     tab.click("Fine")
     tab.type("Speed", "180")
     wait(500ms)
-    pour(tab, 300.0, 0.0, 400ms)
+    hold(tab, 300.0, 0.0, 400ms)
     wait(2s)
     expect account(tab).wet > 100_000
     hold_sponge(tab, 300.0, 0.0, 1s)
@@ -107,17 +102,17 @@ test "at 180 rpm the sponge misses nothing, with the strobe on or off" {
 
 test "the sponge does nothing until it's pressed, and a color brings back the last nozzle" {
   set_time_limit(120s)
-  tab = open_with_dots([(0.0, 0.0)])
+  tab = open_sponging([(0.0, 0.0)])
   for button in ["Thick", "Sponge"] { tab.click(button) }
   for x in [-100.0, 0.0, 100.0] {
     point(tab, x, 0.0)
     wait(50ms)
   }
 
-  expect chosen(tab) == ["Sponge"] and account(tab) == dots(1, 0)
+  expect chosen(tab) == ["Sponge"] and account(tab) == dots(1)
   tab.click("Blue")
   expect chosen(tab) == ["Thick"]
-  pour(tab, 200.0, 0.0, 100ms)
+  hold(tab, 200.0, 0.0, 100ms)
   expect seen_at(tab, 200.0, 0.0) == "blue" and account(tab).wet == 180_000 + 6 * 36_000
   tab.click("Sponge")
   tab.press("c")
@@ -128,17 +123,17 @@ test "the sponge does nothing until it's pressed, and a color brings back the la
 
 test "Sketch rays is the same with the sponge in hand, which is still there afterward" {
   set_time_limit(120s)
-  tab = open_with_dots([(200.0, 0.0)])
+  tab = open_sponging([(200.0, 0.0)])
   tab.click("Sketch rays")
   drag(tab, [(60.0, 0.0), (340.0, 0.0)])
-  expect plan_text(tab).starts_with("8 drips, ") and account(tab) == dots(1, 0)
+  expect plan_text(tab).starts_with("8 drips, ") and account(tab) == dots(1)
   tab.click("Pour paint")
   expect chosen(tab) == ["Sponge"]
 }
 
 test "the sponge leaves dry paint" {
   set_time_limit(120s)
-  tab = open_with_dots([(100.0, 0.0)])
+  tab = open_sponging([(100.0, 0.0)])
   tab.click("Blow dry")
   hold_sponge(tab, 100.0, 0.0, 100ms)
   expect seen_at(tab, 100.0, 0.0) == "pink"
@@ -150,11 +145,11 @@ type Aside = faster | slider | whirl | blow_dry
 test "whatever is done to the card while the sponge is down, one Undo gives back all that it took" {
   set_time_limit(240s)
   for aside in Aside.all {
-    tab = open_with_dots([(100.0, 0.0), (-350.0, 0.0), (0.0, 200.0)])
+    tab = open_sponging([(100.0, 0.0), (-350.0, 0.0), (0.0, 200.0)])
     point(tab, 100.0, 0.0)
     tab.pointer_down()
     wait(50ms)
-    expect account(tab) == dots(2, 1)
+    expect account(tab) == dots(2, soaked: 1)
     match aside {
       :faster => for _ in 0..12 { tab.press("d") }
       :slider => tab.type("Speed", "180")
@@ -169,10 +164,10 @@ test "whatever is done to the card while the sponge is down, one Undo gives back
     // By then the outer dot has begun to fly off, unless it was dried.
     wait(900ms)
     expect (aside, account(tab).wet < 180_000) == (aside, true)
-    expect (aside, undo(tab)) == (aside, dots(3, 0))
+    expect (aside, undo(tab)) == (aside, dots(3))
     wait(300ms)
-    expect account(tab) == dots(3, 0) and shown_speed(tab) == "0 rpm"
-    expect undo(tab) == dots(2, 0)
+    expect account(tab) == dots(3) and shown_speed(tab) == "0 rpm"
+    expect undo(tab) == dots(2)
     tab.close()
   }
 }
@@ -180,7 +175,7 @@ test "whatever is done to the card while the sponge is down, one Undo gives back
 test "putting the sponge down or leaving the mode ends its press, with its path wiped so far" {
   set_time_limit(120s)
   for control in ["Blue", "Fine", "Sketch rays"] {
-    tab = open_with_dots([(0.0, 0.0), (200.0, 0.0)])
+    tab = open_sponging([(0.0, 0.0), (200.0, 0.0)])
     point(tab, -100.0, 0.0)
     tab.pointer_down()
     point(tab, 100.0, 0.0)
@@ -188,8 +183,8 @@ test "putting the sponge down or leaving the mode ends its press, with its path 
     point(tab, 200.0, 0.0)
     wait(100ms)
     tab.pointer_up()
-    expect (control, account(tab)) == (control, dots(1, 1))
-    expect undo(tab) == dots(2, 0)
+    expect (control, account(tab)) == (control, dots(1, soaked: 1))
+    expect undo(tab) == dots(2)
     tab.close()
   }
 }
@@ -203,37 +198,32 @@ test "picking the sponge up ends a pour, and Undo ends a wipe" {
   tab.press_in("Sponge", "enter")
   wait(100ms)
   tab.pointer_up()
-  expect account(tab) == dots(1, 0)
+  expect account(tab) == dots(1)
   tab.pointer_down()
-  expect account(tab) == dots(0, 1)
+  expect account(tab) == dots(0, soaked: 1)
   tab.press("ctrl+z")
   wait(100ms)
   tab.pointer_up()
-  expect account(tab) == dots(1, 0)
+  expect account(tab) == dots(1)
 }
 
 test "the sponge works by Space and the arrow keys" {
   set_time_limit(120s)
-  tab = open_with_dots([(120.0, 0.0), (120.0, 100.0), (120.0, 200.0)])
+  tab = open_sponging([(120.0, 0.0), (120.0, 100.0), (120.0, 200.0)])
   tab.focus("The card")
   tab.key_down("space")
   for _ in 0..10 { tab.press("down") }
   tab.key_up("space")
   for _ in 0..10 { tab.press("down") }
   wait(50ms)
-  expect account(tab) == dots(1, 2)
-  expect undo(tab) == dots(3, 0)
+  expect account(tab) == dots(1, soaked: 2)
+  expect undo(tab) == dots(3)
 }
 
 test "the sponge works by touch, and a second finger doesn't drag it about" {
   set_time_limit(120s)
-  tab = open_blank_tab()
-  tab.add_touch_screen()
-  tab.resize(960, 640)
-  tab.visit("/")
-  for button in ["Sketch rays", "Pour paint", "Stop"] { tab.click(button) }
-  wait(500ms)
-  for x in [-200.0, 0.0, 200.0] { pour(tab, x, 0.0, 200ms) }
+  tab = open_stopped(touch_screen)
+  for x in [-200.0, 0.0, 200.0] { pour_dot(tab, x, 0.0) }
   tab.tap("Sponge")
   tab.finger_down(css("canvas"), pixel_of(-200.0), pixel_of(0.0))
   tab.finger_down(css("canvas"), pixel_of(200.0), pixel_of(0.0), finger: 2)
@@ -242,8 +232,8 @@ test "the sponge works by touch, and a second finger doesn't drag it about" {
   wait(50ms)
   tab.finger_up(finger: 2)
   tab.finger_up()
-  expect account(tab) == dots(1, 2)
-  expect undo(tab) == dots(3, 0)
+  expect account(tab) == dots(1, soaked: 2)
+  expect undo(tab) == dots(3)
 }
 
 test "the sponge takes over from a show, and the opening show's card is put aside" {
@@ -251,7 +241,7 @@ test "the sponge takes over from a show, and the opening show's card is put asid
   tab = open_show()
   wait(500ms)
   hold_sponge(tab, 0.0, 0.0, 100ms)
-  expect account(tab) == dots(0, 0)
+  expect account(tab) == dots(0)
   expect undo(tab).poured > 0
   tab.click("Surprise me")
   wait(500ms)
@@ -281,10 +271,8 @@ test "the pointer shows a sponge as wide as its reach, in place of the bottle" {
 test "the four choices fit on one line in a window 390 wide" {
   set_time_limit(120s)
   for has_touch in [false, true] {
-    tab = open_blank_tab()
-    if has_touch { tab.add_touch_screen() }
+    tab = open_show(Device { has_touch })
     tab.resize(390, 800)
-    tab.visit("/")
     boxes = ["Fine", "Medium", "Thick", "Sponge"].map(label => tab.bounding_box(label))
     expect boxes.all(box => box.y == boxes[0].y and 0.0 < box.x and box.x + box.width < 390.0)
     for part in ["html", ".segmented", ".segmented :nth-child(2)", ".segmented :nth-child(4)"] {

@@ -1,7 +1,7 @@
 import test_tabs { css, wait }
 import ./helpers {
-  account, look, open_page, open_stopped, painted_around, pixel_of, point, pour, seen_at,
-  shown_speed,
+  account, hold, look, open_page, open_stopped, painted_around, pixel_of, point, pour_dot, seen_at,
+  shown_speed, strobe_switch,
 }
 
 with test_tabs
@@ -10,7 +10,7 @@ test "a still hand draws a ring, and a whirl throws it into rays" {
   set_time_limit(120s)
   tab = open_page()
   tab.click("Thick")
-  pour(tab, 120.0, 0.0, 1700ms)
+  hold(tab, 120.0, 0.0, 1700ms)
   expect painted_around(tab, 120.0) == 60 and painted_around(tab, 220.0) == 0
   tab.click("Whirl")
   wait(2500ms)
@@ -22,7 +22,7 @@ test "a minute after six seconds of Thick on the turning card, the page shows it
   tab = open_page()
   tab.click("Thick")
   tab.set_frame_rate(20)
-  pour(tab, 100.0, 0.0, 6s)
+  hold(tab, 100.0, 0.0, 6s)
   wait(1m)
   now = account(tab)
   expect now.wet == 0 and now.dry + now.flung == now.poured == 12_960_000
@@ -32,7 +32,7 @@ test "a minute after six seconds of Thick on the turning card, the page shows it
 test "on a stopped card, the chosen color lands under the pointer" {
   tab = open_stopped()
   tab.click("Green")
-  pour(tab, -150.0, 200.0, 200ms)
+  pour_dot(tab, -150.0, 200.0)
   expect seen_at(tab, -150.0, 200.0) == "green" and seen_at(tab, 150.0, 200.0) == "paper"
 }
 
@@ -96,7 +96,7 @@ test "the card turns clockwise, until it's reversed" {
     wait(600ms)
 
     // This is a third of a turn, which carries the paint past six or twelve o'clock.
-    pour(tab, 150.0, 0.0, 500ms)
+    hold(tab, 150.0, 0.0, 500ms)
     expect (seen_at(tab, 0.0, 150.0) == "pink") == not is_reversed
     expect (seen_at(tab, 0.0, -150.0) == "pink") == is_reversed
     tab.close()
@@ -120,12 +120,12 @@ test "the bulbs light up with the speed, in the direction of the turn" {
 
 test "the strobe holds the picture still while the card spins" {
   tab = open_stopped()
-  pour(tab, 40.0, 0.0, 100ms)
-  tab.click("Strobe makes the card seem to stand still")
+  hold(tab, 40.0, 0.0, 100ms)
+  tab.click(strobe_switch)
   tab.click("Start")
   wait(500ms)
   expect shown_speed(tab) == "40 rpm" and seen_at(tab, 40.0, 0.0) == "pink"
-  tab.click("Strobe makes the card seem to stand still")
+  tab.click(strobe_switch)
   wait(500ms)
   expect seen_at(tab, 40.0, 0.0) == "paper"
 }

@@ -1,6 +1,6 @@
 // What the hand does when the pointer turns up away from where it was left.
 import test_tabs { BrowserTab, css, wait }
-import ./helpers { account, dots, drag, look, open_with_dots, pixel_of, point, seen_at }
+import ./helpers { account, dots, drag, look, open_sponging, pixel_of, point, seen_at }
 
 with test_tabs
 
@@ -28,14 +28,14 @@ fn go_round_top_with_space_held(tab: BrowserTab) {
 
 test "with Space held, going round the outside of the drum wipes nothing" {
   set_time_limit(120s)
-  tab = open_with_dots(three_places)
+  tab = open_sponging(three_places)
   go_round_top_with_space_held(tab)
-  expect account(tab) == dots(3, 0)
+  expect account(tab) == dots(3)
 }
 
 test "nor does it draw a line" {
   set_time_limit(120s)
-  tab = open_with_dots(three_places)
+  tab = open_sponging(three_places)
   tab.click("Blue")
   go_round_top_with_space_held(tab)
   expect seen_at(tab, -350.0, 0.0) == "blue"
@@ -44,21 +44,21 @@ test "nor does it draw a line" {
 
 test "a mouse that comes onto the drum while Space is held wipes nothing, but its drag does" {
   set_time_limit(120s)
-  tab = open_with_dots(three_places)
+  tab = open_sponging(three_places)
   tab.focus("The card")
   tab.key_down("space")
   glide(tab, [(-470.0, 0.0)], 50ms)
   tab.key_up("space")
-  expect account(tab) == dots(3, 0)
+  expect account(tab) == dots(3)
   drag(tab, [(-300.0, 0.0), (300.0, 0.0)])
-  expect account(tab) == dots(0, 3)
+  expect account(tab) == dots(0, soaked: 3)
 }
 
 type Tool = sponge | bottle | pen
 
 // There's a dot at (-100, 0), and the card has the focus.
 fn open_with(tool: Tool) -> BrowserTab {
-  tab = open_with_dots([(-100.0, 0.0)])
+  tab = open_sponging([(-100.0, 0.0)])
   if tool != :sponge { tab.click("Blue") }
   if tool == :pen {
     for button in ["Sketch rays", "×1"] { tab.click(button) }

@@ -1,14 +1,8 @@
 // Where the hand works when the card stops under the strobe.
 import test_tabs { BrowserTab, becomes_true, wait }
-import ./helpers { account, look, open_page, painted_around, point, pour, seen_at, shown_speed }
+import ./helpers { account, hold, look, open_strobing, painted_around, point, seen_at, shown_speed }
 
 with test_tabs
-
-fn open_strobing() -> BrowserTab {
-  tab = open_page()
-  tab.click("Strobe makes the card seem to stand still")
-  tab
-}
 
 fn drag_once_stopped(tab: BrowserTab, x: F64) {
   expect becomes_true(2s, () => shown_speed(tab) == "0 rpm")
@@ -22,7 +16,7 @@ test "a sponge that was down as the card stopped wipes one gap in a ring, under 
   set_time_limit(120s)
   tab = open_strobing()
   tab.click("Fine")
-  pour(tab, 200.0, 0.0, 2s)
+  hold(tab, 200.0, 0.0, 2s)
   tab.click("Sponge")
   point(tab, 0.0, 0.0)
   tab.pointer_down()

@@ -1,7 +1,7 @@
-import test_tabs { BrowserTab, open_blank_tab, wait }
+import test_tabs { BrowserTab, wait }
 import ./helpers {
-  account, count_around, dot, drag, look, name_of, open_page, open_stopped, point, pour, seen_at,
-  shown_speed,
+  Device, account, count_around, drag, hold, look, name_of, open_page, open_show, open_stopped,
+  point, pour_dot, seen_at, shown_speed, strobe_switch, tap,
 }
 import ./png { Picture, read_png }
 
@@ -11,15 +11,15 @@ test "a blank card has nothing to undo, dry, replace or save" {
   tab = open_stopped()
   buttons = ["Undo", "Blow dry", "New card", "Save"]
   expect buttons.all(button => tab.is_disabled(button)) and tab.is_disabled("Redo")
-  dot(tab, 100.0, 0.0)
+  tap(tab, 100.0, 0.0)
   expect buttons.all(button => tab.is_enabled(button)) and tab.is_disabled("Redo")
 }
 
 test "Undo and Redo go through strokes and new cards" {
   tab = open_stopped()
-  dot(tab, 100.0, 0.0)
+  tap(tab, 100.0, 0.0)
   tab.click("Blue")
-  dot(tab, -100.0, 0.0)
+  tap(tab, -100.0, 0.0)
   for (button, right, left) in [
     ("New card", "paper", "paper"),
     ("Undo", "pink", "blue"),
@@ -51,7 +51,7 @@ test "Undo goes back 15 steps" {
 test "undoing a whirl brings the paint back, and it stays" {
   set_time_limit(120s)
   tab = open_stopped()
-  pour(tab, 350.0, 0.0, 200ms)
+  pour_dot(tab, 350.0, 0.0)
   tab.click("Whirl")
   wait(1500ms)
   expect account(tab).flung > 0
@@ -62,8 +62,8 @@ test "undoing a whirl brings the paint back, and it stays" {
 
 test "dry paint isn't moved by a whirl" {
   tab = open_stopped()
-  tab.click("Strobe makes the card seem to stand still")
-  pour(tab, 350.0, 0.0, 200ms)
+  tab.click(strobe_switch)
+  pour_dot(tab, 350.0, 0.0)
   tab.click("Blow dry")
   before = account(tab)
   tab.click("Whirl")
@@ -73,10 +73,8 @@ test "dry paint isn't moved by a whirl" {
 }
 
 test "someone who prefers less motion starts with the strobe on" {
-  tab = open_blank_tab()
-  tab.set_reduced_motion(true)
-  tab.visit("/")
-  expect tab.is_checked("Strobe makes the card seem to stand still")
+  tab = open_show(Device { asks_for_less_motion: true })
+  expect tab.is_checked(strobe_switch)
 }
 
 fn save(tab: BrowserTab) -> Picture {
@@ -98,10 +96,10 @@ test "Save downloads the card as it's seen, with its wet and dry paint, on a cle
 
   // This card has stopped part of the way round.
   tab = open_stopped()
-  pour(tab, 250.0, 0.0, 100ms)
+  hold(tab, 250.0, 0.0, 100ms)
   tab.click("Blow dry")
   tab.click("Green")
-  pour(tab, -100.0, 200.0, 100ms)
+  hold(tab, -100.0, 200.0, 100ms)
   picture = save(tab)
   expect (picture.width, picture.height) == (1600, 1600)
   for (x, y, name) in [
@@ -122,7 +120,7 @@ test "flung paint stains the drum, until there's a new card" {
   tab = open_page()
   tab.click("Thick")
   tab.click("Yellow")
-  pour(tab, 370.0, 0.0, 1500ms)
+  hold(tab, 370.0, 0.0, 1500ms)
   tab.click("Whirl")
   wait(1s)
   expect count_around(tab, 443.0, "yellow") > 10
@@ -133,10 +131,10 @@ test "flung paint stains the drum, until there's a new card" {
 
 test "two cards with paint in the same place aren't mistaken for each other" {
   tab = open_stopped()
-  dot(tab, 100.0, 0.0)
+  tap(tab, 100.0, 0.0)
   tab.click("New card")
   tab.click("Blue")
-  dot(tab, 100.0, 0.0)
+  tap(tab, 100.0, 0.0)
   tab.press("ctrl+z")
   tab.press("ctrl+z")
   look(tab)
@@ -147,10 +145,10 @@ test "two cards with paint in the same place aren't mistaken for each other" {
 // double click it isn't, and the tiles' versions alone can't tell the two dots apart.
 test "nor are they when one takes the other's place between two frames" {
   tab = open_stopped()
-  dot(tab, 100.0, 0.0)
+  tap(tab, 100.0, 0.0)
   tab.click("New card")
   tab.click("Blue")
-  dot(tab, 100.0, 0.0)
+  tap(tab, 100.0, 0.0)
   for (button, name) in [("Undo", "pink"), ("Redo", "blue")] {
     tab.double_click(button)
     look(tab)
@@ -160,7 +158,7 @@ test "nor are they when one takes the other's place between two frames" {
 
 test "a wet card that Undo brings back isn't wrecked by a speed that was chosen since" {
   tab = open_stopped()
-  pour(tab, 350.0, 0.0, 200ms)
+  pour_dot(tab, 350.0, 0.0)
   tab.click("New card")
   tab.type("Speed", "180")
   tab.click("Undo")
@@ -169,7 +167,7 @@ test "a wet card that Undo brings back isn't wrecked by a speed that was chosen 
 }
 
 // Each way in which a card gets into the history.
-type Step = new_card | blow_dry | surprise | whirl | second_dot | stroke | undo
+type Step = new_card | blow_dry | surprise | whirl | second_tap | stroke | undo
 
 fn take_step(tab: BrowserTab, step: Step) {
   match step {
@@ -177,7 +175,7 @@ fn take_step(tab: BrowserTab, step: Step) {
     :blow_dry => tab.click("Blow dry")
     :surprise => tab.click("Surprise me")
     :whirl => tab.click("Whirl")
-    :second_dot => dot(tab, 100.0, 0.0)
+    :second_tap => tap(tab, 100.0, 0.0)
     :undo => tab.click("Undo")
     :stroke => {
       tab.click("Sketch rays")
@@ -191,7 +189,7 @@ test "however a card was put aside, it comes back as it was, and no faster than 
   set_time_limit(240s)
   for step in Step.all {
     tab = open_stopped()
-    pour(tab, 350.0, 0.0, 200ms)
+    pour_dot(tab, 350.0, 0.0)
     tab.type("Speed", "15")
     before = account(tab)
     take_step(tab, step)
@@ -206,7 +204,7 @@ test "however a card was put aside, it comes back as it was, and no faster than 
 
 test "Undo doesn't start a card that has been stopped since" {
   tab = open_page()
-  dot(tab, 100.0, 0.0)
+  tap(tab, 100.0, 0.0)
   tab.click("New card")
   tab.click("Stop")
   tab.click("Undo")

@@ -2,8 +2,7 @@
 import random
 import test_tabs { BrowserTab, wait }
 import ./helpers {
-  Account, account, dot, drag, open_sketching, open_with_two_puddles, paint, plan_text, red_puddle,
-  two_puddles,
+  Account, account, dots, drag, open_sketching, open_with_two_dots, paint, plan_text, tap, undo,
 }
 
 with test_tabs
@@ -15,14 +14,9 @@ fn watch_show(tab: BrowserTab, time: Duration) -> Account {
   account(tab)
 }
 
-fn undo(tab: BrowserTab) -> Account {
-  tab.click("Undo")
-  account(tab)
-}
-
 test "after 20 shows, Undo gives the 19th, and then my own cards" {
   set_time_limit(240s)
-  tab = open_with_two_puddles()
+  tab = open_with_two_dots()
   tab.set_frame_rate(20)
   for _ in 0..18 { _ = watch_show(tab, 1s) }
 
@@ -30,23 +24,23 @@ test "after 20 shows, Undo gives the 19th, and then my own cards" {
   nineteenth = watch_show(tab, 1200ms)
   expect watch_show(tab, 1s).poured < nineteenth.poured
   expect undo(tab) == nineteenth
-  expect undo(tab) == two_puddles
-  expect undo(tab) == red_puddle
+  expect undo(tab) == dots(2)
+  expect undo(tab) == dots(1)
 }
 
 test "a show that I've poured on is kept, and so is that show without my paint" {
   set_time_limit(120s)
-  tab = open_with_two_puddles()
-  without_dot = watch_show(tab, 1s)
-  dot(tab, 100.0, 0.0)
+  tab = open_with_two_dots()
+  without_tap = watch_show(tab, 1s)
+  tap(tab, 100.0, 0.0)
   wait(1s)
-  with_dot = account(tab)
-  expect with_dot.poured == without_dot.poured + 15_000
+  with_tap = account(tab)
+  expect with_tap.poured == without_tap.poured + 15_000
   for _ in 0..3 { _ = watch_show(tab, 1s) }
   tab.click("Undo")
-  expect undo(tab).poured == with_dot.poured
-  expect undo(tab).poured == without_dot.poured
-  expect undo(tab) == two_puddles
+  expect undo(tab).poured == with_tap.poured
+  expect undo(tab).poured == without_tap.poured
+  expect undo(tab) == dots(2)
 }
 
 test "after shows, Undo gives my blank card back with both its strokes" {
@@ -83,10 +77,10 @@ table Touch     | makes_it_mine: Bool {
 fn apply(tab: BrowserTab, touch: Touch) {
   if touch is :sketch | :clear_sketch | :drip_and_spin | :change_mode { tab.click("Sketch rays") }
   match touch {
-    :pour => dot(tab, 100.0, 0.0)
+    :pour => tap(tab, 100.0, 0.0)
     :sponge => {
       tab.click("Sponge")
-      dot(tab, 100.0, 0.0)
+      tap(tab, 100.0, 0.0)
     }
     :sketch => drag(tab, [(0.0, 100.0), (0.0, 200.0)])
     :clear_sketch => tab.click("Clear sketch")
@@ -105,7 +99,7 @@ fn apply(tab: BrowserTab, touch: Touch) {
 test "a show's card is the machine's until I pour, sponge, change the sketch or press Drip and spin" {
   set_time_limit(240s)
   for touch in Touch.all {
-    tab = open_with_two_puddles()
+    tab = open_with_two_dots()
     tab.click("Sketch rays")
     drag(tab, [(100.0, 0.0), (200.0, 0.0)])
     _ = watch_show(tab, 200ms)
@@ -113,8 +107,8 @@ test "a show's card is the machine's until I pour, sponge, change the sketch or 
     for _ in 0..2 { _ = watch_show(tab, 200ms) }
 
     // A card of mine is a step, and so is the show that it was made from.
-    for _ in 0..(if touch.makes_it_mine { 3 } else { 1 }) { expect undo(tab) != two_puddles }
-    expect (touch, undo(tab)) == (touch, two_puddles)
+    for _ in 0..(if touch.makes_it_mine { 3 } else { 1 }) { expect undo(tab) != dots(2) }
+    expect (touch, undo(tab)) == (touch, dots(2))
     tab.close()
   }
 }
@@ -122,7 +116,7 @@ test "a show's card is the machine's until I pour, sponge, change the sketch or 
 // Each of these leaves a card that's mine, with or without paint.
 type Change =
   | stroke
-  | dot
+  | tap
   | sponge
   | paint_sketch
   | new_card
@@ -132,13 +126,13 @@ type Change =
 
 fn make(tab: BrowserTab, change: Change, angle: F64) {
   if change is :stroke_on_show | :new_card_after_show { _ = watch_show(tab, 200ms) }
-  tab.click(if change is :dot | :sponge { "Pour paint" } else { "Sketch rays" })
+  tab.click(if change is :tap | :sponge { "Pour paint" } else { "Sketch rays" })
   match change {
     :stroke | :stroke_on_show =>
       drag(tab, [100.0, 300.0].map(distance => (distance * angle.cos(), distance * angle.sin())))
-    :dot | :sponge => {
-      tab.click(if change == :dot { "Medium" } else { "Sponge" })
-      dot(tab, 100.0, 0.0)
+    :tap | :sponge => {
+      tab.click(if change == :tap { "Medium" } else { "Sponge" })
+      tap(tab, 100.0, 0.0)
     }
     :paint_sketch => if tab.is_visible("Drip and spin") { paint(tab) }
     :new_card | :new_card_after_show => if tab.is_enabled("New card") { tab.click("New card") }
