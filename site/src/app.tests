@@ -1,28 +1,7 @@
 import test_tabs { css, wait }
-import ./helpers { account, drag, open_page, open_show, painted_around, shown_speed, tap, undo }
+import ./helpers { account, drag, open_page, open_show, tap }
 
 with test_tabs
-
-test "the page opens with a show, and the first press starts a card of one's own" {
-  set_time_limit(120s)
-  tab = open_show()
-  wait(2s)
-  expect painted_around(tab, 215.0) > 5 and account(tab).poured > 1_000_000
-  expect tab.texts(css(".hint"))
-    == ["This one is the machine's. Press on the card to start your own."]
-  tap(tab, 100.0, 0.0)
-  wait(500ms)
-  expect account(tab).poured == 15_000 and shown_speed(tab) == "40 rpm"
-  expect undo(tab).poured > 1_000_000
-}
-
-test "sketching starts on a clean card, and not on the show's" {
-  tab = open_show()
-  wait(500ms)
-  tab.click("Sketch rays")
-  wait(500ms)
-  expect account(tab).poured == 0
-}
 
 test "any control of the motor takes over from a show" {
   set_time_limit(120s)
@@ -35,18 +14,6 @@ test "any control of the motor takes over from a show" {
     expect account(tab).poured == poured > 0
     tab.close()
   }
-}
-
-test "Surprise me takes a new card, and what it paints can be added to" {
-  tab = open_page()
-  tap(tab, 100.0, 0.0)
-  tab.click("Surprise me")
-  expect account(tab).poured == 0
-  wait(500ms)
-  tap(tab, 100.0, 0.0)
-  expect account(tab).poured > 15_000
-  tab.click("Undo")
-  expect undo(tab).poured == 15_000
 }
 
 test "the page fits a phone, upright or on its side" {

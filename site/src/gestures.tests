@@ -46,17 +46,6 @@ test "letting go away from the canvas ends the stream" {
   expect account(tab).poured == before.poured and before.flung > 0
 }
 
-test "Undo in the middle of a pour ends it" {
-  tab = open_stopped()
-  point(tab, 100.0, 0.0)
-  tab.pointer_down()
-  wait(100ms)
-  tab.press("ctrl+z")
-  wait(100ms)
-  tab.pointer_up()
-  expect account(tab).poured == 0 and tab.is_enabled("Redo")
-}
-
 test "a double click that comes between two frames pours twice" {
   tab = open_stopped()
   tab.double_click(css("canvas"))

@@ -186,3 +186,10 @@ pub fn paint(tab: BrowserTab) {
   tab.set_frame_rate(60)
   look(tab)
 }
+
+// Returns what's on the show's card by then.
+pub fn watch_show(tab: BrowserTab, time: Duration) -> Account {
+  tab.click("Surprise me")
+  wait(time)
+  account(tab)
+}

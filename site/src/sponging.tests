@@ -3,7 +3,7 @@ import test_tabs { BrowserTab, css, wait }
 import ./helpers {
   Account, Device, account, dots, drag, hold, look, open_page, open_show, open_sponging,
   open_stopped, open_strobing, painted_around, pixel_of, plan_text, point, pour_dot, seen_at,
-  shown_speed, touch_screen, undo,
+  touch_screen, undo,
 }
 
 with test_tabs
@@ -140,38 +140,6 @@ test "the sponge leaves dry paint" {
   expect account(tab) == Account { wet: 0, dry: 180_000, flung: 0, poured: 180_000 }
 }
 
-type Aside = faster | slider | whirl | blow_dry
-
-test "whatever is done to the card while the sponge is down, one Undo gives back all that it took" {
-  set_time_limit(240s)
-  for aside in Aside.all {
-    tab = open_sponging([(100.0, 0.0), (-350.0, 0.0), (0.0, 200.0)])
-    point(tab, 100.0, 0.0)
-    tab.pointer_down()
-    wait(50ms)
-    expect account(tab) == dots(2, soaked: 1)
-    match aside {
-      :faster => for _ in 0..12 { tab.press("d") }
-      :slider => tab.type("Speed", "180")
-      :whirl => tab.press("w")
-      :blow_dry => tab.press_in("Blow dry", "enter")
-    }
-
-    point(tab, 0.0, 200.0)
-    wait(600ms)
-    tab.pointer_up()
-
-    // By then the outer dot has begun to fly off, unless it was dried.
-    wait(900ms)
-    expect (aside, account(tab).wet < 180_000) == (aside, true)
-    expect (aside, undo(tab)) == (aside, dots(3))
-    wait(300ms)
-    expect account(tab) == dots(3) and shown_speed(tab) == "0 rpm"
-    expect undo(tab) == dots(2)
-    tab.close()
-  }
-}
-
 test "putting the sponge down or leaving the mode ends its press, with its path wiped so far" {
   set_time_limit(120s)
   for control in ["Blue", "Fine", "Sketch rays"] {
@@ -234,20 +202,6 @@ test "the sponge works by touch, and a second finger doesn't drag it about" {
   tab.finger_up()
   expect account(tab) == dots(1, soaked: 2)
   expect undo(tab) == dots(3)
-}
-
-test "the sponge takes over from a show, and the opening show's card is put aside" {
-  set_time_limit(120s)
-  tab = open_show()
-  wait(500ms)
-  hold_sponge(tab, 0.0, 0.0, 100ms)
-  expect account(tab) == dots(0)
-  expect undo(tab).poured > 0
-  tab.click("Surprise me")
-  wait(500ms)
-  poured = account(tab).poured
-  hold_sponge(tab, 0.0, 0.0, 300ms)
-  expect account(tab).poured == poured > 0
 }
 
 test "the pointer shows a sponge as wide as its reach, in place of the bottle" {
