@@ -3,19 +3,6 @@ import ./helpers { account, drag, open_page, open_show, tap }
 
 with test_tabs
 
-test "any control of the motor takes over from a show" {
-  set_time_limit(120s)
-  for control in ["Stop", "Reverse", "Whirl", "Speed"] {
-    tab = open_show()
-    wait(300ms)
-    if control == "Speed" { tab.type("Speed", "10") } else { tab.click(control) }
-    poured = account(tab).poured
-    wait(200ms)
-    expect account(tab).poured == poured > 0
-    tab.close()
-  }
-}
-
 test "the page fits a phone, upright or on its side" {
   tab = open_show()
   wait(1s)

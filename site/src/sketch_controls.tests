@@ -191,7 +191,7 @@ test "a ring's fringe is astray, and Undo and Redo bring both figures back" {
   }
 }
 
-test "36 close rays in three colors get the same plan, and a lower score" {
+test "36 close rays in three colors get a drip each in one pass, and score from 83% to 89%" {
   set_time_limit(120s)
   tab = open_sketching("×12")
   tab.click("1")

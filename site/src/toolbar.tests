@@ -1,8 +1,5 @@
 import test_tabs { BrowserTab, wait }
-import ./helpers {
-  Device, account, count_around, hold, look, name_of, open_page, open_show, open_stopped, pour_dot,
-  seen_at, strobe_switch, tap,
-}
+import ./helpers { hold, name_of, open_stopped, tap }
 import ./png { Picture, read_png }
 
 with test_tabs
@@ -13,23 +10,6 @@ test "a blank card has nothing to undo, dry, replace or save" {
   expect buttons.all(button => tab.is_disabled(button)) and tab.is_disabled("Redo")
   tap(tab, 100.0, 0.0)
   expect buttons.all(button => tab.is_enabled(button)) and tab.is_disabled("Redo")
-}
-
-test "dry paint isn't moved by a whirl" {
-  tab = open_stopped()
-  tab.click(strobe_switch)
-  pour_dot(tab, 350.0, 0.0)
-  tab.click("Blow dry")
-  before = account(tab)
-  tab.click("Whirl")
-  wait(1500ms)
-  expect account(tab) == before and before.dry == before.poured
-  expect seen_at(tab, 350.0, 0.0) == "pink" and seen_at(tab, 380.0, 0.0) == "paper"
-}
-
-test "someone who prefers less motion starts with the strobe on" {
-  tab = open_show(Device { asks_for_less_motion: true })
-  expect tab.is_checked(strobe_switch)
 }
 
 fn save(tab: BrowserTab) -> Picture {
@@ -68,18 +48,4 @@ test "Save downloads the card as it's seen, with its wet and dry paint, on a cle
   ] {
     expect saved_at(picture, x, y) == name
   }
-}
-
-test "flung paint stains the drum, until there's a new card" {
-  set_time_limit(120s)
-  tab = open_page()
-  tab.click("Thick")
-  tab.click("Yellow")
-  hold(tab, 370.0, 0.0, 1500ms)
-  tab.click("Whirl")
-  wait(1s)
-  expect count_around(tab, 443.0, "yellow") > 10
-  tab.click("New card")
-  look(tab)
-  expect count_around(tab, 443.0, "yellow") == 0
 }

@@ -1,8 +1,28 @@
-// Where the hand works when the card stops under the strobe.
+// The strobe, and where the hand works under it.
 import test_tabs { BrowserTab, becomes_true, wait }
-import ./helpers { account, hold, look, open_strobing, painted_around, point, seen_at, shown_speed }
+import ./helpers {
+  Device, account, hold, look, open_show, open_stopped, open_strobing, painted_around, point,
+  seen_at, shown_speed, strobe_switch,
+}
 
 with test_tabs
+
+test "the strobe holds the picture still while the card spins" {
+  tab = open_stopped()
+  hold(tab, 40.0, 0.0, 100ms)
+  tab.click(strobe_switch)
+  tab.click("Start")
+  wait(500ms)
+  expect shown_speed(tab) == "40 rpm" and seen_at(tab, 40.0, 0.0) == "pink"
+  tab.click(strobe_switch)
+  wait(500ms)
+  expect seen_at(tab, 40.0, 0.0) == "paper"
+}
+
+test "someone who prefers less motion starts with the strobe on" {
+  tab = open_show(Device { asks_for_less_motion: true })
+  expect tab.is_checked(strobe_switch)
+}
 
 fn drag_once_stopped(tab: BrowserTab, x: F64) {
   expect becomes_true(2s, () => shown_speed(tab) == "0 rpm")
