@@ -1,4 +1,4 @@
-import test_tabs { css, wait }
+import test_tabs { BrowserTab, css, wait }
 import ./helpers { account, drag, open_page, open_show, tap }
 
 with test_tabs
@@ -24,6 +24,12 @@ test "the ledger still adds up after any clicking about" {
   expect now.wet + now.dry + now.flung == now.poured
 }
 
+fn expect_reload_to_ask(tab: BrowserTab, times: Size) {
+  earlier = tab.browser_messages()
+  tab.reload()
+  expect tab.browser_messages() == earlier + List.filled(times, "Leave site?")
+}
+
 test "the browser asks before a reload, once the person has poured or sketched" {
   set_time_limit(120s)
   for (made, messages) in [("nothing", 0), ("a tap", 1), ("a ray", 1)] {
@@ -36,9 +42,22 @@ test "the browser asks before a reload, once the person has poured or sketched" 
 
     // Undo could still bring it back.
     tab.click("Surprise me")
-    earlier = tab.browser_messages()
-    tab.reload()
-    expect tab.browser_messages() == earlier + List.filled(messages, "Leave site?")
+    expect_reload_to_ask(tab, messages)
     tab.close()
   }
+}
+
+test "a reload asks nothing after buttons alone, but does after a press of the sponge that's undone" {
+  set_time_limit(120s)
+  tab = open_show()
+  for button in ["Whirl", "Blow dry", "Surprise me", "New card", "Undo"] {
+    wait(1s)
+    tab.click(button)
+  }
+
+  expect_reload_to_ask(tab, 0)
+  tab.click("Sponge")
+  tap(tab, 0.0, 0.0)
+  tab.click("Undo")
+  expect_reload_to_ask(tab, 1)
 }

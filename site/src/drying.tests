@@ -1,7 +1,8 @@
 // Paint that dries, by itself or by Blow dry.
-import test_tabs { wait }
+import test_tabs { BrowserTab, wait }
 import ./helpers {
-  account, hold, open_page, open_stopped, pour_dot, seen_at, shown_speed, strobe_switch,
+  Account, account, hold, open_page, open_stopped, pour_dot, seen_at, shown_speed, strobe_switch,
+  tap,
 }
 
 with test_tabs
@@ -28,4 +29,34 @@ test "a minute after six seconds of Thick on the turning card, the page shows it
   now = account(tab)
   expect now.wet == 0 and now.dry + now.flung == now.poured == 12_960_000
   expect shown_speed(tab) == "40 rpm" and tab.is_disabled("Blow dry")
+}
+
+// Returns 50 seconds after the pour, with its paint still creeping.
+fn open_creeping() -> BrowserTab {
+  tab = open_page()
+  tab.set_frame_rate(20)
+  hold(tab, 100.0, 0.0, 4s)
+  wait(50s)
+  tab
+}
+
+test "a tap of the sponge doesn't put off the drying of a card that's left alone" {
+  set_time_limit(960s)
+  tab = open_creeping()
+  tab.click("Sponge")
+  tap(tab, 0.0, -380.0)
+  wait(5s)
+  expect account(tab).wet > 0
+  wait(5s)
+  expect account(tab) == Account { wet: 0, dry: 3_600_000, flung: 0, poured: 3_600_000 }
+}
+
+test "Reverse gives creeping paint another minute to dry" {
+  set_time_limit(960s)
+  tab = open_creeping()
+  tab.click("Reverse")
+  for (pause, is_wet) in [(10s, true), (10s, true), (40s, false)] {
+    wait(pause)
+    expect (account(tab).wet > 0) == is_wet
+  }
 }

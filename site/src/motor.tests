@@ -2,7 +2,7 @@
 import test_tabs { BrowserTab, css, wait }
 import ./helpers {
   account, dots, drag, hold, look, open_page, open_show, open_strobing, open_with_two_dots,
-  painted_around, pixel_of, seen_at, shown_speed, undo,
+  painted_around, pixel_of, seen_at, shown_speed, tap, undo, watch_show,
 }
 
 with test_tabs
@@ -122,6 +122,17 @@ test "Reverse reverses a show, even if the card was reversed before it" {
   tab.click("Reverse")
   wait(600ms)
   expect seen_spin(tab) == -55
+}
+
+test "a press on a show's card ends the show, and goes back to my own speed" {
+  set_time_limit(120s)
+  tab = open_page()
+  tab.type("Speed", "90")
+  shown = watch_show(tab, 1s)
+  expect shown_speed(tab) == "55 rpm"
+  tap(tab, 0.0, 0.0)
+  wait(500ms)
+  expect shown_speed(tab) == "90 rpm" and account(tab).poured == shown.poured + 15_000
 }
 
 table Control    | spin_after: Int {

@@ -1,8 +1,8 @@
 // The machine's shows, and whose card a show's is.
 import test_tabs { BrowserTab, css, wait }
 import ./helpers {
-  account, dots, drag, hold, open_page, open_show, open_with_two_dots, painted_around, shown_speed,
-  tap, undo, watch_show,
+  Account, account, dots, drag, hold, open_page, open_show, open_with_two_dots, painted_around,
+  shown_speed, tap, undo, watch_show,
 }
 
 with test_tabs
@@ -18,6 +18,20 @@ test "the page opens with a show, and the first press starts a card of one's own
   wait(500ms)
   expect account(tab).poured == 15_000 and shown_speed(tab) == "40 rpm"
   expect undo(tab).poured > 1_000_000
+}
+
+test "the opening show's card is put aside even after Blow dry, but not once Undo has given it back" {
+  set_time_limit(120s)
+  tab = open_show()
+  wait(1s)
+  tab.click("Blow dry")
+  dried = account(tab)
+  expect dried.dry > 0 and tab.has_text(css(".hint"), "This one is the machine's.")
+  tap(tab, 100.0, 0.0)
+  expect account(tab) == Account { wet: 15_000, dry: 0, flung: 0, poured: 15_000 }
+  expect undo(tab) == dried
+  tap(tab, 100.0, 0.0)
+  expect account(tab) == Account { ..dried, wet: 15_000, poured: dried.poured + 15_000 }
 }
 
 test "sketching starts on a clean card, and not on the show's" {

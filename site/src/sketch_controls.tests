@@ -88,6 +88,29 @@ test "a click with no drag adds nothing, and says why" {
   expect tab.is_disabled("Drip and spin") and tab.is_disabled("Undo") and account(tab).poured == 0
 }
 
+fn drag_long_ray(tab: BrowserTab, degrees: F64) {
+  ends = [30.0, 383.0].map(distance => polar(distance, degrees.to_radians()))
+  drag(tab, ends.map(place => (place.x, place.y)))
+}
+
+test "a stroke that a full sketch can't hold is refused, says why, and is no step" {
+  set_time_limit(120s)
+  refusal = "That's more than one sketch can hold. Try a shorter line, or fewer copies."
+  tab = open_sketching("×12")
+  tab.click("1")
+  for index in 0..10 { drag_long_ray(tab, 2.5 * F64(index)) }
+  expect plan_text(tab).starts_with("120 drips,") and not tab.is_visible(refusal)
+  drag_long_ray(tab, 25.0)
+  expect plan_text(tab).starts_with("120 drips,") and tab.is_visible(refusal)
+  tab.click("Undo")
+  expect plan_text(tab).starts_with("108 drips,")
+  for button in ["Redo", "×5"] { tab.click(button) }
+  drag_long_ray(tab, 25.0)
+
+  // Three of its five copies fall among the earlier rays, and are crowded out.
+  expect plan_text(tab).starts_with("122 drips,")
+}
+
 test "Undo takes back a ray, a cleared sketch, and a spin that's under way" {
   tab = open_sketching("×3")
   drag(tab, [(100.0, 0.0), (300.0, 0.0)])

@@ -12,6 +12,7 @@ with test_tabs
 // Steps, and the cards that they bring back.
 
 test "Undo and Redo go through strokes and new cards" {
+  set_time_limit(120s)
   tab = open_stopped()
   tap(tab, 100.0, 0.0)
   tab.click("Blue")
@@ -54,6 +55,33 @@ test "undoing a whirl brings the paint back, and it stays" {
   tab.click("Undo")
   wait(1500ms)
   expect account(tab).flung == 0 and shown_speed(tab) == "0 rpm"
+}
+
+test "a second Whirl makes the first last longer, and both are one step" {
+  set_time_limit(120s)
+  tab = open_stopped()
+  pour_dot(tab, 200.0, 0.0)
+  tab.set_frame_rate(20)
+  for pause in [2s, 3s] {
+    tab.click("Whirl")
+    wait(pause)
+  }
+
+  expect shown_speed(tab) == "140 rpm"
+  wait(2s)
+  thrown = account(tab)
+  expect shown_speed(tab) == "0 rpm" and thrown.flung > 0
+  expect undo(tab) == dots(1)
+  tab.press("ctrl+shift+z")
+  expect account(tab) == thrown
+}
+
+test "a whirl of a dry card is no step" {
+  set_time_limit(120s)
+  tab = open_stopped()
+  pour_dot(tab, 200.0, 0.0)
+  for button in ["Blow dry", "Whirl"] { tab.click(button) }
+  expect undo(tab) == dots(1)
 }
 
 test "a wet card that Undo brings back isn't wrecked by a speed that was chosen since" {
@@ -151,6 +179,22 @@ test "two cards aren't mistaken for each other when one takes the other's place 
 }
 
 // A press of the sponge.
+
+test "a tap of the sponge that takes nothing is a step, and a click of the right button isn't" {
+  set_time_limit(120s)
+  tab = open_stopped()
+  for x in [-200.0, 200.0] { pour_dot(tab, x, 0.0) }
+  tab.click("Undo")
+  point(tab, 0.0, 200.0)
+  tab.right_click(css("canvas"))
+  look(tab)
+  expect account(tab) == dots(1) and tab.is_enabled("Redo")
+  tab.click("Sponge")
+  tap(tab, 0.0, 200.0)
+  expect account(tab) == dots(1) and tab.is_disabled("Redo")
+  expect undo(tab) == dots(1)
+  expect undo(tab) == dots(0)
+}
 
 type Aside = faster | slider | whirl | blow_dry
 
