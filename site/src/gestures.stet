@@ -48,7 +48,7 @@ pub fn follow(event: PointerEvent) {
   // The hand is about to jump to this pointer, and would wipe, pour or sketch all the way.
   if @leading_pointer != event.id { end_any_press() }
   @leading_pointer = event.id
-  if hand.is_wiping {
+  if studio.is_wiping {
     for position in positions_merged_into(event) { studio.move_to(position) }
   }
 

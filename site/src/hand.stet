@@ -1,13 +1,10 @@
 // The person's hand above the card, and the bottle or the sponge that it holds.
 import ./physics/bottle { Bottle, Nozzle }
-import ./physics/card { Card }
 import ./physics/color { Color }
 import ./physics/geometry { Point }
-import ./physics/machine { Machine }
-import ./physics/sponge { Sponge }
 
 // A press that ends before the next tick is `tapped`, so that it still pours where it was.
-type Press = up | just_down | down | tapped(Bottle) | wiping(Sponge)
+type Press = up | just_down | down | tapped(Bottle)
 
 pub var color = Color.pink
 pub var nozzle = Nozzle.medium
@@ -20,9 +17,7 @@ pub var position: Point? = none
 var press = Press.up
 
 pub live bottle = @position.map(position => Bottle { position, color: @color, nozzle: @nozzle })
-pub live is_pressing = @press is :just_down | :down | :wiping(_)
-pub live is_wiping = @press is :wiping(_)
-pub live sponge_landing: Point? = if @press is :wiping(sponge) { sponge.landing() } else { none }
+pub live is_squeezing = @press is :just_down | :down
 pub live has_tap_waiting = @press is :tapped(_)
 
 pub fn choose_color(chosen: Color) {
@@ -41,28 +36,9 @@ pub fn choose_sponge() {
   @has_sponge = true
 }
 
-pub fn move_to(place: Point) {
-  @position = place
-  if edit @press is :wiping(sponge) { sponge.move_to(place) }
-}
+pub fn move_to(place: Point) { @position = place }
 
 pub fn squeeze() { @press = :just_down }
-
-pub fn press_sponge(edit machine: Machine, at: Point) {
-  @press = :wiping(Sponge.press(edit machine, at))
-}
-
-// This follows each of the machine's ticks.
-pub fn wipe(edit machine: Machine) {
-  if edit @press is :wiping(sponge) { sponge.keep_up(edit machine) }
-}
-
-pub fn lift_sponge(edit card: Card) {
-  if edit @press is :wiping(sponge) {
-    sponge.lift(edit card)
-    @press = :up
-  }
-}
 
 pub fn interrupt() { @press = :up }
 
@@ -87,7 +63,6 @@ pub fn tick() -> Bottle? {
     :up => (:up, none)
     :just_down | :down => (:down, @bottle)
     :tapped(bottle) => (:up, bottle)
-    :wiping(_) => return none
   }
 
   @press = next

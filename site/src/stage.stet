@@ -38,7 +38,7 @@ fn animate(canvas: HTMLCanvasElement) {
       if studio.mode == :sketch {
         scene.draw_pen_tip(at, hand.color)
       } else if hand.has_sponge {
-        scene.draw_sponge(at, hand.sponge_landing, studio.machine)
+        scene.draw_sponge(at, studio.machine)
       }
     }
   }

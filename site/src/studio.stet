@@ -53,6 +53,7 @@ pub live can_redo = @history.can_redo()
 pub live is_blank = @machine.card.poured == 0
 pub live is_bare = @machine.card.flung == @machine.card.poured
 pub live is_wet = @machine.card.wet_units() > 0
+pub live is_wiping = @machine.tool is :wiping(_, _)
 pub live is_stopped = motor.is_stopped and @routine is none
 pub live is_painting_sketch = @mode == :sketch and @routine is not none
 pub live pass_number = @routine?.pass_number() else 0
@@ -84,7 +85,7 @@ pub fn tick() -> List<Drop> {
   }
 
   flown = @machine.tick(if @mode == :pour { motor.wanted_spin } else { 0 }, hand.tick())
-  hand.wipe(edit @machine)
+  @machine.wipe()
   if not flown.is_empty() or not @machine.card.drops.is_empty() { @history.confirm_raise() }
   flown
 }
@@ -128,7 +129,7 @@ pub fn choose_nozzle(chosen: Nozzle) {
   hand.choose_nozzle(chosen)
 }
 
-fn lift_sponge() { hand.lift_sponge(edit @machine.card) }
+fn lift_sponge() { @machine.lift_sponge() }
 
 // Ends whatever the hand or the machine was in the middle of.
 fn interrupt() {
@@ -149,6 +150,7 @@ pub fn press_at(position: Point) {
 
 pub fn move_to(position: Point) {
   hand.move_to(position)
+  @machine.move_sponge(position)
   sketchpad.extend_stroke(position.turned(-@machine.angle))
 }
 
@@ -163,10 +165,10 @@ fn start_pouring_or_wiping(position: Point) {
   remember()
   if @has_sample_card { put_on_blank_card() }
   @routine = none
-  @machine.stream = none
+  @machine.end_stream()
   @has_own_work = true
   @is_machines_card = false
-  if hand.has_sponge { hand.press_sponge(edit @machine, position) } else { hand.squeeze() }
+  if hand.has_sponge { @machine.press_sponge(position) } else { hand.squeeze() }
 }
 
 // A touch stops a card that's still slowing down.
@@ -241,7 +243,8 @@ fn work_motor(control: fn()) {
   speed_before = @slider_speed
   @routine = none
   control()
-  if motor.speed > speed_before and @is_wet and not hand.is_pressing and not @history.has_raise() {
+  is_pressing = hand.is_squeezing or @is_wiping
+  if motor.speed > speed_before and @is_wet and not is_pressing and not @history.has_raise() {
     @history.begin_raise(Work { ..current_work(), speed: speed_before })
   }
 }
@@ -306,7 +309,7 @@ fn remember() { @history.record(current_work()) }
 
 // A step in the middle of a wipe would keep one Undo from giving back all that the sponge took.
 fn remember_unless_wiping() {
-  if not hand.is_wiping { remember() }
+  if not @is_wiping { remember() }
 }
 
 // The machine halts for this, and then turns a wet card no faster than before. Otherwise a whirl or

@@ -2,8 +2,7 @@
 import browser
 import ../physics/bottle { Bottle }
 import ../physics/color { css_of }
-import ../physics/geometry { Point }
-import ./pen { Pen, ink, stroke_circle }
+import ./pen { Pen, ink }
 
 // The bottle's tip is at its position. It dips when it's squeezed.
 pub fn draw_bottle(pen: Pen, bottle: Bottle, is_squeezed: Bool) {
@@ -28,12 +27,4 @@ fn paint_shape(pen: Pen, shape: Path2D, color: Str) {
   pen.fill_style = color
   pen.fill(shape)
   pen.stroke(shape)
-}
-
-// Marks the ring that the bottle would draw if it were held still.
-pub fn draw_ring_guide(pen: Pen, position: Point) {
-  pen.save()
-  pen.set_line_dash([3, 9])
-  stroke_circle(pen, Point {}, position.length(), "rgb(25 20 48 / 0.4)", 1.5)
-  pen.restore()
 }

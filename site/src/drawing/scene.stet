@@ -6,10 +6,11 @@ import ../physics/color { Color, css_of }
 import ../physics/drop { Drop }
 import ../physics/geometry { Point }
 import ../physics/machine { Machine, turn_at }
-import ./bottle_picture { draw_bottle, draw_ring_guide }
+import ./bottle_picture { draw_bottle }
 import ./drum { Drum, draw_clips, room_size }
+import ./marks { draw_marks }
 import ./painting { Painting }
-import ./pen { Pen, fill_circle, ink, stroke_circle }
+import ./pen { Pen, fill_circle, ink }
 import ./sponge_picture { draw_sponge }
 
 pub type Scene { pen: Pen, drum: Drum, painting: Painting, card_number: Int = 0 }
@@ -53,29 +54,13 @@ pub fn Scene.draw_pen_tip(self, position: Point, color: Color) {
 }
 
 pub fn Scene.draw_bottle(self, bottle: Bottle, machine: Machine) {
-  is_squeezed = machine.stream is not none
-  if not is_squeezed and machine.spin != 0 and bottle.position.is_on_card() {
-    draw_ring_guide(@pen, bottle.position)
-  }
-
-  // Under the strobe, the stream seems to circle the card.
-  if machine.is_strobing and machine.stream is some(stream) {
-    stroke_circle(@pen, stream.landing().turned(machine.angle), 13.0, ink, 3.0)
-  }
-
-  draw_bottle(@pen, bottle, is_squeezed)
+  landing = machine.stream_landing()
+  draw_marks(@pen, machine, bottle.position, landing, 13.0)
+  draw_bottle(@pen, bottle, landing is not none)
 }
 
-// `landing` is where the sponge is on the card, if it's pressed down.
-pub fn Scene.draw_sponge(self, position: Point, landing: Point?, machine: Machine) {
-  if landing is none and machine.spin != 0 and position.is_on_card() {
-    draw_ring_guide(@pen, position)
-  }
-
-  // Under the strobe, the patch that's being wiped seems to circle the card.
-  if machine.is_strobing and landing is some(place) {
-    stroke_circle(@pen, place.turned(machine.angle), sponge_reach - 1.5, ink, 3.0)
-  }
-
+pub fn Scene.draw_sponge(self, position: Point, machine: Machine) {
+  landing = machine.sponge_landing()
+  draw_marks(@pen, machine, position, landing, sponge_reach - 1.5)
   draw_sponge(@pen, position, landing is not none)
 }

@@ -2,6 +2,7 @@
 import math { pi }
 import ./card { Card }
 import ./color { Color }
+import ./contact { Contact }
 import ./film { none_taken, same_dry_paint }
 import ./geometry { Point }
 
@@ -19,11 +20,6 @@ pub data Bottle { position: Point, color: Color, nozzle: Nozzle }
 const widest_puddle = 80.0
 
 pub type Stream {
-  bottle_position: Point,
-
-  // This goes on counting the card's turns while the strobe hides them.
-  pub readonly card_angle: F64,
-
   // This much has been poured in about the same place, and makes the puddle there wider.
   pooled: F64 = 0.0,
 
@@ -31,22 +27,17 @@ pub type Stream {
   bed: F64 = 0.0,
 }
 
-pub fn Stream.new(bottle_position: Point, card_angle: F64) -> Stream {
-  Stream { bottle_position, card_angle }
-}
-
-// Where on the card the stream lands.
-pub fn Stream.landing(self) -> Point { @bottle_position.turned(-@card_angle) }
+pub fn Stream.new() -> Stream { Stream {} }
 
 // Pours for one tick, during which the bottle moves to its position and the card turns by `turn`.
-pub fn Stream.pour(edit self, edit card: Card, bottle: Bottle, turn: F64) {
+pub fn Stream.pour(edit self, edit card: Card, edit contact: Contact, bottle: Bottle, turn: F64) {
   claim card.poured == old card.poured + bottle.nozzle.flow
   claim card.flung >= old card.flung
   claim same_dry_paint(old card.film, card.film) and none_taken(old card.film, card.film)
 
   nozzle = bottle.nozzle
-  travel = @landing().distance_to(@landing_on_way(bottle.position, turn, 1.0))
-  if @pooled == 0.0 { @bed = F64(card.film.wet[@landing().cell()]) }
+  travel = contact.landing().distance_to(contact.landing_on_way(bottle.position, turn, 1.0))
+  if @pooled == 0.0 { @bed = F64(card.film.wet[contact.landing().cell()]) }
   @pooled = @pooled * max(1.0 - (travel / 5.0).powi(2), 0.0) + F64(nozzle.flow)
   radius = max(line_radius(nozzle, travel), @puddle_radius(nozzle))
 
@@ -60,17 +51,12 @@ pub fn Stream.pour(edit self, edit card: Card, bottle: Bottle, turn: F64) {
     invariant card.poured + left == old card.poured + nozzle.flow and (dab < dabs or left == 0)
 
     units = left / (dabs - dab)
-    at = @landing_on_way(bottle.position, turn, F64(dab + 1) / F64(dabs))
+    at = contact.landing_on_way(bottle.position, turn, F64(dab + 1) / F64(dabs))
     card.pour(at, radius, level, units, bottle.color.tint)
     left -= units
   }
 
-  @bottle_position = bottle.position
-  @card_angle += turn
-}
-
-fn Stream.landing_on_way(self, destination: Point, turn: F64, share: F64) -> Point {
-  @bottle_position.toward(destination, share).turned(-(@card_angle + turn * share))
+  contact.move_to(bottle.position, turn)
 }
 
 // The faster the card passes under the stream, the thinner the line is drawn out.

@@ -1,16 +1,22 @@
-// The spinner: a motor that turns the card under a bottle, a tick at a time.
+// The spinner: a motor that turns the card under a bottle or a sponge, a tick at a time.
 import math { tau }
 import ./bottle { Bottle, Stream }
 import ./card { Card, runners_among, stayed_put, ticks_to_dry_out, units_in }
+import ./contact { Contact }
 import ./drop { Drop }
-import ./film { keeps_dry_paint, none_taken }
+import ./film { keeps_dry_paint, none_taken, same_dry_paint }
+import ./geometry { Point }
 import ./grip { Spin }
+import ./sponge { Sponge }
 
 pub const ticks_a_second = 60
 
 // The speed changes by this many turns a minute on each tick.
 const acceleration = 9
 const braking = 3
+
+// What's touching the card, if anything is.
+pub type Tool = lifted | pouring(Contact, Stream) | wiping(Contact, Sponge)
 
 pub data Machine {
   card: Card = Card(),
@@ -19,14 +25,11 @@ pub data Machine {
   // How far the card is seen to have turned. Under the strobe it seems to stand still.
   angle: F64 = 0.0,
   is_strobing: Bool = false,
-  stream: Stream? = none,
+  tool: Tool = :lifted,
 }
 
 // The angle that the card turns through in one tick.
 pub fn turn_at(spin: Spin) -> F64 { tau * F64(spin) / 60.0 / F64(ticks_a_second) }
-
-// A stopped card has no turning for the strobe to hide.
-pub fn Machine.hides_turning(self) -> Bool { @is_strobing and @spin != 0 }
 
 // `bottle` is none unless one is being squeezed. Returns the drops that flew off.
 pub fn Machine.tick(edit self, wanted_spin: Spin, bottle: Bottle?) -> List<Drop> {
@@ -60,24 +63,86 @@ pub fn Machine.tick(edit self, wanted_spin: Spin, bottle: Bottle?) -> List<Drop>
 
   @spin = next_spin(@spin, wanted_spin)
   turn = turn_at(@spin)
-  if bottle is some(squeezed) {
-    var stream = @stream else Stream(squeezed.position, @angle)
-    stream.pour(edit @card, squeezed, turn)
-    @stream = stream
-  } else {
-    @stream = none
-  }
-
-  // If the strobe goes off or the card stops during a pour, the card is seen where the stream knows
-  // it to be.
-  if not @hides_turning() {
-    @angle = (@stream?.card_angle else (@angle + turn)).floor_mod(tau)
-  }
-
+  if bottle is some(squeezed) { @pour(squeezed, turn) } else { @end_stream() }
+  if edit @tool is :wiping(contact, sponge) { sponge.follow_route(edit contact, turn) }
+  @show_turn(turn)
   flown = @card.flow(@spin)
   @card.air()
   @card.age(wanted_spin)
   flown
+}
+
+// The strobe hides the turning, but a stopped card has none to hide. If the strobe goes off or the
+// card stops during a press, the picture jumps to where the tool's contact knows the card to be.
+fn Machine.show_turn(edit self, turn: F64) {
+  if @is_strobing and @spin != 0 { return }
+  angle = match @tool {
+    :lifted => @angle + turn
+    :pouring(contact, _) | :wiping(contact, _) => contact.card_angle
+  }
+
+  @angle = angle.floor_mod(tau)
+}
+
+fn Machine.pour(edit self, bottle: Bottle, turn: F64) {
+  if @tool is not :pouring(_, _) { @tool = :pouring(Contact(bottle.position, @angle), Stream()) }
+  if edit @tool is :pouring(contact, stream) { stream.pour(edit @card, edit contact, bottle, turn) }
+}
+
+// The next paint that's poured won't be joined to the last by a line.
+pub fn Machine.end_stream(edit self) {
+  if @tool is :pouring(_, _) { @tool = :lifted }
+}
+
+// Where on the card the stream lands, if there is one.
+pub fn Machine.stream_landing(self) -> Point? {
+  if @tool is :pouring(contact, _) { contact.landing() } else { none }
+}
+
+// Where on the card the sponge is, if it's down.
+pub fn Machine.sponge_landing(self) -> Point? {
+  if @tool is :wiping(contact, _) { contact.landing() } else { none }
+}
+
+// No paint has been added to the card or moved on it, and its dry paint is as it was.
+spec fn is_only_wiped(before: Card, after: Card) -> Bool {
+  after.poured == before.poured
+    and same_dry_paint(before.film, after.film)
+    and after.flung >= before.flung
+    and after.drops.size <= before.drops.size
+    and every cell, units in after.film.wet { units == 0 or units == before.film.wet[cell] }
+}
+
+// Sets the sponge down, where it soaks up what's under it at once.
+pub fn Machine.press_sponge(edit self, position: Point) {
+  claim is_only_wiped(old @card, @card)
+
+  contact = Contact(position, @angle)
+  @tool = :wiping(contact, Sponge(contact))
+  @wipe()
+}
+
+pub fn Machine.move_sponge(edit self, position: Point) {
+  if edit @tool is :wiping(_, sponge) { sponge.move_to(position) }
+}
+
+// Soaks up what the sponge has passed over. This follows each tick, so it comes after the paint has
+// run, and leaves nothing of a drop that has run in under the sponge.
+pub fn Machine.wipe(edit self) {
+  claim is_only_wiped(old @card, @card)
+
+  if edit @tool is :wiping(_, sponge) { sponge.soak(edit @card) }
+}
+
+// This wipes what's left of the route first, since there won't be another tick for it.
+pub fn Machine.lift_sponge(edit self) {
+  claim is_only_wiped(old @card, @card)
+
+  if edit @tool is :wiping(contact, sponge) {
+    sponge.follow_route(edit contact, 0.0)
+    sponge.soak(edit @card)
+    @tool = :lifted
+  }
 }
 
 // The page ticks as its frames come, and doesn't call this. It's here to state a rule about ticks:

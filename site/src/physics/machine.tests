@@ -137,8 +137,8 @@ test "with the strobe off, the stream is seen to land under the bottle, whatever
       _ = machine.tick(spell.spin, if spell.is_squeezed { bottle } else { none })
     }
 
-    if not spell.is_strobing and machine.stream is some(stream) {
-      expect stream.landing().turned(machine.angle).distance_to(bottle.position) < 0.001
+    if not spell.is_strobing and machine.stream_landing() is some(landing) {
+      expect landing.turned(machine.angle).distance_to(bottle.position) < 0.001
     }
   }
 }

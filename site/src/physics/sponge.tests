@@ -1,7 +1,9 @@
+import math { tau }
 import random
 import ./color { Color }
 import ./geometry { middle_of, polar }
 import ./grip { Spin }
+import ./machine { Machine, turn_at }
 
 // Every cell has a coat that's too thin to run.
 fn coated_machine(spin: Spin, is_strobing: Bool) -> Machine {
@@ -10,10 +12,10 @@ fn coated_machine(spin: Spin, is_strobing: Bool) -> Machine {
   machine
 }
 
-fn hold(edit sponge: Sponge, edit machine: Machine, ticks: Int) {
+fn hold(edit machine: Machine, ticks: Int) {
   for _ in 0..ticks {
     _ = machine.tick(machine.spin, none)
-    sponge.keep_up(edit machine)
+    machine.wipe()
   }
 }
 
@@ -39,8 +41,8 @@ test "held still, the sponge wipes a ring 60 wide, at any speed and with the str
   for (spin, distance) in [(40, 200.0), (180, 300.0), (-180, 410.0), (-90, 10.0)] {
     for is_strobing in [false, true] {
       var machine = coated_machine(spin, is_strobing)
-      var sponge = Sponge.press(edit machine, polar(distance, 2.0))
-      hold(edit sponge, edit machine, 3600 / spin.abs())
+      machine.press_sponge(polar(distance, 2.0))
+      hold(edit machine, 3600 / spin.abs())
       expect_wiped(machine, point => (point.length() - distance).abs())
     }
   }
@@ -54,10 +56,10 @@ test "the sponge goes round every corner that the hand turned, with or without a
   on_card = corners.map(corner => corner.turned(-1.0))
   for ticks in [0, 1] {
     var machine = coated_machine(0, false)
-    var sponge = Sponge.press(edit machine, corners[0])
-    for corner in corners[1..] { sponge.move_to(corner) }
-    hold(edit sponge, edit machine, ticks)
-    sponge.lift(edit machine.card)
+    machine.press_sponge(corners[0])
+    for corner in corners[1..] { machine.move_sponge(corner) }
+    hold(edit machine, ticks)
+    machine.lift_sponge()
     expect_wiped(machine, point => {
       var nearest = 1000.0
       for leg in 1..on_card.size {
@@ -79,9 +81,9 @@ fn expect_path_wiped(spin: Spin, is_strobing: Bool, start: Point, end: Point) {
 
   var machine = coated_machine(spin, is_strobing)
   before = copy machine.card.film.wet
-  var sponge = Sponge.press(edit machine, start)
-  sponge.move_to(end)
-  hold(edit sponge, edit machine, 1)
+  machine.press_sponge(start)
+  machine.move_sponge(end)
+  hold(edit machine, 1)
   for cell in 0..before.size by 37 {
     if before[cell] == 0 { continue }
     var nearest = 1000.0
@@ -112,12 +114,13 @@ test "drops that run in under the sponge are soaked up, and leave no smear there
 
   // The hand goes round with the card, so as to stay on the drops' curled way out.
   spot = polar(215.0, -0.2)
-  var sponge = Sponge.press(edit machine, spot.turned(machine.angle)), soaked = 0
+  machine.press_sponge(spot.turned(machine.angle))
+  var soaked = 0
   for _ in 0..120 {
+    machine.move_sponge(spot.turned(machine.angle + turn_at(180)))
     _ = machine.tick(180, none)
-    sponge.move_to(spot.turned(machine.angle))
     running = machine.card.drops.size
-    sponge.keep_up(edit machine)
+    machine.wipe()
     soaked += running - machine.card.drops.size
     expect machine.card.drops.all(drop => drop.position.distance_to(spot) > 29.999)
     expect spot.cells_within(29.999).all(cell => machine.card.film.wet[cell] == 0)
@@ -128,11 +131,12 @@ test "drops that run in under the sponge are soaked up, and leave no smear there
 
 test "the sponge is seen under the hand when the strobe goes off in the middle of a wipe" {
   var machine = coated_machine(40, true)
-  var sponge = Sponge.press(edit machine, Point { x: 200.0 })
-  hold(edit sponge, edit machine, 30)
+  machine.press_sponge(Point { x: 200.0 })
+  hold(edit machine, 30)
   expect machine.angle == 1.0
   machine.is_strobing = false
-  hold(edit sponge, edit machine, 1)
+  hold(edit machine, 1)
   expect machine.angle.is_near(1.0 + tau * 31.0 / 90.0, 0.001)
-  expect sponge.landing().turned(machine.angle).distance_to(Point { x: 200.0 }) < 0.001
+  landing = machine.sponge_landing() else panic("the sponge should be down")
+  expect landing.turned(machine.angle).distance_to(Point { x: 200.0 }) < 0.001
 }

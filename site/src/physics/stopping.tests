@@ -6,7 +6,7 @@ import ./color { Color }
 import ./geometry { Point, middle_of, polar }
 import ./grip { Spin }
 import ./machine { Machine }
-import ./sponge { Sponge, distance_to_line }
+import ./sponge { distance_to_line }
 
 // Slowing from 60 by 3 a tick would pass through exactly 0 on the way to a reversal.
 const spins: List<Spin> = [0, 0, 0, 5, 40, 60, -60, -180]
@@ -27,9 +27,9 @@ fn expect_press_seen_truly(has_sponge: Bool, seed: Size) {
   // This coat is too thin to run.
   if has_sponge {
     machine.card.pour(Point {}, 400.0, 20.0, 9_600_000, Color.red.tint)
+    machine.press_sponge(hand)
   }
 
-  var sponge: Sponge? = if has_sponge { Sponge.press(edit machine, hand) } else { none }
   for _ in 0..6 {
     wanted = spins[rng.below(spins.size)]
     machine.is_strobing = rng.below(4) > 0
@@ -39,10 +39,10 @@ fn expect_press_seen_truly(has_sponge: Bool, seed: Size) {
     for tick in 0..ticks {
       (from, angle, before) = (hand, machine.angle, copy machine.card.film.wet)
       if tick == move_tick { hand = place }
-      if edit sponge is some(pressed) {
-        pressed.move_to(hand)
+      if has_sponge {
+        machine.move_sponge(hand)
         _ = machine.tick(wanted, none)
-        pressed.keep_up(edit machine)
+        machine.wipe()
       } else {
         _ = machine.tick(wanted, Bottle { position: hand, color: :red, nozzle: :fine })
       }

@@ -183,7 +183,7 @@ pub fn Routine.tick(edit self, edit machine: Machine) -> List<Drop> {
   flown = match move {
     :reach(spin) | :run_out(spin) | :rest(spin) => machine.tick(spin, none)
     :pour(gesture, spin) => {
-      if @ticks_in_move == 0 { machine.stream = none }
+      if @ticks_in_move == 0 { machine.end_stream() }
       @bottle = gesture.bottle_after(turn_at(spin) * F64(@ticks_in_move))
       machine.tick(spin, @bottle)
     }
