@@ -1,4 +1,5 @@
 // One line under the machine, which says what to try next.
+import ./cards
 import ./hand
 import ./sketchpad
 import ./studio
@@ -10,7 +11,7 @@ pub live hint: Text = match studio.mode {
 }
 
 fn pouring_hint() -> Text {
-  if studio.has_sample_card {
+  if cards.is_sample {
     "This one is the machine's. Press on the card to start your own."
   } else if studio.is_showing {
     "Watch the bottle: it only rocks in and out, and the turning card does the rest."
@@ -24,7 +25,7 @@ fn pouring_hint() -> Text {
 }
 
 fn sponging_hint() -> Text {
-  if studio.has_sample_card {
+  if cards.is_sample {
     "This one is the machine's. Pour your own, and the sponge can mop up its slips."
   } else {
     "Press the sponge on wet paint to mop it up. Dry paint stays where it is."

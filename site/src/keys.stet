@@ -1,5 +1,6 @@
 // The keyboard shortcuts, which let one hand run the motor while the other draws.
 import widgets/shortcuts { Command, Listener }
+import ./cards
 import ./hand
 import ./physics/color { Color }
 import ./studio
@@ -45,8 +46,8 @@ pub fn press(event: KeyEvent) {
   match order {
     :slower => studio.change_speed(-speed_step)
     :faster => studio.change_speed(speed_step)
-    :undo => studio.undo()
-    :redo => studio.redo()
+    :undo => cards.undo()
+    :redo => cards.redo()
 
     // The rest would flicker if a key that's held down repeated them.
     _ if event.repeat => return

@@ -1,8 +1,7 @@
 // The machine with its card, and everything that the person can do to it.
-import router
 import widgets/toasts
+import ./cards
 import ./hand
-import ./history { History, Step }
 import ./motor
 import ./physics/bottle { Nozzle }
 import ./physics/card { Card }
@@ -20,36 +19,16 @@ pub table Mode | label: Str {
   sketch       | "Sketch rays"
 }
 
-// This is what Undo brings back, and the speed that the card had when it was put aside.
-data Work { card: Card, pad: Pad, mode: Mode, speed: Int, is_machines: Bool = false }
-
-Work is Step {
-  fn is_machines(self) -> Bool { @is_machines }
-}
-
 pub var mode = Mode.pour
 pub var machine = Machine { is_strobing: Window.matches_media("(prefers-reduced-motion: reduce)") }
 
 // While there's a routine, the machine is working by itself.
 pub var routine: Routine? = show_for(0)
-
-// The page opens with a show, whose card is put aside when the person starts to paint.
-pub var has_sample_card = true
-
-// A show's card is the machine's until the person presses on it, changes the sketch or has it
-// painted.
-var is_machines_card = true
 var next_show: Size = 1 + Random.below(1_000_000)
 
 // This goes up whenever another card is put on the machine.
 pub var card_number = 0
-var history = History<Work>.new()
 
-// The machine's shows don't count, since the person loses nothing with them.
-var has_own_work = false
-
-pub live can_undo = @history.can_undo()
-pub live can_redo = @history.can_redo()
 pub live is_blank = @machine.card.poured == 0
 pub live is_bare = @machine.card.flung == @machine.card.poured
 pub live is_wet = @machine.card.wet_units() > 0
@@ -69,13 +48,6 @@ pub live slider_speed = if @mode == :pour and @routine is not none {
 pub live can_paint_sketch =
   @mode == :sketch and @routine is none and not sketchpad.is_empty and not sketchpad.is_painted
 
-// Nothing is kept after a reload. Save doesn't end this, as it leaves out the sketch and the steps.
-task warn_of_loss {
-  run while @has_own_work
-
-  await router.ask_before_leaving("Leave, and lose your painting?")
-}
-
 // Returns the drops that flew off the card.
 pub fn tick() -> List<Drop> {
   if edit @routine is some(routine) {
@@ -86,7 +58,7 @@ pub fn tick() -> List<Drop> {
 
   flown = @machine.tick(if @mode == :pour { motor.wanted_spin } else { 0 }, hand.tick())
   @machine.wipe()
-  if not flown.is_empty() or not @machine.card.drops.is_empty() { @history.confirm_raise() }
+  if not flown.is_empty() or not @machine.card.drops.is_empty() { cards.confirm_raise() }
   flown
 }
 
@@ -110,7 +82,7 @@ fn finish_routine(take layers: List<Film>) {
 
 pub fn choose_mode(chosen: Mode) {
   if chosen == @mode { return }
-  if @has_sample_card { start_new_card() }
+  if cards.is_sample { cards.start_new() }
   interrupt()
   @mode = chosen
 
@@ -162,12 +134,9 @@ pub fn release() {
 
 fn start_pouring_or_wiping(position: Point) {
   finish_tap()
-  remember()
-  if @has_sample_card { put_on_blank_card() }
+  cards.make_mine()
   @routine = none
   @machine.end_stream()
-  @has_own_work = true
-  @is_machines_card = false
   if hand.has_sponge { @machine.press_sponge(position) } else { hand.squeeze() }
 }
 
@@ -189,31 +158,25 @@ fn finish_stroke() {
     return
   }
 
-  remember()
-  @has_own_work = true
-  @is_machines_card = false
+  cards.make_mine()
   sketchpad.replace_pad(pad)
 }
 
 pub fn clear_sketch() {
-  remember()
-  @is_machines_card = false
+  cards.make_mine()
   sketchpad.replace_pad(Pad {})
 }
 
 // The plan is made for a dry card, and would set any wet paint running too.
 pub fn paint_sketch() {
-  remember()
-  @is_machines_card = false
+  cards.make_mine()
   interrupt()
   @machine.card.blow_dry()
   @routine = routine_for(sketchpad.plan, @machine.angle)
 }
 
 pub fn start_show() {
-  start_new_card()
-  @mode = :pour
-  @is_machines_card = true
+  cards.start_new_for_show()
 
   // Every show turns clockwise, and whoever takes over goes on from there.
   motor.turn_clockwise()
@@ -237,16 +200,12 @@ pub fn stop_or_start() {
   if @is_stopped { work_motor(() => motor.start()) } else { work_motor(() => motor.stop()) }
 }
 
-// A higher speed begins a step, unless it's part of a press or of an earlier raise.
 fn work_motor(control: fn()) {
   finish_tap()
   speed_before = @slider_speed
   @routine = none
   control()
-  is_pressing = hand.is_squeezing or @is_wiping
-  if motor.speed > speed_before and @is_wet and not is_pressing and not @history.has_raise() {
-    @history.begin_raise(Work { ..current_work(), speed: speed_before })
-  }
+  if motor.speed > speed_before { cards.begin_raise(speed_before) }
 }
 
 pub fn turn_other_way() {
@@ -256,7 +215,7 @@ pub fn turn_other_way() {
 
 pub fn whirl() {
   finish_tap()
-  if @is_wet and not motor.whirl.running { remember_unless_wiping() }
+  cards.keep_before_whirl()
   @routine = none
   motor.whirl()
 }
@@ -264,64 +223,16 @@ pub fn whirl() {
 pub fn set_strobe(is_on: Bool) { @machine.is_strobing = is_on }
 
 pub fn blow_dry() {
-  remember_unless_wiping()
+  cards.keep_before_drying()
   @routine = none
   @machine.card.blow_dry()
 }
 
-pub fn start_new_card() {
-  has_own_sketch = not @is_machines_card and not sketchpad.is_empty
-  if not @is_blank or has_own_sketch { remember() }
-  put_on_blank_card()
-}
-
-// The sketch is kept, so that it can be painted again.
-fn put_on_blank_card() {
-  pad = Pad { sketch: sketchpad.pad.sketch }
-  restore(Work { card: Card(), pad, mode: @mode, speed: @slider_speed })
-}
-
-pub fn undo() {
-  if @history.undo(current_work()) is some(work) { restore(work) }
-}
-
-pub fn redo() {
-  if @history.redo(current_work()) is some(work) { restore(work) }
-}
-
-fn current_work() -> Work {
-  Work {
-    card: @machine.card,
-    pad: sketchpad.pad,
-    mode: @mode,
-    speed: speed_to_come_back_at(),
-    is_machines: @is_machines_card,
-  }
-}
-
-// A raise that's about to throw the paint doesn't count, since it will never become a step now.
-fn speed_to_come_back_at() -> Int {
-  before = @history.before_waiting_raise() else return @slider_speed
-  if @machine.card.would_run_at(motor.speed) { min(motor.speed, before.speed) } else { motor.speed }
-}
-
-fn remember() { @history.record(current_work()) }
-
-// A step in the middle of a wipe would keep one Undo from giving back all that the sponge took.
-fn remember_unless_wiping() {
-  if not @is_wiping { remember() }
-}
-
-// The machine halts for this, and then turns a wet card no faster than before. Otherwise a whirl or
-// a higher speed would throw its paint, and there'd be no step to bring that back.
-fn restore(take work: Work) {
+// The machine halts for this, and a whirl ends, so that neither throws the card's paint.
+pub fn put_on(take card: Card, mode: Mode) {
   interrupt()
   @machine.spin = 0
-  if work.card.wet_units() > 0 { motor.set_speed(min(motor.speed, work.speed)) }
-  @machine.card = work.card
+  @machine.card = card
   @card_number += 1
-  @has_sample_card = false
-  @is_machines_card = work.is_machines
-  @mode = work.mode
-  sketchpad.replace_pad(work.pad)
+  @mode = mode
 }

@@ -2,6 +2,7 @@
 import browser
 import icons { Icon }
 import widgets/toasts
+import ./cards
 import ./drawing/painting { portrait }
 import ./studio
 
@@ -17,16 +18,16 @@ pub action save_picture() {
 
 pub view Toolbar() {
   <div class="toolbar">
-    <button class="ghost" disabled={not studio.can_undo} on.click={studio.undo()}>
+    <button class="ghost" disabled={not cards.can_undo} on.click={cards.undo()}>
       <Icon name={icons.undo_2}/>"Undo"
     </button>
-    <button class="ghost" disabled={not studio.can_redo} on.click={studio.redo()}>
+    <button class="ghost" disabled={not cards.can_redo} on.click={cards.redo()}>
       <Icon name={icons.redo_2}/>"Redo"
     </button>
     <button class="ghost" disabled={not studio.is_wet} on.click={studio.blow_dry()}>
       <Icon name={icons.wind}/>"Blow dry"
     </button>
-    <button class="ghost" disabled={studio.is_blank} on.click={studio.start_new_card()}>
+    <button class="ghost" disabled={studio.is_blank} on.click={cards.start_new()}>
       <Icon name={icons.circle_plus}/>"New card"
     </button>
     <button class="ghost" disabled={studio.is_blank} on.click={save_picture()}>
