@@ -73,7 +73,7 @@ view Palette() {
         aria-label={color.label}
         aria-pressed={color == hand.color}
         style.background-color="rgb({rgb.red} {rgb.green} {rgb.blue})"
-        on.click={studio.choose_color(color)}
+        on.click={hand.choose_color(color)}
       ></button>
     }
   </div>

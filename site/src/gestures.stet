@@ -1,11 +1,14 @@
 // Turns the pointer, the wheel and the keys on the canvas into movements of the hand.
 import browser
 import ./drawing/drum { room_size }
-import ./hand
+import ./hand { Ending }
 import ./physics/geometry { Point }
-import ./sketchpad
 import ./studio
 
+// The presser is the button, finger or key that's being held down, and the hand's press is what
+// that does to the card. The two begin together, but Undo, another mode or another tool can end the
+// press while the presser is still held. Then nothing more is done until it's let go and pressed
+// again.
 type Presser = pointer(id: Int) | space_bar
 
 // An arrow key moves the hand this many cells.
@@ -25,17 +28,17 @@ fn start_press(by: Presser, position: Point) {
   if @presser is not none { return }
   @presser = by
   if by is :pointer(id) { @leading_pointer = id }
-  studio.press_at(position)
+  hand.press_at(position)
 }
 
-fn end_press(by: Presser) {
+fn release(by: Presser, how: Ending) {
   if @presser != by { return }
   @presser = none
-  studio.release()
+  hand.end_press(how)
 }
 
-fn end_any_press() {
-  if @presser is some(by) { end_press(by) }
+fn release_any() {
+  if @presser is some(by) { release(by, :let_go) }
 }
 
 pub fn press(event: PointerEvent) {
@@ -46,13 +49,13 @@ pub fn follow(event: PointerEvent) {
   if @presser is some(:pointer(id)) and id != event.id { return }
 
   // The hand is about to jump to this pointer, and would wipe, pour or sketch all the way.
-  if @leading_pointer != event.id { end_any_press() }
+  if @leading_pointer != event.id { release_any() }
   @leading_pointer = event.id
   if studio.is_wiping {
-    for position in positions_merged_into(event) { studio.move_to(position) }
+    for position in positions_merged_into(event) { hand.move_to(position) }
   }
 
-  studio.move_to(position_of(event))
+  hand.move_to(position_of(event))
 }
 
 // A browser reports one move to a frame, which would cut the corners of a quick wipe. Some can't
@@ -66,21 +69,14 @@ fn positions_merged_into(event: PointerEvent) -> List<Point> {
   })
 }
 
-pub fn lift(event: PointerEvent) { end_press(:pointer(event.id)) }
+pub fn lift(event: PointerEvent) { release(:pointer(event.id), :let_go) }
 
 // The browser has taken the gesture over, so a half-drawn ray isn't kept.
-pub fn cancel(event: PointerEvent) {
-  if @presser == Presser.pointer(event.id) { sketchpad.drop_stroke() }
-  lift(event)
-}
+pub fn cancel(event: PointerEvent) { release(:pointer(event.id), :canceled) }
 
 // Off the drum, only a pointer with its button down can be followed.
 pub fn leave(event: PointerEvent) {
-  if @presser == Presser.space_bar and @leading_pointer == event.id {
-    hand.finish_line()
-    end_press(:space_bar)
-  }
-
+  if @leading_pointer == event.id { release(:space_bar, :left_drum) }
   withdraw_hand()
 }
 
@@ -117,16 +113,16 @@ pub fn press_key(event: KeyEvent) {
 // The keys can't take the hand past the rim, where it could be lost.
 fn step_to(position: Point) {
   @leading_pointer = none
-  studio.move_to(position.kept_on_card())
+  hand.move_to(position.kept_on_card())
 }
 
 pub fn lift_key(event: KeyEvent) {
-  if event.key == " " { end_press(:space_bar) }
+  if event.key == " " { release(:space_bar, :let_go) }
 }
 
 // A finger may go on pouring while another works the controls, but Space can't.
 pub fn lose_focus() {
-  end_press(:space_bar)
+  release(:space_bar, :let_go)
   withdraw_hand()
 }
 
@@ -134,6 +130,6 @@ pub fn lose_focus() {
 task let_go_on_blur {
   loop {
     await Window.wait_for(["blur"])
-    end_any_press()
+    release_any()
   }
 }

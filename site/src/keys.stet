@@ -55,6 +55,6 @@ pub fn press(event: KeyEvent) {
     :turn_other_way => studio.turn_other_way()
     :whirl => studio.whirl()
     :paint_sketch => if studio.can_paint_sketch { studio.paint_sketch() }
-    :next_color => studio.choose_color(Color.all[(Int(hand.color) + 1) % Color.all.size])
+    :next_color => hand.choose_color(Color.all[(Int(hand.color) + 1) % Color.all.size])
   }
 }

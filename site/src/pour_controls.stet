@@ -13,7 +13,7 @@ pub view PourControls() {
       for nozzle in Nozzle.all {
         <button
           aria-pressed={nozzle == hand.nozzle and not hand.has_sponge}
-          on.click={studio.choose_nozzle(nozzle)}
+          on.click={hand.choose_nozzle(nozzle)}
         >
           {nozzle.label}
         </button>

@@ -62,7 +62,7 @@ pub fn extend_stroke(to: Point) {
   if edit @stroke is some(stroke) { stroke.extend_to(to) }
 }
 
-pub fn drop_stroke() { @stroke = none }
+pub fn take_stroke() -> Stroke? { @stroke.take() }
 
 // Returns the pad with the stroke added. A stroke on a painted sketch begins a new one.
 pub fn pad_with(added: Stroke) -> Pad {

@@ -1,11 +1,8 @@
 // The machine with its card, and everything that the person can do to it.
-import widgets/toasts
 import ./cards
 import ./hand
 import ./motor
-import ./physics/bottle { Nozzle }
 import ./physics/card { Card }
-import ./physics/color { Color }
 import ./physics/drop { Drop }
 import ./physics/film { Film }
 import ./physics/geometry { Point }
@@ -62,11 +59,6 @@ pub fn tick() -> List<Drop> {
   flown
 }
 
-// On a slow page, the last tap may not have had its tick yet, and the next step would leave it out.
-fn finish_tap() {
-  if hand.has_tap_waiting { _ = tick() }
-}
-
 fn finish_routine(take layers: List<Film>) {
   @routine = none
   if @mode == :sketch {
@@ -90,77 +82,21 @@ pub fn choose_mode(chosen: Mode) {
   if chosen == :pour and @machine.card.would_run_at(motor.speed) { motor.stop() }
 }
 
-// Putting the sponge down ends its press, which would otherwise go on as a pour.
-pub fn choose_color(chosen: Color) {
-  lift_sponge()
-  hand.choose_color(chosen)
-}
-
-pub fn choose_nozzle(chosen: Nozzle) {
-  lift_sponge()
-  hand.choose_nozzle(chosen)
-}
-
-fn lift_sponge() { @machine.lift_sponge() }
-
 // Ends whatever the hand or the machine was in the middle of.
 fn interrupt() {
   @routine = none
-  lift_sponge()
-  hand.interrupt()
+  hand.end_press(:interrupted)
   motor.end_whirl()
-  sketchpad.drop_stroke()
 }
 
-pub fn press_at(position: Point) {
-  hand.move_to(position)
-  match @mode {
-    :pour => start_pouring_or_wiping(position)
-    :sketch => if @routine is none { start_stroke(position) }
-  }
-}
+pub fn take_over() { @routine = none }
 
-pub fn move_to(position: Point) {
-  hand.move_to(position)
-  @machine.move_sponge(position)
-  sketchpad.extend_stroke(position.turned(-@machine.angle))
-}
-
-pub fn release() {
-  lift_sponge()
-  hand.release()
-  finish_stroke()
-}
-
-fn start_pouring_or_wiping(position: Point) {
-  finish_tap()
-  cards.make_mine()
-  @routine = none
-  @machine.end_stream()
-  if hand.has_sponge { @machine.press_sponge(position) } else { hand.squeeze() }
-}
-
-// A touch stops a card that's still slowing down.
-fn start_stroke(position: Point) {
-  @machine.spin = 0
-  sketchpad.begin_stroke(position.turned(-@machine.angle), hand.color)
-}
-
-fn finish_stroke() {
-  stroke = sketchpad.stroke else return
-  sketchpad.drop_stroke()
-  pad = sketchpad.pad_with(stroke) catch refusal {
-    toasts.show(match refusal {
-      :too_short => "Drag across the card to sketch a ray."
-      :full => "That's more than one sketch can hold. Try a shorter line, or fewer copies."
-    })
-
-    return
-  }
-
-  cards.make_mine()
-  sketchpad.replace_pad(pad)
-}
+// The hand works the machine through these.
+pub fn halt() { @machine.spin = 0 }
+pub fn end_stream() { @machine.end_stream() }
+pub fn press_sponge(position: Point) { @machine.press_sponge(position) }
+pub fn move_sponge(position: Point) { @machine.move_sponge(position) }
+pub fn lift_sponge() { @machine.lift_sponge() }
 
 pub fn clear_sketch() {
   cards.make_mine()
@@ -201,7 +137,7 @@ pub fn stop_or_start() {
 }
 
 fn work_motor(control: fn()) {
-  finish_tap()
+  hand.finish_tap()
   speed_before = @slider_speed
   @routine = none
   control()
@@ -214,7 +150,7 @@ pub fn turn_other_way() {
 }
 
 pub fn whirl() {
-  finish_tap()
+  hand.finish_tap()
   cards.keep_before_whirl()
   @routine = none
   motor.whirl()
@@ -231,7 +167,7 @@ pub fn blow_dry() {
 // The machine halts for this, and a whirl ends, so that neither throws the card's paint.
 pub fn put_on(take card: Card, mode: Mode) {
   interrupt()
-  @machine.spin = 0
+  halt()
   @machine.card = card
   @card_number += 1
   @mode = mode
