@@ -2,6 +2,7 @@
 import icons { Icon }
 import widgets/tabs
 import widgets/toasts
+import ./autopilot
 import ./hand
 import ./help { Help }
 import ./hints
@@ -56,7 +57,9 @@ view Page() {
       <Toolbar/>
       <Ledger/>
       <div class="buttons">
-        <button on.click={studio.start_show()}><Icon name={icons.sparkles}/>"Surprise me"</button>
+        <button on.click={autopilot.start_show()}>
+          <Icon name={icons.sparkles}/>"Surprise me"
+        </button>
         <Help/>
       </div>
     </div>

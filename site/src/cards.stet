@@ -5,6 +5,7 @@ import ./history { History, Step }
 import ./motor
 import ./physics/card { Card }
 import ./sketchpad { Pad }
+import ./speed
 import ./studio { Mode }
 
 // A show's card is the machine's until the person presses on it, changes the sketch or has it
@@ -105,7 +106,7 @@ fn current_work() -> Work {
 
 // A raise that's about to throw the paint doesn't count, since it will never become a step now.
 fn speed_to_come_back_at() -> Int {
-  before = @history.before_waiting_raise() else return studio.slider_speed
+  before = @history.before_waiting_raise() else return speed.on_slider
   would_throw = studio.machine.card.would_run_at(motor.speed)
   if would_throw { min(motor.speed, before.speed) } else { motor.speed }
 }
@@ -113,7 +114,7 @@ fn speed_to_come_back_at() -> Int {
 // The sketch is kept, so that it can be painted again.
 fn put_on_blank(mode: Mode, is_machines: Bool) {
   pad = Pad { sketch: sketchpad.pad.sketch }
-  restore(Work { card: Card(), pad, mode, speed: studio.slider_speed, is_machines })
+  restore(Work { card: Card(), pad, mode, speed: speed.on_slider, is_machines })
 }
 
 // A wet card turns no faster than before. Otherwise a higher speed would throw its paint, and

@@ -3,6 +3,7 @@ import browser
 import ./drawing/drum { room_size }
 import ./hand { Ending }
 import ./physics/geometry { Point }
+import ./speed
 import ./studio
 
 // The presser is the button, finger or key that's being held down, and the hand's press is what
@@ -92,7 +93,7 @@ pub fn turn_wheel(event: PointerEvent) {
   if event.ctrl or event.dy == 0.0 or studio.mode != :pour { return }
   event.prevent_default()
   change = (event.dy.abs() / 10.0).ceil() * event.dy.sign()
-  studio.change_speed(-change.to_int_clamped(-10, 10))
+  speed.change_by(-change.to_int_clamped(-10, 10))
 }
 
 pub fn press_key(event: KeyEvent) {

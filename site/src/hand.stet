@@ -3,6 +3,7 @@
 // A press squeezes the bottle, sets the sponge down or sketches a stroke. Whichever it does, it
 // begins in `press_at`, and ends in `end_press`.
 import widgets/toasts
+import ./autopilot
 import ./cards
 import ./physics/bottle { Bottle, Nozzle }
 import ./physics/color { Color }
@@ -59,14 +60,14 @@ pub fn press_at(place: Point) {
   @position = place
   match studio.mode {
     :pour => start_pouring_or_wiping(place)
-    :sketch => if studio.routine is none { start_stroke(place) }
+    :sketch => if not autopilot.is_on { start_stroke(place) }
   }
 }
 
 fn start_pouring_or_wiping(place: Point) {
   finish_tap()
   cards.make_mine()
-  studio.take_over()
+  autopilot.yield_to_person()
   studio.end_stream()
   if @has_sponge { studio.press_sponge(place) } else { @squeeze = :just_down }
 }

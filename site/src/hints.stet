@@ -1,4 +1,5 @@
 // One line under the machine, which says what to try next.
+import ./autopilot
 import ./cards
 import ./hand
 import ./sketchpad
@@ -13,7 +14,7 @@ pub live hint: Text = match studio.mode {
 fn pouring_hint() -> Text {
   if cards.is_sample {
     "This one is the machine's. Press on the card to start your own."
-  } else if studio.is_showing {
+  } else if autopilot.is_showing {
     "Watch the bottle: it only rocks in and out, and the turning card does the rest."
   } else if studio.is_bare {
     "Press on the card to pour. Hold still for a ring, or rock in and out for petals."
@@ -33,9 +34,9 @@ fn sponging_hint() -> Text {
 }
 
 fn sketching_hint() -> Text {
-  if studio.is_painting_sketch and sketchpad.plan.size > 1 {
-    "Pass {studio.pass_number} of {sketchpad.plan.size}"
-  } else if studio.is_painting_sketch {
+  if autopilot.is_painting_sketch and sketchpad.plan.size > 1 {
+    "Pass {autopilot.pass_number} of {sketchpad.plan.size}"
+  } else if autopilot.is_painting_sketch {
     "The machine is following the plan."
   } else if sketchpad.is_painted {
     "Sketch again to add another layer, or take a new card."

@@ -1,8 +1,10 @@
 // The keyboard shortcuts, which let one hand run the motor while the other draws.
 import widgets/shortcuts { Command, Listener }
+import ./autopilot
 import ./cards
 import ./hand
 import ./physics/color { Color }
+import ./speed
 import ./studio
 
 pub type Order =
@@ -44,17 +46,17 @@ var listener = Listener()
 pub fn press(event: KeyEvent) {
   order = @listener.press(event, @commands) else return
   match order {
-    :slower => studio.change_speed(-speed_step)
-    :faster => studio.change_speed(speed_step)
+    :slower => speed.change_by(-speed_step)
+    :faster => speed.change_by(speed_step)
     :undo => cards.undo()
     :redo => cards.redo()
 
     // The rest would flicker if a key that's held down repeated them.
     _ if event.repeat => return
-    :stop_or_start => studio.stop_or_start()
-    :turn_other_way => studio.turn_other_way()
-    :whirl => studio.whirl()
-    :paint_sketch => if studio.can_paint_sketch { studio.paint_sketch() }
+    :stop_or_start => speed.stop_or_start()
+    :turn_other_way => speed.turn_other_way()
+    :whirl => speed.whirl()
+    :paint_sketch => if autopilot.can_paint_sketch { autopilot.paint_sketch() }
     :next_color => hand.choose_color(Color.all[(Int(hand.color) + 1) % Color.all.size])
   }
 }

@@ -4,6 +4,7 @@ import ./hand
 import ./motor
 import ./physics/bottle { Nozzle }
 import ./physics/grip { top_speed }
+import ./speed
 import ./studio
 
 pub view PourControls() {
@@ -28,14 +29,14 @@ pub view PourControls() {
       type="range"
       min="0"
       max={top_speed}
-      value={studio.slider_speed}
-      on.input={studio.set_speed(value)}
+      value={speed.on_slider}
+      on.input={speed.set(value)}
     />
     <span class="rpm number">"{studio.machine.spin.abs()} rpm"</span>
   </div>
   <div class="buttons">
-    <button on.click={studio.stop_or_start()}>
-      if studio.is_stopped {
+    <button on.click={speed.stop_or_start()}>
+      if speed.is_stopped {
         <Icon name={icons.play}/>
         "Start"
       } else {
@@ -43,10 +44,10 @@ pub view PourControls() {
         "Stop"
       }
     </button>
-    <button on.click={studio.turn_other_way()}>
+    <button on.click={speed.turn_other_way()}>
       <Icon name={if motor.is_clockwise { icons.rotate_ccw } else { icons.rotate_cw }}/>
       "Reverse"
     </button>
-    <button class="primary" on.click={studio.whirl()}><Icon name={icons.tornado}/>"Whirl"</button>
+    <button class="primary" on.click={speed.whirl()}><Icon name={icons.tornado}/>"Whirl"</button>
   </div>
 }

@@ -1,5 +1,6 @@
 // The controls for sketching, and what the planner has to say.
 import icons { Icon }
+import ./autopilot
 import ./planning/passes { PassCount }
 import ./planning/planner { Pass }
 import ./sketchpad { Score }
@@ -25,7 +26,7 @@ pub view SketchControls() {
       for passes in pass_choices {
         <button
           aria-pressed={passes == sketchpad.most_passes}
-          disabled={studio.is_painting_sketch}
+          disabled={autopilot.is_painting_sketch}
           on.click={sketchpad.set_most_passes(passes)}
         >
           "{passes}"
@@ -44,7 +45,7 @@ pub view SketchControls() {
       for index, pass in sketchpad.plan key index {
         <button
           class="plain pass"
-          class.painting={index + 1 == studio.pass_number}
+          class.painting={index + 1 == autopilot.pass_number}
           aria-pressed={index == sketchpad.shown_pass}
           on.click={sketchpad.toggle_pass(index)}
         >
@@ -55,7 +56,7 @@ pub view SketchControls() {
   </div>
   <div class="buttons">
     <button
-      disabled={sketchpad.is_empty or studio.is_painting_sketch}
+      disabled={sketchpad.is_empty or autopilot.is_painting_sketch}
       on.click={studio.clear_sketch()}
     >
       <Icon name={icons.eraser}/>"Clear sketch"
@@ -70,8 +71,8 @@ pub view SketchControls() {
     } else {
       <button
         class="primary"
-        disabled={not studio.can_paint_sketch}
-        on.click={studio.paint_sketch()}
+        disabled={not autopilot.can_paint_sketch}
+        on.click={autopilot.paint_sketch()}
       >
         <Icon name={icons.droplets}/>"Drip and spin"
       </button>

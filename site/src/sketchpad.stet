@@ -1,5 +1,6 @@
 // The sketch, the stroke that's being added to it, and the plan for painting it.
 import ./physics/color { Color }
+import ./physics/film { Film }
 import ./physics/geometry { Point }
 import ./planning/passes { PassCount, plan_for }
 import ./planning/sketch { Sketch, Stroke }
@@ -54,6 +55,14 @@ fn replan(change: fn()) {
 pub fn replace_pad(take other: Pad) {
   replan(() => { @pad = other })
   @stroke = none
+}
+
+// `layers` has the film as each pass of the plan left it.
+pub fn score(layers: [Film]) {
+  @pad.score = Score {
+    percent_painted: @sketch.percent_painted(layers),
+    percent_astray: @sketch.percent_astray(layers),
+  }
 }
 
 pub fn begin_stroke(at: Point, color: Color) { @stroke = Stroke { color, points: [at] } }

@@ -1,5 +1,6 @@
 // The canvas and its frame loop.
 import browser
+import ./autopilot
 import ./drawing/scene { Scene }
 import ./drawing/pen { Pen }
 import ./drawing/tracing
@@ -45,7 +46,7 @@ fn animate(canvas: HTMLCanvasElement) {
 }
 
 fn draw_sketch(pen: Pen) {
-  if studio.mode != :sketch or studio.is_painting_sketch { return }
+  if studio.mode != :sketch or autopilot.is_painting_sketch { return }
   if sketchpad.is_painted and sketchpad.stroke is none {
     if sketchpad.is_comparing { tracing.draw_outlines(pen, sketchpad.pad.sketch.rays) }
     return
@@ -63,7 +64,7 @@ fn draw_sketch(pen: Pen) {
 }
 
 fn bottle_in_view() -> Bottle? {
-  if studio.routine?.bottle is some(bottle) { return bottle }
+  if autopilot.bottle is some(bottle) { return bottle }
   if studio.mode == :pour and not hand.has_sponge { hand.bottle } else { none }
 }
 
