@@ -32,7 +32,7 @@ test "six seconds of Thick at 40 rpm are dry a minute later" {
   expect_dry_after_a_minute(edit machine, 40)
 }
 
-test "so is other paint that keeps running" {
+test "paint that keeps running at 40, 60 or 100 rpm is dry a minute later" {
   set_time_limit(240s)
   for (spin, nozzle, x) in [(40, Nozzle.medium, 100.0), (60, :thick, 60.0), (100, :thick, 0.0)] {
     var machine = poured_at(spin, nozzle, x, 4 * 60)
@@ -40,7 +40,7 @@ test "so is other paint that keeps running" {
   }
 }
 
-test "so is a puddle that's poured on the stopped card, a minute after Start" {
+test "a puddle that's poured on the stopped card is dry a minute after Start" {
   set_time_limit(120s)
   var machine = poured_at(0, :thick, 100.0, 2 * 60)
   expect_dry_after_a_minute(edit machine, 40)

@@ -3,13 +3,11 @@ import random
 import ./color { Color }
 import ./geometry { middle_of, polar }
 import ./grip { Spin }
+import ./helpers { coated_card, distance_to_line }
 import ./machine { Machine, turn_at }
 
-// Every cell has a coat that's too thin to run.
 fn coated_machine(spin: Spin, is_strobing: Bool) -> Machine {
-  var machine = Machine { spin, is_strobing, angle: 1.0 }
-  machine.card.pour(Point {}, 400.0, 20.0, 9_600_000, Color.red.tint)
-  machine
+  Machine { card: coated_card(), spin, is_strobing, angle: 1.0 }
 }
 
 fn hold(edit machine: Machine, ticks: Int) {
@@ -21,19 +19,13 @@ fn hold(edit machine: Machine, ticks: Int) {
 
 // `distance` says how far a cell's middle is from the sponge's path.
 fn expect_wiped(machine: Machine, distance: fn(Point) -> F64) {
-  for cell, before in coated_machine(0, false).card.film.wet {
+  for cell, before in coated_card().film.wet {
     if before == 0 or machine.card.film.wet[cell] == 0 {
       expect before == 0 or distance(middle_of(cell)) <= 30.001
     } else {
       expect machine.card.film.wet[cell] == before and distance(middle_of(cell)) > 29.99
     }
   }
-}
-
-pub fn distance_to_line(point: Point, from: Point, to: Point) -> F64 {
-  (along, off) = (to - from, point - from)
-  share = (off.x * along.x + off.y * along.y) / max(along.squared_length(), 1e-12)
-  point.distance_to(from.toward(to, share.clamp(0.0, 1.0)))
 }
 
 test "held still, the sponge wipes a ring 60 wide, at any speed and with the strobe on or off" {

@@ -2,11 +2,10 @@
 import math { tau }
 import random
 import ./bottle { Bottle }
-import ./color { Color }
 import ./geometry { Point, middle_of, polar }
 import ./grip { Spin }
+import ./helpers { coated_card, distance_to_line }
 import ./machine { Machine }
-import ./sponge { distance_to_line }
 
 // Slowing from 60 by 3 a tick would pass through exactly 0 on the way to a reversal.
 const spins: List<Spin> = [0, 0, 0, 5, 40, 60, -60, -180]
@@ -23,10 +22,8 @@ fn expect_worked_under_hand(before: [u32], machine: Machine, from: Point, to: Po
 // One press lasts through six spells, each with its own speed, strobe and place for the hand.
 fn expect_press_seen_truly(has_sponge: Bool, seed: Size) {
   var rng = random.new(seed), machine = Machine { spin: 40, is_strobing: true }, hand = Point {}
-
-  // This coat is too thin to run.
   if has_sponge {
-    machine.card.pour(Point {}, 400.0, 20.0, 9_600_000, Color.red.tint)
+    machine.card = coated_card()
     machine.press_sponge(hand)
   }
 
@@ -65,7 +62,7 @@ test "at 0 rpm the bottle pours just where the hand is seen to go, whatever came
   for seed in 0..30 { expect_press_seen_truly(false, seed) }
 }
 
-test "and the sponge wipes just there" {
+test "at 0 rpm the sponge wipes just where the hand is seen to go, whatever came before" {
   set_time_limit(240s)
   for seed in 0..30 { expect_press_seen_truly(true, seed) }
 }

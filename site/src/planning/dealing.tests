@@ -1,12 +1,12 @@
 import random
 import ../physics/color { Color }
-import ./passes { drips_in, plan_for, score_at }
+import ./helpers { drips_in, ray, score_at, sketch_of }
+import ./passes { plan_for }
 import ./planner { fit_strokes }
 import ./sketch { Stroke }
-import ./sunbursts { ray, sketch_of }
 
 // Straight red rays, yellow curls and blue ones that curl the other way, by turns.
-pub fn three_kinds() -> List<Stroke> {
+fn three_kinds() -> List<Stroke> {
   List.filled_by(12, index => {
     (color, curl) = [(Color.red, 0.0), (:yellow, 20.0), (:blue, -20.0)][index % 3]
     ray(color, 30.0 * F64(index), 90.0, 350.0, curl)
@@ -26,7 +26,7 @@ test "a pass that's left over parts strokes that crowd each other, but spins com
   expect drips_in(plan_for(sketch, 3)) == ["4 red", "4 yellow, 1 green", "4 blue"]
 }
 
-pub fn six_close_colors() -> List<Stroke> {
+fn six_close_colors() -> List<Stroke> {
   List.filled_by(6, index => ray(Color.all[index], 5.0 * F64(index), 40.0, 370.0))
 }
 

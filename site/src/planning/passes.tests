@@ -1,20 +1,5 @@
-import random
-import ../physics/color { Color }
+import ./helpers { StrokeCount, drips_in, only_pass, ray, score_at, sketch_of, tangle, together }
 import ./planner { serves }
-import ./sunbursts { layers_left_by, only_pass, ray, sketch_of }
-
-pub fn score_at(most_passes: PassCount, sketch: Sketch) -> Int {
-  sketch.percent_painted(layers_left_by(plan_for(sketch, most_passes)))
-}
-
-// Each pass's colors, with how many drips there are of each.
-pub fn drips_in(plan: [Pass]) -> List<Text> {
-  plan.map(pass => {
-    var counts = Map<Color, Int>()
-    for drip in pass.drips { counts.get_or_insert(drip.color, 0) += 1 }
-    counts.map((color, count) => "{count} {color.name}").join(", ")
-  })
-}
 
 test "curls and the rays that cross them get a pass each, in the order that they were drawn" {
   (curl, straight) = (ray(:blue, 0.0, 90.0, 350.0, curl: 20.0), ray(:orange, 10.0, 60.0, 340.0))
@@ -48,34 +33,10 @@ test "a short ray that either spin would serve goes with the straight one" {
   expect drips_in(plan_for(sketch_of(1, strokes), 3)) == ["1 red", "1 green, 1 blue"]
 }
 
-// Each stroke has a color of its own, so its drips can be told from the others'.
-pub fn tangle(count: Size, seed: u32) -> List<Sketch> {
-  var rng = random.new(seed)
-  width = 30.0 + 330.0 * rng.float()
-  List.filled_by(count, index => {
-    from = 220.0 * rng.float().powi(2)
-    to = from + 60.0 + (330.0 - from) * rng.float().sqrt() - 5.0
-    curl = if rng.chance(0.9) { F64(rng.between(-2, 2) * 10) } else { 200.0 * rng.float() }
-    stroke = ray(Color.all[index], width * rng.float(), from, to, curl)
-    sketch_of(if rng.chance(0.7) { 1 } else { 5 }, [stroke])
-  })
-}
-
-pub fn together(strokes: [Sketch]) -> Sketch {
-  var sketch = Sketch()
-  for alone in strokes {
-    sketch.add(alone.rays[0], alone.rays.size) catch _ { panic("a stroke was refused") }
-  }
-
-  sketch
-}
-
 fn one_pass_serves(strokes: [Sketch]) -> Bool {
   pass = only_pass(together(strokes))
   strokes.all(stroke => serves(pass, stroke))
 }
-
-pub type StrokeCount = Int where 1 <= it <= 10
 
 test "any strokes are shared out by README.md's rules" (
   count: StrokeCount,

@@ -1,33 +1,7 @@
 import random
-import ../physics/card { Card }
 import ../physics/geometry { polar }
-import ../physics/machine { Machine }
+import ./helpers { line, only_pass, painted_by_plain_ticks, sketch_of, swung_ray }
 import ./passes { plan_for }
-import ./sketch { line }
-import ./sunbursts { only_pass }
-
-fn sketch_of(stroke: Stroke, times: Size = 1) -> Sketch {
-  var sketch = Sketch()
-  sketch.add(stroke, times) catch _ { panic("the stroke was refused") }
-  sketch
-}
-
-// A ray that swings round by `swing` radians on its way from 60 cells out to 340.
-fn curl(swing: F64) -> Stroke {
-  var stroke = Stroke { color: :blue, points: [polar(60.0, 3.0)] }
-  for step in 1..=28 {
-    stroke.extend_to(polar(60.0 + 10.0 * F64(step), 3.0 + swing * (F64(step) / 28.0).pow(0.7)))
-  }
-
-  stroke
-}
-
-fn carried_out(plan: Pass) -> Card {
-  var machine = Machine {}
-  for drip in plan.drips { machine.card.drip(drip.drop()) }
-  for _ in 0..500 { _ = machine.tick(plan.spin, none) }
-  machine.card
-}
 
 // How far a point is from the line that the drip's drop is to follow.
 fn gap_to_path(point: Point, drip: Drip) -> F64 {
@@ -56,8 +30,8 @@ test "an empty sketch needs no drips" { expect plan_for(Sketch(), 3).is_empty() 
 
 test "a straight ray gets one drip at its inner end, whichever way it was drawn" {
   (inner, outer) = (Point { x: -80.0 }, Point { x: -280.0 })
-  for stroke in [line(inner, outer, color: :green), line(outer, inner, color: :green)] {
-    plan = only_pass(sketch_of(stroke))
+  for stroke in [line([inner, outer], :green), line([outer, inner], :green)] {
+    plan = only_pass(sketch_of(1, [stroke]))
     [drip] = plan.drips else panic("there should be one drip")
     expect plan.spin == 100 and drip.color == :green
     expect drip.position().distance_to(inner) < 1.0 and drip.end.is_near(280.0, 1.0)
@@ -67,15 +41,15 @@ test "a straight ray gets one drip at its inner end, whichever way it was drawn"
 }
 
 test "a curl to one side chooses a fast spin to the other" {
-  expect only_pass(sketch_of(curl(0.7))).spin <= -160
-  expect only_pass(sketch_of(curl(-0.7))).spin >= 160
-  expect 110 < only_pass(sketch_of(curl(-0.2))).spin < 160
+  expect only_pass(sketch_of(1, [swung_ray(0.7)])).spin <= -160
+  expect only_pass(sketch_of(1, [swung_ray(-0.7)])).spin >= 160
+  expect 110 < only_pass(sketch_of(1, [swung_ray(-0.2)])).spin < 160
 }
 
 test "carrying out a plan paints the rays, and nothing far from them" {
-  for stroke in [line(polar(50.0, 1.0), polar(360.0, 1.0)), curl(0.7), curl(-0.3)] {
-    sketch = sketch_of(stroke, times: 8)
-    card = carried_out(only_pass(sketch))
+  for stroke in [line([polar(50.0, 1.0), polar(360.0, 1.0)]), swung_ray(0.7), swung_ray(-0.3)] {
+    sketch = sketch_of(8, [stroke])
+    card = painted_by_plain_ticks(only_pass(sketch))
     expect sketch.percent_painted([card.film]) >= 95 and card.flung == 0
     for step in 0..3000 {
       point = polar(F64(step) * 0.13, F64(step))
@@ -86,38 +60,34 @@ test "carrying out a plan paints the rays, and nothing far from them" {
 }
 
 test "a line that no drop could follow is made from many short runs" {
-  sketch = sketch_of(line(Point { x: -250.0, y: 200.0 }, Point { x: 250.0, y: 200.0 }))
+  sketch = sketch_of(1, [line([Point { x: -250.0, y: 200.0 }, Point { x: 250.0, y: 200.0 }])])
   plan = only_pass(sketch)
-  expect plan.drips.size >= 10 and sketch.percent_painted([carried_out(plan).film]) >= 70
+  expect plan.drips.size >= 10 and sketch.percent_painted([painted_by_plain_ticks(plan).film]) >= 70
 }
 
 test "lines that are made from short runs are still painted where they cross" {
-  chord = line(Point { x: -250.0, y: 200.0 }, Point { x: 250.0, y: 200.0 })
-  alone = sketch_of(chord)
-  crossing = sketch_of(chord, times: 12)
-  expect crossing.percent_painted([carried_out(only_pass(crossing)).film])
-    >= alone.percent_painted([carried_out(only_pass(alone)).film])
+  chord = line([Point { x: -250.0, y: 200.0 }, Point { x: 250.0, y: 200.0 }])
+  alone = sketch_of(1, [chord])
+  crossing = sketch_of(12, [chord])
+  expect crossing.percent_painted([painted_by_plain_ticks(only_pass(crossing)).film])
+    >= alone.percent_painted([painted_by_plain_ticks(only_pass(alone)).film])
 }
 
 test "a stroke that goes out and back along one line gets one drip" {
-  var stroke = line(Point {}, Point { x: 395.0 })
-  stroke.extend_to(Point {})
-  sketch = sketch_of(stroke)
+  sketch = sketch_of(1, [line([Point {}, Point { x: 395.0 }, Point {}])])
   expect sketch.rays.size == 2 and only_pass(sketch).drips.size == 1
 }
 
 // The second ray's tip is 25 cells from the first one's path, so it has to get a drip.
 fn expect_kept(first: Stroke, second: Stroke) {
-  var sketch = sketch_of(first)
-  sketch.add(second, 1) catch _ { panic("the stroke was refused") }
-  drips = only_pass(sketch).drips
+  drips = only_pass(sketch_of(1, [first, second])).drips
   expect gap_to_path(tip_of(second), drips[0]) >= 25.0
   expect drips.map(drip => drip.color) == [first.color, second.color]
 }
 
 test "a short stroke beside a large drip isn't left out, if its tip has room" {
-  across = line(Point { x: 62.0, y: 8.0 }, Point { x: 60.0, y: 30.0 }, color: :blue)
-  expect_kept(line(Point { x: 60.0 }, Point { x: 376.0 }), across)
+  across = line([Point { x: 62.0, y: 8.0 }, Point { x: 60.0, y: 30.0 }], :blue)
+  expect_kept(line([Point { x: 60.0 }, Point { x: 376.0 }]), across)
 }
 
 // A ray from 60 cells out that follows a track at top speed.
@@ -129,13 +99,14 @@ fn spiral(color: Color, phase: F64, end: F64) -> Stroke {
   }
 }
 
-test "nor is a curl that runs beside another, and only has room at the rim" {
+test "a curl that runs beside another isn't left out, though it only has room at the rim" {
   expect_kept(spiral(:red, 0.0, 374.0), spiral(:blue, -0.029, 391.9))
 }
 
 test "a long ray from the center is dripped about as far in as the limit of 6.5 times allows" {
   for end in [200.0, 260.0, 325.0, 390.0] {
-    [drip] = only_pass(sketch_of(line(Point {}, Point { x: end }))).drips else panic("one drip")
+    [drip] =
+      only_pass(sketch_of(1, [line([Point {}, Point { x: end }])])).drips else panic("one drip")
 
     // A drip moves out 2 cells at a time. Near the center it's larger, and runs a little too far.
     expect end - 1.0 < drip.end < end + 5.0
@@ -147,10 +118,10 @@ test "a long ray from the center is dripped about as far in as the limit of 6.5 
 // line.
 fn has_room(first: (F64, F64), second: (F64, F64), aside: F64) -> Bool {
   angle = (aside / second.0).asin()
-  var sketch = sketch_of(line(Point { x: first.0 }, Point { x: first.1 }))
-  sketch.add(line(polar(second.0, angle), polar(second.1, angle), color: :blue), 1) catch _ {
-    panic("the stroke was refused")
-  }
+  sketch = sketch_of(1, [
+    line([Point { x: first.0 }, Point { x: first.1 }]),
+    line([polar(second.0, angle), polar(second.1, angle)], :blue),
+  ])
 
   only_pass(sketch).drips.any(drip => drip.color == :blue and drip.start.is_near(second.0, 0.01))
 }
@@ -242,15 +213,15 @@ test "any scribble gets drips all along it, which lie on the card and run outwar
   corners: [(Coordinate, Coordinate)],
 ) {
   set_time_limit(120s)
-  var sketch = Sketch(), stroke = Stroke { color: :red, points: [Point {}] }
-  for (x, y) in corners { stroke.extend_to(Point { x: F64(x), y: F64(y) }) }
+  stroke = line([Point {}] + corners.map(((x, y)) => Point { x: F64(x), y: F64(y) }))
+  var sketch = Sketch()
   sketch.add(stroke, 1) catch _ { return }
   expect_planned(sketch)
 }
 
 type Offset = Int where -40 <= it <= 40
 
-test "so do small strokes that are heaped in one place" (
+test "small strokes that are heaped in one place get drips all along them" (
   distance: Coordinate,
   strokes: [(Offset, Offset, Offset, Offset)],
 ) {
@@ -258,7 +229,7 @@ test "so do small strokes that are heaped in one place" (
   var sketch = Sketch()
   for (x, y, end_x, end_y) in strokes {
     from = Point { x: F64(distance + x), y: F64(y) }
-    _ = sketch.add(line(from, Point { x: F64(distance + end_x), y: F64(end_y) }), 1) catch _ {}
+    _ = sketch.add(line([from, Point { x: F64(distance + end_x), y: F64(end_y) }]), 1) catch _ {}
   }
 
   expect_planned(sketch)

@@ -1,21 +1,11 @@
 import ../physics/geometry { Point }
-import ./sketch { Sketch, line }
-import ./sunbursts { only_pass }
-
-// Returns how many ticks it took.
-pub fn play(edit routine: Routine, edit machine: Machine) -> Int {
-  for ticks in 0..3000 {
-    if routine.is_finished() { return ticks }
-    _ = routine.tick(edit machine)
-  }
-
-  panic("the routine didn't finish")
-}
+import ./helpers { line, only_pass, painted_by_plain_ticks, play, sketch_of }
+import ./sketch { Sketch }
 
 test "a plan's routine pours just what the plan says, paints the sketch and parks the card" {
   for copies in [1, 7, 45] {
     var sketch = Sketch(), machine = Machine { spin: 40 }
-    sketch.add(line(Point { x: 200.0 }, Point { x: 330.0 }), copies)
+    sketch.add(line([Point { x: 200.0 }, Point { x: 330.0 }]), copies)
     plan = only_pass(sketch)
     var routine = routine_for([plan], 2.0)
     expect play(edit routine, edit machine) < 10 * 60
@@ -33,7 +23,7 @@ test "parking ends even if the strobe hides the turning" {
 
 test "drips wait for the card to stop, and all lie where they're planned before it spins" {
   var sketch = Sketch(), machine = Machine { spin: -180, angle: 1.0 }
-  sketch.add(line(Point { x: 200.0 }, Point { x: 330.0 }, color: :green), 45)
+  sketch.add(line([Point { x: 200.0 }, Point { x: 330.0 }], :green), 45)
   plan = only_pass(sketch)
   var routine = routine_for([plan], 1.0)
   while machine.spin < 0 {
@@ -75,27 +65,13 @@ test "one gesture isn't joined to the next by a line" {
   }
 }
 
-fn pass_of(color: Color, from: Point, to: Point, copies: Size) -> Pass {
-  var sketch = Sketch()
-  sketch.add(line(from, to, color), copies) catch _ { panic("the stroke was refused") }
-  only_pass(sketch)
-}
-
-// What a pass leaves on a blank card, by plain ticks of the machine.
-fn left_by(pass: Pass) -> Film {
-  var machine = Machine {}
-  for drip in pass.drips { machine.card.drip(drip.drop()) }
-  for _ in 0..500 { _ = machine.tick(pass.spin, none) }
-  machine.card.film
-}
-
 test "each pass leaves the paint that it would on a blank card, and all but the last is dried" {
   set_time_limit(120s)
   plan = [
-    pass_of(:blue, Point { x: 90.0 }, Point { x: 300.0, y: 90.0 }, 8),
-    pass_of(:orange, Point { x: 60.0, y: 10.0 }, Point { x: 336.0, y: 56.0 }, 8),
-    pass_of(:green, Point { x: 200.0, y: 90.0 }, Point { x: 330.0, y: 80.0 }, 45),
-  ]
+    sketch_of(8, [line([Point { x: 90.0 }, Point { x: 300.0, y: 90.0 }], :blue)]),
+    sketch_of(8, [line([Point { x: 60.0, y: 10.0 }, Point { x: 336.0, y: 56.0 }], :orange)]),
+    sketch_of(45, [line([Point { x: 200.0, y: 90.0 }, Point { x: 330.0, y: 80.0 }], :green)]),
+  ].map(only_pass)
 
   var machine = Machine { spin: 90 }, routine = routine_for(plan, 0.0)
   var numbers = List<Int>(), top_speeds = [0, 0, 0]
@@ -109,7 +85,7 @@ test "each pass leaves the paint that it would on a blank card, and all but the 
 
   expect numbers == [1, 2, 3] and top_speeds[..] == plan.map(pass => Int(pass.spin))
   expect plan[0].spin < -100 and plan[1].spin == 100 and plan[2].spin > 100
-  alone = plan.map(left_by)
+  alone = plan.map(pass => painted_by_plain_ticks(pass).film)
   expect routine.layers.map(layer => layer.wet_total) == alone.map(film => film.wet_total)
   for index, layer in routine.layers {
     tint = plan[index].drips[0].color.tint

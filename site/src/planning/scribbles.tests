@@ -1,24 +1,23 @@
 // Sketches of any shape, whose paint has to end up where the preview shows it.
 import ../physics/film { Film }
 import ../physics/footprint { disc }
-import ../physics/geometry { Point, cell_count, polar }
-import ./passes { PassCount, StrokeCount, plan_for, tangle, together }
+import ../physics/geometry { Point, polar }
+import ./helpers {
+  StrokeCount, line, only_pass, painted, previewed, ray, sketch_of, tangle, together,
+}
+import ./passes { PassCount, plan_for }
 import ./planner { Pass }
 import ./sketch { Sketch, Stroke }
-import ./sunbursts { layers_left_by, only_pass, painted, previewed, ray, sketch_of }
-
-fn stroke_through(points: [Point]) -> Stroke {
-  var stroke = Stroke { color: :red, points: [points[0]] }
-  for point in points { stroke.extend_to(point) }
-  stroke
-}
 
 fn circle(center: Point, radius: F64) -> Stroke {
-  stroke_through(List.filled_by(73, step => center + polar(radius, F64(step * 5).to_radians())))
+  line(List.filled_by(73, step => center + polar(radius, F64(step * 5).to_radians())))
 }
 
 // How many cells get paint, though they're 20 cells or more from every line of the preview.
-fn stray_cells(sketch: Sketch) -> Int { strays_from(only_pass(sketch), painted(sketch).film) }
+fn stray_cells(sketch: Sketch) -> Int {
+  pass = only_pass(sketch)
+  strays_from(pass, painted([pass]).card.film)
+}
 
 fn strays_from(pass: Pass, film: Film) -> Int {
   var wet = copy film.wet
@@ -35,11 +34,11 @@ test "a ring with the usual eight copies doesn't grow long rays" {
   expect stray_cells(sketch_of(8, [circle(Point {}, 130.0)])) == 0
 }
 
-test "nor does a dash that's drawn four times" {
+test "a dash that's drawn four times doesn't grow long rays" {
   expect stray_cells(sketch_of(1, List.filled(4, ray(:red, 0.0, from: 120.0, to: 152.0)))) == 0
 }
 
-test "nor does a row of dashes" {
+test "a row of dashes doesn't grow long rays" {
   dashes = [90.0, 110.0, 130.0, 150.0, 170.0].map(from => ray(:red, 0.0, from, from + 16.0))
   expect stray_cells(sketch_of(8, dashes)) == 0
 }
@@ -56,7 +55,7 @@ test "whatever is sketched, with any number of copies, paint only goes where the
   var sketch = Sketch(), from = Point { x: F64(first.0), y: F64(first.1) }
   for (x, y) in corners {
     to = Point { x: F64(x), y: F64(y) }
-    _ = sketch.add(stroke_through([from, to]), copies) catch _ {}
+    _ = sketch.add(line([from, to]), copies) catch _ {}
     from = to
   }
 
@@ -65,7 +64,7 @@ test "whatever is sketched, with any number of copies, paint only goes where the
 
 type Radius = Int where 10 <= it <= 390
 
-test "that goes for circles too, wherever they are" (
+test "wherever a circle is sketched, its paint only goes where the preview shows" (
   copies: Copies,
   off_center: Coordinate,
   radius: Radius,
@@ -76,14 +75,14 @@ test "that goes for circles too, wherever they are" (
   expect stray_cells(sketch) == 0
 }
 
-test "and for each of several passes, which leaves none of its paint in another's layer" (
+test "each of several passes paints only where its preview shows, and not in another's layer" (
   count: StrokeCount,
   most_passes: PassCount,
   seed: u32,
 ) {
   set_time_limit(120s)
   plan = plan_for(together(tangle(count, seed)), most_passes)
-  layers = layers_left_by(plan)
+  layers = painted(plan).layers
   expect layers.size == plan.size
   for index, pass in plan {
     expect strays_from(pass, layers[index]) == 0

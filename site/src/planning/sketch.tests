@@ -1,48 +1,43 @@
 import ../physics/card { Card }
 import ../physics/color { rgb_of }
-
-pub fn line(from: Point, to: Point, color: Color = :red) -> Stroke {
-  var stroke = Stroke { color, points: [from] }
-  stroke.extend_to(to)
-  stroke
-}
+import ./helpers { line, sketch_of }
 
 test "a stroke has evenly spaced points, however the hand moves" {
-  var stroke = line(Point { x: 100.0 }, Point { x: 102.0 })
+  var stroke = line([Point { x: 100.0 }, Point { x: 102.0 }])
   stroke.extend_to(Point { x: 117.0 })
   expect stroke.points.map(point => point.x.round()) == [100.0, 105.0, 110.0, 115.0]
 }
 
 test "a line right across the card is two rays, which end at the rim" {
   var sketch = Sketch()
-  sketch.add(line(Point { x: -450.0 }, Point { x: 450.0 }), 1)
+  sketch.add(line([Point { x: -450.0 }, Point { x: 450.0 }]), 1)
   ends = sketch.rays.map(ray => (ray.points[0].x.round(), ray.points.last()?.x.round() else 0.0))
   expect ends == [(-390.0, -25.0), (25.0, 390.0)]
 }
 
 test "copies are spaced evenly round the card" {
   var sketch = Sketch()
-  sketch.add(line(Point { x: 100.0 }, Point { x: 200.0 }), 4)
+  sketch.add(line([Point { x: 100.0 }, Point { x: 200.0 }]), 4)
   starts = sketch.rays.map(ray => (ray.points[0].x.round(), ray.points[0].y.round()))
   expect starts == [(100.0, 0.0), (0.0, 100.0), (-100.0, 0.0), (0.0, -100.0)]
 }
 
 test "a click, or a stroke beside the card, is refused" {
   var sketch = Sketch()
-  expect sketch.add(line(Point { x: 100.0 }, Point { x: 101.0 }), 6) fails Refusal.too_short
-  expect sketch.add(line(Point { x: 400.0 }, Point { x: 450.0 }), 6) fails Refusal.too_short
+  expect sketch.add(line([Point { x: 100.0 }, Point { x: 101.0 }]), 6) fails Refusal.too_short
+  expect sketch.add(line([Point { x: 400.0 }, Point { x: 450.0 }]), 6) fails Refusal.too_short
 }
 
 test "a full sketch refuses more" {
   var sketch = Sketch()
-  fifty_points = line(Point { x: 100.0 }, Point { x: 346.0 })
+  fifty_points = line([Point { x: 100.0 }, Point { x: 346.0 }])
   sketch.add(fifty_points, 180)
   expect sketch.add(fifty_points, 1) fails Refusal.full
 }
 
 test "only the part of a sketch that's near wet paint counts as painted" {
   var sketch = Sketch(), card = Card()
-  sketch.add(line(Point { x: 100.0 }, Point { x: 121.0 }), 4)
+  sketch.add(line([Point { x: 100.0 }, Point { x: 121.0 }]), 4)
   expect sketch.percent_painted([card.film]) == 0
   card.pour(Point { x: 110.0 }, 20.0, 200.0, 200_000, Color.red.tint)
   expect sketch.percent_painted([card.film]) == 25
@@ -53,14 +48,14 @@ test "only the part of a sketch that's near wet paint counts as painted" {
 test "only the part of a stroke that's within 24 cells of the center is left out" {
   for (from, first_kept) in [(23.9, 28.9), (24.0, 24.0)] {
     var sketch = Sketch()
-    sketch.add(line(Point { x: from }, Point { x: 100.0 }), 1)
+    sketch.add(line([Point { x: from }, Point { x: 100.0 }]), 1)
     expect sketch.rays[0].points[0].x.is_near(first_kept, 0.01)
   }
 }
 
 test "paint counts toward the score within 8 cells, which is a hundredth of the card's width" {
   var sketch = Sketch()
-  sketch.add(line(Point { x: 100.5 }, Point { x: 116.0 }), 1)
+  sketch.add(line([Point { x: 100.5 }, Point { x: 116.0 }]), 1)
   for (y, percent) in [(7.5, 100), (8.5, 0)] {
     var card = Card()
     for point in sketch.rays[0].points {
@@ -73,10 +68,8 @@ test "paint counts toward the score within 8 cells, which is a hundredth of the 
 
 // A red stroke of three points, in the middles of their cells.
 fn dash() -> Sketch {
-  var sketch = Sketch()
   points = [100.5, 105.5, 110.5].map(x => Point { x, y: 0.5 })
-  sketch.add(Stroke { color: :red, points }, 1) catch _ { panic("the stroke was refused") }
-  sketch
+  sketch_of(1, [Stroke { color: :red, points }])
 }
 
 // Pours into one cell, which is `aside` cells from the dash's first point.
@@ -93,7 +86,7 @@ test "paint is astray past 16 cells, whatever its color, and the share rounds do
   expect dash().percent_astray([card.film]) == 66
 }
 
-test "both figures ignore a cell with fewer than 5 units" {
+test "both figures of the score ignore a cell with fewer than 5 units" {
   for (units, painted, astray) in [(4, 0, 0), (5, 33, 50)] {
     var card = Card()
     for aside in [8.0, 30.0] { speck(edit card, aside, u32(units), :red) }
@@ -102,7 +95,7 @@ test "both figures ignore a cell with fewer than 5 units" {
   }
 }
 
-test "dry paint plays no part, even where it shows through" {
+test "dry paint plays no part in the score, even where it shows through" {
   for (dry, wet, percent) in [(Color.red, Color.white, 0), (:black, :red, 66)] {
     var card = Card()
     for aside in [0.0, 30.0] { speck(edit card, aside, 100, dry) }
@@ -203,7 +196,7 @@ test "the score of any strokes, puddles and passes is the one that README.md giv
     match mark {
       :stroke(x, y, shade) => {
         from = Point { x: 360.5 + F64(x), y: 0.5 + F64(y) }
-        _ = sketch.add(line(from, Point { x: 330.0 }, color: shades[shade]), 1) catch _ {}
+        _ = sketch.add(line([from, Point { x: 330.0 }], shades[shade]), 1) catch _ {}
       }
       :puddle(x, y, shade, units) => {
         card.pour(Point { x: 360.0 + F64(x), y: F64(y) }, 12.0, 50.0, units, shades[shade].tint)

@@ -6,54 +6,10 @@ import ../physics/color { Color, Tint, rgb_of }
 import ../physics/film { Film }
 import ../physics/footprint { disc }
 import ../physics/geometry { Cell, cell_count, polar }
-import ../physics/machine { Machine }
+import ./helpers { only_pass, painted, previewed, ray, sketch_of }
 import ./passes { plan_for }
-import ./planner { Drip, Pass }
-import ./routine { play, routine_for }
+import ./planner { Pass }
 import ./sketch { Sketch, Stroke }
-
-// Its angle grows evenly with its distance, by `curl` degrees in all.
-pub fn ray(
-  color: Color,
-  degrees: F64,
-  from: F64 = 0.0,
-  to: F64 = 370.0,
-  curl: F64 = 0.0,
-) -> Stroke {
-  var stroke = Stroke { color, points: [polar(from, degrees.to_radians())] }
-  for step in 1..=40 {
-    share = F64(step) / 40.0
-    stroke.extend_to(polar(from + (to - from) * share, (degrees + curl * share).to_radians()))
-  }
-
-  stroke
-}
-
-pub fn sketch_of(copies: Size, strokes: [Stroke]) -> Sketch {
-  var sketch = Sketch()
-  for stroke in strokes {
-    sketch.add(stroke, copies) catch _ { panic("a stroke was refused") }
-  }
-
-  sketch
-}
-
-// The plan at Passes 1.
-pub fn only_pass(sketch: Sketch) -> Pass {
-  plan_for(sketch, 1).first() else Pass { spin: 100, drips: [] }
-}
-
-pub fn painted(sketch: Sketch) -> Card {
-  var machine = Machine {}, routine = routine_for(plan_for(sketch, 1), 0.0)
-  _ = play(edit routine, edit machine)
-  machine.card
-}
-
-pub fn layers_left_by(plan: [Pass]) -> List<Film> {
-  var machine = Machine {}, routine = routine_for(plan, 0.0)
-  _ = play(edit routine, edit machine)
-  routine.layers
-}
 
 fn tint_on_top(layers: [Film], cell: Cell) -> Tint? {
   for layer in reverse layers {
@@ -100,7 +56,7 @@ fn expect_followed(sketch: Sketch, least_score: Int, least_covered: Int) {
   for most_passes in 1..=4 {
     plan = plan_for(sketch, most_passes)
     if plan == last_plan { continue }
-    layers = layers_left_by(plan)
+    layers = painted(plan).layers
     expect sketch.rays.count(ray => percent_in_color(ray, layers) >= 90) == sketch.rays.size
     expect sketch.percent_painted(layers) >= least_score
     expect percent_covered(sketch, layers) >= least_covered
@@ -128,7 +84,7 @@ test "sixteen rays from the center come out red and blue by turns" {
   expect_followed(sketch_of(8, [ray(:red, 0.0), ray(:blue, 22.5)]), 90, 90)
 }
 
-test "so do shorter ones, with blue drawn first" {
+test "sixteen shorter rays come out red and blue by turns, with blue drawn first" {
   expect_followed(sketch_of(8, [ray(:blue, 22.5, to: 250.0), ray(:red, 0.0, to: 250.0)]), 90, 90)
 }
 
@@ -147,7 +103,7 @@ test "36 rays from the center keep their three colors" {
 test "curls from the center come out red and blue by turns" {
   curls = [ray(:red, 0.0, to: 350.0, curl: 20.0), ray(:blue, 22.5, to: 350.0, curl: 20.0)]
   by_turns = List.filled_by(16, index => some([Color.red, Color.blue][index % 2]))
-  expect trails_round(painted(sketch_of(8, curls)), 250.0, 3.0) == by_turns
+  expect trails_round(painted([only_pass(sketch_of(8, curls))]).card, 250.0, 3.0) == by_turns
 }
 
 test "sixteen rays that begin 90 cells out are dripped where they begin" {
@@ -164,7 +120,7 @@ test "sixteen rays that begin 90 cells out are dripped where they begin" {
 test "72 rays from the center each get a trail of their own color" {
   sketch = sketch_of(12, List.filled_by(6, index => ray(Color.all[index], 5.0 * F64(index))))
   plan = only_pass(sketch)
-  card = painted(sketch)
+  card = painted([plan]).card
   expect plan.drips.size == 72
   expect trails_round(card, 250.0, -2.5) == List.filled_by(72, index => some(Color.all[index % 6]))
   expect card.poured == plan.drips.sum(drip => Int(drip.units))
@@ -176,7 +132,7 @@ test "a ray that's drawn over another is left out, or begins where the other end
   expect only_pass(hidden).drips.map(drip => drip.color) == List.filled(8, Color.blue)
 
   longer = sketch_of(1, [ray(:red, 0.0, from: 100.0), ray(:blue, 0.0, from: 90.0, to: 250.0)])
-  layers = [painted(longer).film]
+  layers = [painted([only_pass(longer)]).card.film]
   expect percent_in_color(ray(:blue, 0.0, to: 250.0), layers) == 100
   expect percent_in_color(ray(:red, 0.0, from: 260.0), layers) == 100
 }
@@ -191,7 +147,8 @@ test "rays to near the rim all get drips at 2 degrees apart, but not at 1" {
 test "short rays in the middle keep their colors, by themselves or beside long ones" {
   for end in [60.0, 370.0] {
     sketch = sketch_of(12, [ray(:red, 0.0, to: end), ray(:blue, 15.0, to: 60.0)])
-    expect only_pass(sketch).drips.size == 24 and percent_mixed(painted(sketch)) == 0
+    expect only_pass(sketch).drips.size == 24
+      and percent_mixed(painted([only_pass(sketch)]).card) == 0
   }
 }
 
@@ -228,7 +185,7 @@ test "any straight rays that are 10 degrees apart come out on their lines and in
 
 type FewRays = Int where 1 <= it <= 16
 
-test "up to 16 of them score 90%, if they're 20 degrees apart" (
+test "up to 16 straight rays score 90%, if they're 20 degrees apart" (
   count: FewRays,
   first: Degrees,
   seed: u32,
@@ -263,7 +220,7 @@ test "any curls from the center keep their own colors" (
     ray(colors[index], F64(first + 10 * index), to: 350.0, curl: F64(curl))
   }))
 
-  card = painted(sketch)
+  card = painted([only_pass(sketch)]).card
   expect percent_mixed(card) == 0
   layers = [card.film]
 
@@ -273,15 +230,9 @@ test "any curls from the center keep their own colors" (
   }
 }
 
-pub fn previewed(drip: Drip) -> Stroke {
-  var stroke = Stroke { color: drip.color, points: [drip.position()] }
-  for point in drip.path() { stroke.extend_to(point) }
-  stroke
-}
-
 fn expect_as_previewed(sketch: Sketch) {
-  layers = [painted(sketch).film]
-  drips = only_pass(sketch).drips
+  pass = only_pass(sketch)
+  (drips, layers) = (pass.drips, [painted([pass]).card.film])
   for drip in drips { expect percent_in_color(previewed(drip), layers) >= 90 }
 
   // Whether its own or one that crowded it out, a drop passes within 25 cells of each ray's tip.
