@@ -2,7 +2,7 @@
 import browser
 import ../physics/color { Color, css_of }
 import ../physics/geometry { Point, card_radius }
-import ../planning/planner { Drip }
+import ../planning/drip { Drip }
 import ../planning/sketch { Stroke, nearest }
 import ./pen { Pen, fill_circle, ink, stroke_circle, stroke_line, trace_circle }
 

@@ -1,8 +1,8 @@
 import random
 import ../physics/color { Color }
+import ./fitting { fit_strokes }
 import ./helpers { drips_in, ray, score_at, sketch_of }
 import ./passes { plan_for }
-import ./planner { fit_strokes }
 import ./sketch { Stroke }
 
 // Straight red rays, yellow curls and blue ones that curl the other way, by turns.
@@ -73,7 +73,7 @@ test "a sketch of as many strokes as it can hold has each in just one pass" {
   })
 
   groups = deal(fit_strokes(sketch_of(1, dashes)), 4)
-  numbers = groups.flat_map(group => group.map(stroke => Int(stroke.number)))
+  numbers = groups.flat_map(group => group.map(fit => Int(fit.number)))
   expect groups.size == 4 and numbers.sorted() == List.filled_by(3000, number => number)
   drips = plan_for(sketch_of(1, dashes), 4).sum(pass => pass.drips.size)
   expect drips > 2 * plan_for(sketch_of(1, dashes), 1)[0].drips.size

@@ -5,8 +5,9 @@ import ../physics/color { Color }
 import ../physics/film { Film }
 import ../physics/geometry { Point, polar }
 import ../physics/machine { Machine }
+import ./drip { Drip }
 import ./passes { PassCount, plan_for }
-import ./planner { Drip, Pass }
+import ./planner { Pass }
 import ./routine { Routine, routine_for }
 import ./sketch { Sketch, Stroke }
 
@@ -45,6 +46,21 @@ pub fn swung_ray(swing: F64) -> Stroke {
 
 // The line that the preview shows for a drip.
 pub fn previewed(drip: Drip) -> Stroke { line([drip.position()] + drip.path(), drip.color) }
+
+pub fn tip_of(ray: Stroke) -> Point {
+  ray.points.max_by(point => point.length()) else panic("a ray has points")
+}
+
+// How far a point is from the line that the drip's drop is to follow.
+pub fn gap_to_path(point: Point, drip: Drip) -> F64 {
+  var gap = point.distance_to(drip.track.point_at(drip.end)), distance = drip.start
+  while distance < drip.end {
+    gap = min(gap, point.distance_to(drip.track.point_at(distance)))
+    distance += 1.0
+  }
+
+  gap
+}
 
 pub fn sketch_of(copies: Size, strokes: [Stroke]) -> Sketch {
   var sketch = Sketch()

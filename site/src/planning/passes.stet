@@ -4,8 +4,15 @@
 // drips is moved or left out for another stroke's. A pass that doesn't serve all its strokes is
 // split, and two passes are joined whenever one would serve them all.
 import ./dealing { deal }
-import ./planner { Fit, Gear, Group, Pass, best_gear, fit_strokes, gear_for, misfit_of, pass_for }
+import ./fitting { Fit, Group, fit_strokes }
+import ./gears { Gear }
+import ./planner { Pass, cheapest_gear, gear_for, misfit_of, pass_for }
 import ./sketch { Sketch }
+
+// Spacing the drips of more strokes than this is slow. If its first strokes crowd each other, as is
+// likely, such a group is known not to be served without spacing the rest.
+const large_group = 200
+const strokes_tried_first = 100
 
 pub type PassCount = Int where 1 <= it <= 4
 
@@ -15,20 +22,20 @@ pub fn plan_for(sketch: Sketch, most_passes: PassCount) -> List<Pass> {
     every drip in pass.drips { drip.is_aimed() }
   }
 
-  strokes = fit_strokes(sketch)
-  if strokes.is_empty() { return [] }
-  if most_passes == 1 {
-    return [pass_for(strokes, best_gear(gear => misfit_of(strokes, gear).cost))]
-  }
+  fits = fit_strokes(sketch)
+  if fits.is_empty() { return [] }
 
-  shared_out(strokes, most_passes).map(group => pass_for(group, gear_for(group)))
+  // Extra runs are what earns a stroke a pass of its own. With no other pass to give it, the spin
+  // that comes closest is best, even if another would cut the strokes into fewer runs.
+  if most_passes == 1 { return [pass_for(fits, cheapest_gear(fits))] }
+  shared_out(fits, most_passes).map(group => pass_for(group, gear_for(group)))
 }
 
-fn shared_out(strokes: Group, most_passes: PassCount) -> List<Group> {
+fn shared_out(fits: Group, most_passes: PassCount) -> List<Group> {
   claim result.size <= most_passes
 
   // This ends, since each round leaves more groups, or fewer strokes in those that aren't served.
-  var groups: List<Group> = [strokes]
+  var groups: List<Group> = [fits]
   while groups.size < most_passes and groups.find_where(group => not is_served(group)) is some(at) {
     group = groups.remove(at)
     groups.append(deal(group, most_passes - groups.size))
@@ -41,13 +48,12 @@ fn shared_out(strokes: Group, most_passes: PassCount) -> List<Group> {
 fn is_served(group: Group) -> Bool {
   gear = gear_for(group)
 
-  // In a very large group, the first strokes are likely to settle it.
-  if group.size > 200 and not have_room(group[..100], gear) { return false }
+  if group.size > large_group and not have_room(group[..strokes_tried_first], gear) { return false }
   misfit_of(group, gear).extra_runs == 0 and have_room(group, gear)
 }
 
-fn have_room(strokes: [Frozen<Fit>], gear: Gear) -> Bool {
-  pass_for(strokes, gear).drips == strokes.flat_map(stroke => pass_for([stroke], gear).drips)
+fn have_room(fits: [Frozen<Fit>], gear: Gear) -> Bool {
+  pass_for(fits, gear).drips == fits.flat_map(fit => pass_for([fit], gear).drips)
 }
 
 // Returns false if there are no two groups that one pass would serve.
@@ -68,6 +74,4 @@ fn join_two(edit groups: List<Group>) -> Bool {
   false
 }
 
-fn in_drawn_order(one: Group, other: Group) -> Group {
-  (one + other).sorted_by(stroke => stroke.number)
-}
+fn in_drawn_order(one: Group, other: Group) -> Group { (one + other).sorted_by(fit => fit.number) }

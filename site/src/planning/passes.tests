@@ -1,5 +1,6 @@
+import ./gears { spins }
 import ./helpers { StrokeCount, drips_in, only_pass, ray, score_at, sketch_of, tangle, together }
-import ./planner { serves }
+import ./spacing { spaced_drips }
 
 test "curls and the rays that cross them get a pass each, in the order that they were drawn" {
   (curl, straight) = (ray(:blue, 0.0, 90.0, 350.0, curl: 20.0), ray(:orange, 10.0, 60.0, 340.0))
@@ -33,6 +34,19 @@ test "a short ray that either spin would serve goes with the straight one" {
   expect drips_in(plan_for(sketch_of(1, strokes), 3)) == ["1 red", "1 green, 1 blue"]
 }
 
+fn gear_of(pass: Pass) -> Gear {
+  spins.find(pass.spin) else panic("a pass's spin is a gear's")
+}
+
+// README.md's rule for a stroke that's served. No other stroke in the pass may have its color.
+fn serves(pass: Pass, alone: Sketch) -> Bool {
+  fit = fit_strokes(alone)[0]
+  pieces = fit.pieces(gear_of(pass))
+  own_drips = pass.drips.filter(drip => drip.color == alone.rays[0].color)
+  pieces.size <= fit.pieces(gear_of(only_pass(alone))).size
+    and own_drips == spaced_drips(pieces, pass.spin)
+}
+
 fn one_pass_serves(strokes: [Sketch]) -> Bool {
   pass = only_pass(together(strokes))
   strokes.all(stroke => serves(pass, stroke))
@@ -56,7 +70,7 @@ test "any strokes are shared out by README.md's rules" (
 
   // A stroke that's left out has no drips to show which pass it's in.
   groups = shared_out(fit_strokes(together(strokes)), most_passes)
-    .map(group => { group.map(stroke => stroke.number) })
+    .map(group => { group.map(fit => fit.number) })
 
   expect groups.flat_map(group => group).sorted() == List.filled_by(count, number => Size(number))
   expect groups == groups.map(group => group.sorted()).sorted()

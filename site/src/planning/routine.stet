@@ -8,7 +8,8 @@ import ../physics/film { Film, keeps_dry_paint, none_taken, same_dry_paint }
 import ../physics/geometry { polar, turn_between }
 import ../physics/grip { Spin }
 import ../physics/machine { Machine, turn_at }
-import ./planner { Drip, Pass }
+import ./drip { Drip }
+import ./planner { Pass }
 
 // All the paint that's going to break away has done so by this tick.
 const ticks_to_break_away = 140

@@ -6,7 +6,7 @@ import ../physics/color { Color, Tint, rgb_of }
 import ../physics/film { Film }
 import ../physics/footprint { disc }
 import ../physics/geometry { Cell, cell_count, polar }
-import ./helpers { only_pass, painted, previewed, ray, sketch_of }
+import ./helpers { only_pass, painted, previewed, ray, sketch_of, tip_of }
 import ./passes { plan_for }
 import ./planner { Pass }
 import ./sketch { Sketch, Stroke }
@@ -238,7 +238,7 @@ fn expect_as_previewed(sketch: Sketch) {
   // Whether its own or one that crowded it out, a drop passes within 25 cells of each ray's tip.
   paths = drips.flat_map(drip => previewed(drip).points + drip.path())
   for sketched in sketch.rays {
-    tip = sketched.points.max_by(point => point.length()) else panic("a ray has points")
+    tip = tip_of(sketched)
     expect paths.any(point => point.distance_to(tip) < 25.0)
   }
 }
