@@ -1,5 +1,5 @@
 import test_tabs { BrowserTab, css, wait }
-import ./helpers { account, drag, open_page, open_show, tap }
+import ./helpers { account, drag, open_page, open_show, paint, plan_text, tap }
 
 with test_tabs
 
@@ -60,4 +60,18 @@ test "a reload asks nothing after buttons alone, but does after a press of the s
   tap(tab, 0.0, 0.0)
   tab.click("Undo")
   expect_reload_to_ask(tab, 1)
+}
+
+test "README.md's example says what it shows" {
+  set_time_limit(120s)
+  tab = open_show()
+  wait(1s)
+  tab.click("Sketch rays")
+  tab.press("shift+tab")
+  tab.key_down("space")
+  for _ in 0..20 { tab.press("right") }
+  tab.key_up("space")
+  expect plan_text(tab) == "8 drips, then 100 rpm clockwise."
+  paint(tab)
+  expect plan_text(tab) == "The paint followed 100% of your sketch."
 }
